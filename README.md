@@ -1,0 +1,3 @@
+# Four Shapes, Seven Notes
+
+A puzzle in which you recover a four-part song from its note shapes. It's a web page, written in Stet.
