@@ -22,7 +22,9 @@ pub spec fn keeps_harmony(song: [Degree]) -> Bool {
   has_no_clash and has_firm_bass and has_short_leaps and comes_home
 }
 
-spec fn is_rule_in(clue: Clue, size: Size) -> Bool { clue.is_in_place(size) and not clue.is_mark() }
+pub spec fn is_rule_in(clue: Clue, size: Size) -> Bool {
+  clue.is_in_place(size) and not clue.is_mark()
+}
 
 // Applies each harmony rule to every pair of notes that it covers, in a song of `size` notes.
 pub fn rule_clues(size: Size) -> List<Clue> {
@@ -82,7 +84,7 @@ pub proof fn clues_are_the_rules(song: [Degree]) {
   }
 }
 
-spec fn keeps_rule_clues(song: [Degree]) -> Bool {
+pub spec fn keeps_rule_clues(song: [Degree]) -> Bool {
   every clue: Clue {
     if is_rule_in(clue, song.size) { clue.holds_in(song) }
   }
