@@ -1,0 +1,67 @@
+// A newly composed hymn tune. The same level and number always give the same one.
+import random { Rng }
+import ./arranger { arrange }
+import ./melody { compose_melody }
+import ./scale { Degree }
+
+pub table Level | title: Str | meter: Str {
+  lesson        | "Lesson"   | "8."
+  hymn          | "Hymn"     | "8.6."
+  anthem        | "Anthem"   | "8.6.8.6."
+}
+
+// The number of beats in each line.
+pub fn Level.lines(self) -> List<Size> {
+  match self {
+    :lesson => [8]
+    :hymn => [8, 6]
+    :anthem => [8, 6, 8, 6]
+  }
+}
+
+pub const last_number = 9999
+
+pub type Number = Int where 1 <= it <= last_number
+
+pub data TuneId { level: Level, number: Number }
+
+// Each level and number has its own run of random numbers.
+pub fn TuneId.dice(self) -> Rng { random.stream(@number, Int(@level)) }
+
+pub table Key | title: Str | hertz: F64 {
+  f           | "F"        | 174.61
+  g           | "G"        | 196.0
+  a_flat      | "A♭"       | 207.65
+  a           | "A"        | 220.0
+}
+
+// Common time marches, and triple time sways, with every other beat held twice as long.
+pub type Time = common | triple
+
+pub data Tune { name: Text, key: Key, time: Time, lines: List<Size>, song: List<Degree> }
+
+// Tunes in the old books are named for the places where they were made.
+const first_words: List<Text> = [
+  "Cedar", "Laurel", "Mercy", "Willow", "Shiloh", "Sand", "Holly", "Morning", "Liberty", "Pine",
+  "Harvest", "Sweetgum", "Pilgrim", "Lantern", "Chestnut", "Union", "Sparrow", "Amity", "Cane",
+  "Winter", "Poplar", "Meadow", "Gilead",
+]
+
+const last_words: List<Text> = [
+  "Creek", "Ridge", "Springs", "Hollow", "Grove", "Ferry", "Chapel", "Gap", "Mill", "Valley",
+  "Crossing", "Hill", "Shoals", "Road", "Bend", "Landing", "Mountain",
+]
+
+// The two lists' sizes are prime, so a level uses every name before it repeats one.
+pub fn TuneId.name(self) -> Text {
+  turn = @number + 130 * Int(@level)
+  "{first_words[turn * 7 % first_words.size]} {last_words[turn * 3 % last_words.size]}"
+}
+
+pub fn compose(id: TuneId, edit rng: Rng) -> Tune {
+  lines = id.level.lines()
+  key = Key.all[rng.below(Key.all.size)]
+  time = Time.all[rng.below(Time.all.size)]
+  melody = compose_melody(lines, edit rng)
+  Tune { name: id.name(), key, time, lines, song: arrange(melody, lines, edit rng) }
+}
