@@ -24,7 +24,7 @@ pub fn compose_melody(lines: [Size], edit rng: Rng) -> List<Degree> {
   for index, beats in lines {
     start: List<Degree> = match index {
       0 => pick(openings, edit rng)
-      2 => melody[..echoed_notes]
+      2 => copy melody[..echoed_notes]
       else => []
     }
 
