@@ -1,0 +1,94 @@
+// A puzzle, and the pitches that the player has chosen for it.
+import ./clues { Clue }
+import ./puzzle { Puzzle }
+import ./scale { Degree, shape_of }
+import ./sheet { Sheet }
+import ./solver { Known, agrees }
+import ./voices { Note }
+
+pub type Game { pub readonly puzzle: Puzzle, pub readonly chosen: Known }
+  claim @chosen.size == @puzzle.song.size
+  // Every pitch matches its shape.
+  claim every note, choice in @chosen {
+    if choice is some(degree) { shape_of(degree) == @puzzle.sheet.shapes[note] }
+  }
+  // A pitch that the page gives is the song's own, and stays.
+  claim every note, choice in @chosen {
+    if is_given(@puzzle.sheet, note) { choice == @puzzle.song[note] }
+  }
+
+// Whether a note's pitch is on the page from the start.
+pub fn is_given(sheet: Sheet, note: Note) -> Bool {
+  sheet.shapes[note] == :diamond
+    or sheet.marks.any(mark => mark.first == note and mark.demand is :printed(_))
+}
+
+pub fn Game.new(puzzle: Puzzle) -> Game {
+  claim result.puzzle == puzzle
+  claim every note, choice in result.chosen { (choice is not none) == is_given(puzzle.sheet, note) }
+
+  chosen = List.filled_by(puzzle.song.size, note => if is_given(puzzle.sheet, note) {
+    some(puzzle.song[note])
+  } else {
+    none
+  })
+
+  Game { puzzle, chosen }
+}
+
+// Writes a pitch, or rubs one out. Nothing happens if the note is given or has another shape.
+pub fn Game.choose(edit self, note: Note, choice: Degree?) {
+  require note < @chosen.size
+  spec is_allowed = not is_given(old @puzzle.sheet, note)
+    and if choice is some(degree) { shape_of(degree) == old @puzzle.sheet.shapes[note] }
+  claim @puzzle == old @puzzle
+  claim @chosen[note] == if is_allowed { choice } else { old @chosen[note] }
+  claim every other in 0..@chosen.size { other == note or @chosen[other] == old @chosen[other] }
+
+  if is_given(@puzzle.sheet, note) { return }
+  if choice is some(degree) and shape_of(degree) != @puzzle.sheet.shapes[note] { return }
+  @chosen[note] = choice
+}
+
+// Whether a clue holds, or none until both of its notes have been chosen.
+pub fn Game.keeps(self, clue: Clue) -> Bool? {
+  clue.allows(try @chosen[clue.first], try @chosen[clue.second])
+}
+
+pub fn Game.broken_clues(self) -> List<Clue> {
+  // A player who has made no mistake is never told of one.
+  claim if agrees(@chosen, @puzzle.song) { result.is_empty() }
+
+  @puzzle.sheet.clues.filter(clue => @keeps(clue) == false)
+}
+
+pub fn Game.notes_left(self) -> Size { @chosen.count(choice => choice is none) }
+
+// The player wins by the printed rules, and never by matching something that's hidden.
+pub fn Game.is_won(self) -> Bool {
+  claim result == every note, choice in @chosen { choice == @puzzle.song[note] }
+
+  if @chosen.any(choice => choice is none) or not @broken_clues().is_empty() { return false }
+
+  // The choices are now a song that fits the sheet, and there's only one of those.
+  spec sung = @chosen.map(choice => choice else 1)
+  prove every clue in @puzzle.sheet.clues { @keeps(clue) != false and clue.holds_in(sung) }
+  prove @puzzle.sheet.fits(sung)
+  prove sung == @puzzle.song
+  true
+}
+
+// The choices as they're saved, with a digit for each note and a dot for one that's open.
+pub fn Game.to_text(self) -> Text {
+  @chosen.map(choice => if choice is some(degree) { "{degree}" } else { "." }).join("")
+}
+
+// Saved text may have been edited by hand, so it's played in like any other choices.
+pub fn Game.resume(puzzle: Puzzle, saved: Str) -> Game {
+  claim result.puzzle == puzzle
+
+  var game = Game(puzzle)
+  if saved.size != puzzle.song.size { return game }
+  for note, digit in saved.bytes { game.choose(note, Degree.of(Int(digit) - Int('0'))) }
+  game
+}

@@ -1,0 +1,36 @@
+import ./samples { amen }
+
+test "a game begins with only its diamonds and printed pitches" {
+  game = Game(amen())
+  expect game.to_text() == ".7..3..." and game.notes_left() == 6
+  expect game.broken_clues().is_empty() and not game.is_won()
+}
+
+test "a pitch of the wrong shape is refused, and a given one can't be changed" {
+  var game = Game(amen())
+  game.choose(0, 3)
+  game.choose(1, none)
+  game.choose(4, 6)
+  expect game.to_text() == ".7..3..."
+  game.choose(0, 5)
+  expect game.to_text() == "57..3..."
+}
+
+test "a full page with a mistake in it isn't won" {
+  var game = Game.resume(amen(), "57253511")
+  expect game.notes_left() == 0 and not game.is_won()
+  expect game.broken_clues() == [Clue { first: 0, second: 4, demand: :motion(:step) }]
+  game.choose(0, 2)
+  expect game.is_won()
+}
+
+test "choices come back as they were saved" (moves: List<(u8, Degree?)>) {
+  var game = Game(amen())
+  for (note, choice) in moves { game.choose(note % 8, choice) }
+  expect Game.resume(amen(), game.to_text()).chosen == game.chosen
+}
+
+test "damaged text loses only what can't be right" {
+  expect Game.resume(amen(), "2x9é611").to_text() == "27..3.11"
+  expect Game.resume(amen(), "2725").to_text() == ".7..3..."
+}
