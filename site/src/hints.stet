@@ -1,0 +1,148 @@
+// Finds the next thing that a player could work out. The song is looked at only to find a mistake.
+import ./clues { Clue }
+import ./game { Game }
+import ./scale { Degree }
+import ./sheet { Sheet }
+import ./solver { Known, Step, agrees, consult, suppose, survives }
+import ./voices { Note, beat_of }
+
+// If `note` were `supposed`, each of `steps` would follow, and then `broken` couldn't be kept.
+pub data Refutation {
+  note: Note,
+  supposed: Degree,
+  steps: List<Step>,
+  broken: Clue,
+  degree: Degree,
+}
+
+pub type Hint = mistake(Note) | direct(Step) | refuted(Refutation)
+
+pub fn Hint.note(self) -> Note {
+  match self {
+    :mistake(note) => note
+    :direct(step) => step.note
+    :refuted(refutation) => refutation.note
+  }
+}
+
+// What the hint says to write, which is nothing if it says to rub a note out.
+pub fn Hint.choice(self) -> Degree? {
+  match self {
+    :mistake(_) => none
+    :direct(step) => step.degree
+    :refuted(refutation) => refutation.degree
+  }
+}
+
+// The clues that the hint rests on.
+pub fn Hint.clues(self) -> List<Clue> {
+  match self {
+    :mistake(_) => []
+    :direct(step) => [step.clue]
+    :refuted(refutation) => refutation.steps.map(step => step.clue) + [refutation.broken]
+  }
+}
+
+// Prefers something easy, and near the note that the player is looking at.
+pub fn find_hint(game: Game, near: Note) -> Hint? {
+  spec song = game.puzzle.song
+  claim if result is some(:mistake(note)) {
+    game.chosen[note] is not none and game.chosen[note] != song[note]
+  }
+
+  claim if result is some(:direct(step)) {
+    game.chosen[step.note] is none and step.degree == song[step.note]
+  }
+
+  claim if result is some(:refuted(found)) {
+    game.chosen[found.note] is none and found.degree == song[found.note]
+  }
+
+  if find_mistake(game) is some(note) { return :mistake(note) }
+
+  sheet = game.puzzle.sheet
+  prove sheet.fits(song) and survives(song, sheet, game.chosen)
+  if find_step(sheet, game.chosen, near) is some(step) { return :direct(step) }
+  :refuted(try find_refutation(sheet, game.chosen))
+}
+
+fn find_mistake(game: Game) -> Note? {
+  claim (result is none) == agrees(game.chosen, game.puzzle.song)
+  claim if result is some(note) {
+    game.chosen[note] is not none and game.chosen[note] != game.puzzle.song[note]
+  }
+
+  for note, choice in game.chosen {
+    if choice is not none and choice != game.puzzle.song[note] { return note }
+  }
+
+  none
+}
+
+fn find_step(sheet: Sheet, known: [Degree?], near: Note) -> Step? {
+  require known.size == sheet.shapes.size
+  claim if result is some(step) { is_sound(step.note, step.degree, sheet, known) }
+
+  var steps = List<Step>()
+  for clue in sheet.clues {
+    invariant every step in steps { is_sound(step.note, step.degree, sheet, known) }
+
+    if consult(sheet, known, clue) is :settles(step) { steps.push(step) }
+  }
+
+  steps.min_by(
+    step => (is_unanchored(step.clue, known), (beat_of(step.note) - beat_of(near)).abs())
+  )
+}
+
+// A step is harder to see when neither of its clue's notes has a pitch yet.
+fn is_unanchored(clue: Clue, known: [Degree?]) -> Bool {
+  known[clue.first] is none and known[clue.second] is none
+}
+
+// Whether an open note is this degree in every song that the sheet could still mean.
+spec fn is_sound(note: Note, degree: Degree, sheet: Sheet, known: [Degree?]) -> Bool {
+  note < known.size and known[note] is none and every song: List<Degree> {
+    if survives(song, sheet, known) { song[note] == degree }
+  }
+}
+
+fn find_refutation(sheet: Sheet, known: [Degree?]) -> Refutation? {
+  require known.size == sheet.shapes.size
+  claim if result is some(found) { is_sound(found.note, found.degree, sheet, known) }
+
+  var all = List<Refutation>()
+  for note, shape in sheet.shapes {
+    invariant every found in all { is_sound(found.note, found.degree, sheet, known) }
+
+    if known[note] is not none { continue }
+    if refute(sheet, known, note, shape.low(), shape.high()) is some(found) { all.push(found) }
+    if refute(sheet, known, note, shape.high(), shape.low()) is some(found) { all.push(found) }
+  }
+
+  all.min_by(found => found.steps.size)
+}
+
+fn refute(
+  sheet: Sheet,
+  known: [Degree?],
+  note: Note,
+  supposed: Degree,
+  degree: Degree,
+) -> Refutation? {
+  trail = suppose(sheet, known, note, supposed)
+  broken = try trail.broken
+  Refutation { note, supposed, steps: steps_behind(broken, trail.steps), broken, degree }
+}
+
+// Walks back from a broken clue, and leaves out the steps that had no part in breaking it.
+fn steps_behind(broken: Clue, steps: [Step]) -> List<Step> {
+  var behind = List<Step>()
+  for step in reverse steps {
+    if broken.touches(step.note) or behind.any(later => later.clue.touches(step.note)) {
+      behind.push(step)
+    }
+  }
+
+  behind.reversed()
+}

@@ -1,0 +1,39 @@
+import ./samples { amen }
+import ./setter { set_leaf }
+import ./tune { TuneId }
+
+// Checks a hint's story as a doubtful player would, one clue at a time.
+fn is_convincing(found: Refutation, game: Game) -> Bool {
+  sheet = game.puzzle.sheet
+  var known = copy game.chosen
+  known[found.note] = found.supposed
+  for step in found.steps {
+    if consult(sheet, known, step.clue) != :settles(step) { return false }
+    known[step.note] = step.degree
+  }
+
+  consult(sheet, known, found.broken) == :broken
+}
+
+test "hints alone finish any tune, and each one's reasons hold up" (id: TuneId) {
+  set_time_limit(120s)
+  var game = Game(set_leaf(id).puzzle)
+  for _ in 0..game.notes_left() {
+    hint = find_hint(game, 0) else panic("the hints ran out")
+    if hint is :refuted(found) { expect id.level == :anthem and is_convincing(found, game) }
+    game.choose(hint.note(), hint.choice())
+  }
+
+  expect game.is_won() and find_hint(game, 0) is none
+}
+
+test "a mistake is pointed out before anything is built on it" {
+  game = Game.resume(amen(), ".75.3...")
+  expect game.broken_clues().is_empty()
+  expect find_hint(game, 0) == :mistake(2)
+}
+
+test "a hint stays near the player" {
+  expect find_hint(Game(amen()), 0)?.note() == 0
+  expect find_hint(Game(amen()), 7)?.note() == 5
+}
