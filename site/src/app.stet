@@ -1,10 +1,73 @@
-import ./clues { Rule }
+import icons { Icon }
+import ./heads { Head }
+import ./rules_card { MarksKey, RulesCard }
+import ./score { Score }
+import ./session
+import ./tune { Level, Number, TuneId }
 
 view Page() {
-  <main class="flow narrow">
+  <div class="book">
+    <Masthead/>
+    <main>
+      <section class="leaf" aria-label="The tune">
+        <TuneHeading/>
+        <Score key={session.leaf.id}/>
+        <MarksKey/>
+      </section>
+      <aside><RulesCard/></aside>
+    </main>
+  </div>
+}
+
+view Masthead() {
+  <header class="masthead">
     <h1>"Four Shapes, Seven Notes"</h1>
-    <ul>
-      for rule in Rule.all { <li>{rule.wording}</li> }
-    </ul>
-  </main>
+    <div
+      class="scale"
+      role="img"
+      aria-label="A triangle is 1 or 4, an oval 2 or 5, a rectangle 3 or 6, and a diamond 7"
+    >
+      for degree in 1..=7 { <Head degree={degree}/> }
+    </div>
+    <div class="segmented" role="group" aria-label="Level">
+      for level in Level.all {
+        <button
+          aria-pressed={session.leaf.id.level == level}
+          on.click={session.open(TuneId { level, number: 1 })}
+        >
+          {level.title}
+        </button>
+      }
+    </div>
+  </header>
+}
+
+view TuneHeading() {
+  live id = session.leaf.id
+  live tune = session.leaf.tune
+
+  <header class="tune-heading">
+    <hgroup>
+      <h2>{@tune.name}</h2>
+      <p>"{@id.level.meter} {@tune.key.title} major, {@tune.time.name} time"</p>
+    </hgroup>
+    <nav aria-label="Tunes">
+      <TurnButton label="Previous tune" by={-1}><Icon name={icons.chevron_left}/></TurnButton>
+      <span>"No. {@id.number}"</span>
+      <TurnButton label="Next tune" by={1}><Icon name={icons.chevron_right}/></TurnButton>
+    </nav>
+  </header>
+}
+
+view TurnButton(label: Str, by: Int, children: view()) {
+  live number = Number.of(session.leaf.id.number + by)
+
+  <button
+    class="ghost icon"
+    aria-label={label}
+    disabled={@number is none}
+    on.click={if @number is some(number) { session.open(TuneId { ..session.leaf.id, number }) }}
+  >
+    children()
+  </button>
 }

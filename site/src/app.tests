@@ -1,5 +1,89 @@
 import test_tabs { css, open_tab }
+import ./playing { morning_hollow, staves, write_in }
 
-test "the page prints the harmony rules" with test_tabs {
-  expect open_tab("/").count(css("li")) == 4
+with test_tabs
+
+test "the first lesson shows its given pitches, its marks and the rules" {
+  tab = open_tab("/")
+  expect tab.texts(css(".tune-heading h2")) == ["Morning Hollow"]
+  expect staves(tab) == ["......7.", ".6..17..", "3.......", "........"]
+  expect tab.texts(css(".motion")) == ["step", "leap"]
+  expect tab.texts(css(".distance")) == ["4th", "4th", "3rd", "3rd", "5th"]
+  expect tab.texts(css("#note-8 .mark")) == ["step"] and tab.texts(css("#note-22 .mark")) == ["5th"]
+  expect tab.count(css(".rules li")) == 4
+}
+
+test "each reading has its shape, and stands at its own height on the staff" {
+  tab = open_tab("/")
+  expect Set.of(tab.texts(css(".cell .triangle"))) == Set.of(["1", "4"])
+  expect Set.of(tab.texts(css(".cell .oval"))) == Set.of(["2", "5"])
+  expect Set.of(tab.texts(css(".cell .rectangle"))) == Set.of(["3", "6"])
+  expect tab.texts(css(".cell .diamond")) == ["7", "7"]
+
+  // The treble's 6 is its bottom note, and lies four lines and spaces below its 3.
+  expect (tab.attribute("Treble, beat 1: 6", "style") else "").contains("87.5%")
+  expect (tab.attribute("Treble, beat 1: 3", "style") else "").contains("37.5%")
+}
+
+test "a press chooses a pitch, a press on the other changes it, and one more rubs it out" {
+  tab = open_tab("/")
+  tab.click("Bass, beat 2: 5")
+  expect staves(tab)[3] == ".5......"
+  tab.click("Bass, beat 2: 2")
+  expect staves(tab)[3] == ".2......"
+  tab.click("Bass, beat 2: 2")
+  expect staves(tab)[3] == "........"
+}
+
+test "coming back to look at a note doesn't erase it, and a given pitch stays" {
+  tab = open_tab("/")
+  tab.click("Bass, beat 2: 2")
+  tab.double_click("Tenor, beat 1: 3, given")
+  tab.click("Bass, beat 2: 2")
+  expect staves(tab)[2..] == ["3.......", ".2......"]
+}
+
+test "a clash rings both notes and lights its rule until it's mended" {
+  tab = open_tab("/")
+  tab.click("Bass, beat 2: 5")
+  expect tab.texts(css(".cell.broken [aria-pressed=true]")) == ["6", "5"]
+  expect tab.texts(css(".rules .broken strong")) == ["No clashes."]
+  tab.click("Bass, beat 2: 2")
+  expect tab.count(css(".broken")) == 0
+}
+
+test "a mark shows whether it's kept, once both of its notes are chosen" {
+  tab = open_tab("/")
+  tab.click("Treble, beat 3: 3")
+  expect tab.count(css(".kept, .unkept")) == 0
+  tab.click("Treble, beat 4: 1")
+  expect tab.texts(css(".unkept")) == ["step"]
+  tab.click("Treble, beat 4: 4")
+  expect tab.texts(css(".kept")) == ["step"] and tab.count(css(".unkept")) == 0
+}
+
+test "a line joins a voice's chosen pitches" {
+  tab = open_tab("/")
+  tab.click("Tenor, beat 2: 4")
+  line = css("[aria-label=Tenor] .thread line")
+  ends = ["x1", "y1", "x2", "y2"].map(name => (tab.attribute(line, name) else "").to_float())
+  expect ends == [0.5, 50.0, 1.5, 37.5]
+}
+
+test "the right pitches win" {
+  tab = open_tab("/")
+  expect tab.count(css(".score.won")) == 0
+  write_in(tab, morning_hollow)
+  expect staves(tab) == morning_hollow and tab.count(css(".score.won")) == 1
+}
+
+test "the levels are longer, and the pages turn" {
+  tab = open_tab("/")
+  expect tab.is_disabled("Previous tune")
+  tab.click("Next tune")
+  expect tab.is_visible("No. 2") and tab.is_visible("Chestnut Chapel")
+  tab.click("Hymn")
+  expect tab.count(css(".cell")) == 56
+  tab.click("Anthem")
+  expect tab.count(css(".cell")) == 112 and tab.count(css(".line-end")) == 16
 }

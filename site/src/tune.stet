@@ -65,3 +65,7 @@ pub fn compose(id: TuneId, edit rng: Rng) -> Tune {
   melody = compose_melody(lines, edit rng)
   Tune { name: id.name(), key, time, lines, song: arrange(melody, lines, edit rng) }
 }
+
+pub fn Tune.ends_line(self, beat: Size) -> Bool {
+  any line in 1..=@lines.size { beat == @lines[..line].sum() - 1 }
+}

@@ -1,0 +1,25 @@
+// Helpers for the page tests. Most use Lesson No. 1, which is the first tune that a visitor sees.
+import test_tabs { BrowserTab, css }
+
+pub const voice_titles: List<Text> = ["Treble", "Alto", "Tenor", "Bass"]
+pub const morning_hollow: List<Text> = ["32343271", "56111753", "34565221", "12141551"]
+
+// The pitches that show as chosen on each staff, with a dot for a note that's open.
+pub fn staves(tab: BrowserTab) -> List<Text> {
+  beats = tab.count(css(".cell")) / 4
+  List.filled_by(4, row => List.filled_by(beats, beat => pitch_shown(tab, beat * 4 + row)).join(""))
+}
+
+fn pitch_shown(tab: BrowserTab, note: Int) -> Text {
+  tab.texts(css("#note-{note} [aria-pressed=true]")).first() else "."
+}
+
+// Presses each pitch of `parts` that isn't there yet. A dot is passed over.
+pub fn write_in(tab: BrowserTab, parts: [Text]) {
+  for row, shown in staves(tab) {
+    for beat, digit in parts[row].bytes {
+      if digit == '.' or digit == shown[beat] { continue }
+      tab.click("{voice_titles[row]}, beat {beat + 1}: {Char(digit)}")
+    }
+  }
+}

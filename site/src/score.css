@@ -1,0 +1,125 @@
+.scroller {
+  overflow-x: auto;
+  scroll-padding-inline: 8rem 5rem;
+  scrollbar-color: var(--faint) transparent;
+}
+
+.score {
+  --rung: clamp(11px, (100dvh - 370px) / 34, 15px);
+  --head-width: calc(var(--rung) * 3.1);
+  --between: 34px;
+  --margin: 3.6rem;
+  min-width: calc(var(--margin) + var(--beats) * 3.75rem);
+  padding-bottom: 1rem;
+}
+
+.line {
+  position: relative;
+  display: grid;
+  grid-template-columns: var(--margin) repeat(var(--beats), 1fr);
+}
+
+/* The voices' names stay in view while a long tune scrolls. */
+.margin {
+  position: sticky;
+  left: 0;
+  z-index: 3;
+  display: flex;
+  align-items: center;
+  background: var(--paper);
+  font: italic 1rem var(--font-heading);
+}
+.staff .margin { margin-block: calc(var(--between) / -2) }
+
+.beats { margin-bottom: 17px; color: var(--soft); text-align: center }
+
+.staff { height: calc(var(--rung) * 8 + 1px) }
+.staff + .staff { margin-top: var(--between) }
+
+.thread {
+  position: absolute;
+  inset: 0 0 0 var(--margin);
+  z-index: 1;
+  width: calc(100% - var(--margin));
+  height: 100%;
+  pointer-events: none;
+}
+.thread line { stroke: var(--ink); stroke-opacity: 0.45; stroke-width: 2; vector-effect: non-scaling-stroke }
+
+.cell {
+  position: relative;
+  background-image: linear-gradient(var(--faint) 1px, transparent 1px);
+  background-size: 100% calc(var(--rung) * 2);
+  transition: background-color 0.15s;
+}
+.thread + .cell { border-left: 2px solid var(--soft) }
+.cell.line-end { border-right: 2px solid var(--soft) }
+.cell:last-child { border-right: 5px double var(--ink) }
+.cell.selected { background-color: var(--wash) }
+
+.reading {
+  --head-fill: var(--paper);
+  --head-number: currentColor;
+  position: absolute;
+  left: 0;
+  z-index: 2;
+  display: grid;
+  place-items: center;
+  width: 100%;
+  height: calc(var(--rung) * 3);
+  min-height: 0;
+  padding: 0;
+  border-radius: 8px;
+  background: none;
+  translate: 0 -50%;
+  outline-offset: -2px;
+  cursor: pointer;
+  transition: opacity 0.2s, scale 0.2s;
+}
+.reading[aria-pressed="true"] { --head-fill: currentColor; --head-number: var(--paper) }
+.reading:hover { scale: 1.1 }
+.given .reading { --head-fill: var(--ink); --head-edge: var(--ink) }
+
+/* The reading that wasn't chosen steps back, but can still be reached. */
+.settled .reading[aria-pressed="false"] { opacity: 0; scale: 0.8 }
+.settled:is(:hover, .selected) .reading[aria-pressed="false"] { opacity: 0.55 }
+.won .reading[aria-pressed="false"] { display: none }
+
+.broken .reading[aria-pressed="true"]::before {
+  content: "";
+  position: absolute;
+  z-index: -1;
+  width: calc(var(--rung) * 3.7);
+  aspect-ratio: 1;
+  border: 2px solid var(--wrong);
+  border-radius: 50%;
+  background: color-mix(in srgb, var(--wrong) 16%, transparent);
+}
+
+.mark {
+  position: absolute;
+  z-index: 2;
+  padding: 1px 4px;
+  border-radius: 5px;
+  background: var(--tag);
+  color: var(--ink);
+  font: 600 0.75rem/1.25 var(--font-sans);
+  translate: -50% -50%;
+  pointer-events: none;
+  transition: background-color 0.2s, color 0.2s;
+}
+.motion { top: 50%; left: 100%; padding-inline: 3px; font-size: 0.7rem }
+.distance { top: calc(100% + var(--between) / 2); left: 50% }
+
+/* A distance is tied to the staves above and below it. */
+.distance::before, .distance::after {
+  content: "";
+  position: absolute;
+  left: calc(50% - 1px);
+  height: 8px;
+  border-left: 2px solid var(--tag-edge);
+}
+.distance::before { bottom: 100% }
+.distance::after { top: 100% }
+.mark.kept { --tag-edge: var(--faint); background: var(--paper); color: var(--soft); font-weight: 400 }
+.mark.unkept { --tag-edge: var(--wrong); background: var(--wrong); color: var(--paper) }

@@ -1,0 +1,99 @@
+// The puzzle itself: four staves, with each note's readings and the marks between them.
+import ./clues { Clue }
+import ./game { is_given }
+import ./heads { Head }
+import ./scale { Degree }
+import ./session
+import ./voices { Note, Voice, beat_of, note_at, voice_of }
+import ./words { distance_label, note_title }
+
+pub view Score() {
+  <div class="scroller">
+    <div class="score" class.won={session.is_won} style.--beats={session.beats}>
+      <div class="line beats">
+        <span class="margin">"Beat"</span>
+        for beat in 0..session.beats { <span>"{beat + 1}"</span> }
+      </div>
+      for voice in Voice.all { <Staff voice={voice}/> }
+    </div>
+  </div>
+}
+
+view Staff(voice: Voice) {
+  <div class="line staff" role="group" aria-label={voice.title}>
+    <span class="margin" aria-hidden="true">{voice.title}</span>
+    <svg
+      class="thread"
+      viewBox="0 0 {session.beats} 100"
+      preserveAspectRatio="none"
+      aria-hidden="true"
+    >
+      for beat in 1..session.beats {
+        from = session.game.chosen[note_at(beat - 1, voice)] else continue
+        to = session.game.chosen[note_at(beat, voice)] else continue
+        <line
+          x1={F64(beat) - 0.5}
+          y1={depth(voice, from)}
+          x2={F64(beat) + 0.5}
+          y2={depth(voice, to)}
+        />
+      }
+    </svg>
+    for beat in 0..session.beats { <Cell note={note_at(beat, voice)}/> }
+  </div>
+}
+
+// How far down its staff a pitch is drawn, as a percentage. The bottom note is in the first space.
+fn depth(voice: Voice, degree: Degree) -> F64 { F64(7 - voice.rung(degree)) * 12.5 }
+
+view Cell(note: Note) {
+  live sheet = session.game.puzzle.sheet
+  live choice = session.game.chosen[note]
+  live is_fixed = is_given(@sheet, note)
+
+  <div
+    class="cell"
+    id="note-{note}"
+    class.selected={session.selected == note}
+    class.settled={@choice is not none}
+    class.given={@is_fixed}
+    class.broken={session.broken.any(clue => clue.touches(note))}
+    class.line-end={session.leaf.tune.ends_line(beat_of(note))}
+    on.click={session.select(note)}
+  >
+    for degree in @sheet.shapes[note].readings() if @choice == degree or not @is_fixed {
+      <button
+        class="plain reading"
+        aria-label="{note_title(note)}: {degree}{if @is_fixed { ", given" } else { "" }}"
+        aria-pressed={@choice == degree}
+        style.top="{depth(voice_of(note), degree)}%"
+        on.click={session.press(note, degree)}
+      >
+        <Head degree={degree}/>
+      </button>
+    }
+    for i, mark in @sheet.marks.filter(mark => mark.first == note) key i { <Mark mark={mark}/> }
+  </div>
+}
+
+view Mark(mark: Clue) {
+  live is_kept = session.game.keeps(mark)
+
+  match mark.demand {
+    :motion(motion) => <span
+      class="mark motion"
+      class.kept={@is_kept == true}
+      class.unkept={@is_kept == false}
+    >
+      {motion.name}
+    </span>
+    :distance(distance) => <span
+      class="mark distance"
+      class.kept={@is_kept == true}
+      class.unkept={@is_kept == false}
+    >
+      {distance_label(distance)}
+    </span>
+    :printed(_) | :rule(_) => {}
+  }
+}
