@@ -1,4 +1,5 @@
 import icons { Icon }
+import ./coach { Coach }
 import ./heads { Head }
 import ./rules_card { MarksKey, RulesCard }
 import ./score { Score }
@@ -14,7 +15,7 @@ view Page() {
         <Score key={session.leaf.id}/>
         <MarksKey/>
       </section>
-      <aside><RulesCard/></aside>
+      <aside><Coach/><RulesCard/></aside>
     </main>
   </div>
 }

@@ -1,6 +1,7 @@
 .rules ol { display: grid; gap: 0.15rem; margin: 0.4rem -0.5rem 0; padding: 0; list-style: none }
 .rules li { margin: 0; padding: 0.25rem 0.5rem; border-radius: 6px; font-size: 0.85rem; line-height: 1.35 }
 .rules strong { font: 700 0.95rem/1 var(--font-heading) }
+.rules .cited { background: var(--tag) }
 .rules .broken { background: color-mix(in srgb, var(--wrong) 14%, transparent) }
 .rules .broken strong { color: var(--wrong) }
 

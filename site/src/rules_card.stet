@@ -7,7 +7,10 @@ pub view RulesCard() {
     <h2 id="rules-title">"The rules of harmony"</h2>
     <ol>
       for rule in Rule.all {
-        <li class.broken={session.broken.any(clue => clue.demand == :rule(rule))}>
+        <li
+          class.broken={session.broken.any(clue => clue.demand == :rule(rule))}
+          class.cited={session.hinted_clues.any(clue => clue.demand == :rule(rule))}
+        >
           <strong>"{rule.title}. "</strong>
           {rule.wording}
         </li>

@@ -56,6 +56,8 @@
 .cell.line-end { border-right: 2px solid var(--soft) }
 .cell:last-child { border-right: 5px double var(--ink) }
 .cell.selected { background-color: var(--wash) }
+.cell:is(.hinted, .cited) { border-radius: 6px; outline: 2px dashed var(--tag-edge); outline-offset: -1px }
+.cell.hinted { outline: 3px solid var(--tag-edge) }
 
 .reading {
   --head-fill: var(--paper);

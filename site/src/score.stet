@@ -58,6 +58,8 @@ view Cell(note: Note) {
     class.settled={@choice is not none}
     class.given={@is_fixed}
     class.broken={session.broken.any(clue => clue.touches(note))}
+    class.hinted={session.hint?.note() == note}
+    class.cited={session.hinted_clues.any(clue => clue.touches(note))}
     class.line-end={session.leaf.tune.ends_line(beat_of(note))}
     on.click={session.select(note)}
   >

@@ -1,0 +1,31 @@
+.coach {
+  display: grid;
+  grid-template-rows: 1fr auto;
+  gap: 0.5rem;
+  min-height: 13.25rem;
+  padding: 0.75rem;
+  border-radius: 4px;
+  background: var(--paper);
+  box-shadow: 0 0 0 1px var(--faint);
+}
+.advice p { margin: 0.3rem 0 0; font-size: 0.875rem; line-height: 1.4 }
+.wrong { color: var(--wrong) }
+.tools { display: flex; flex-wrap: wrap; align-items: center; gap: 0.25rem }
+.left { margin-left: auto; color: var(--soft); font-size: 0.8rem; white-space: nowrap }
+
+/* On a narrow screen the card stays at the bottom, where it can be read beside any staff. */
+@media (max-width: 60rem) {
+  .coach {
+    position: fixed;
+    inset: auto 0 0;
+    z-index: 10;
+    grid-template-rows: minmax(0, 1fr) auto;
+    min-height: 0;
+    max-height: 45dvh;
+    padding-block: 0.5rem;
+    border-radius: 12px 12px 0 0;
+    box-shadow: 0 0 0 1px var(--faint), 0 -6px 18px -8px rgb(40 25 5 / 0.5);
+  }
+  .advice { overflow-y: auto }
+  .advice p { margin-top: 0.1rem; font-size: 0.8rem }
+}

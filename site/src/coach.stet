@@ -1,0 +1,88 @@
+// The card beside the score, which says whatever is most useful now, and gives hints.
+import icons { Icon }
+import ./hints { Hint }
+import ./session
+import ./voices { Note }
+import ./words { complaint, note_title, nudge, reasoning, requirement, what_it_could_be }
+
+pub view Coach() {
+  <section class="coach" aria-label="Singing master">
+    <div class="advice" role="status"><Advice/></div>
+    <div class="tools">
+      if not session.is_won {
+        <HintButtons/>
+        <span class="left">"{session.game.notes_left()} to go"</span>
+      }
+    </div>
+  </section>
+}
+
+view Advice() {
+  if session.is_won {
+    <h2>"{session.leaf.tune.name} is whole again"</h2>
+    <p>"Every shape has its pitch, and every rule is kept."</p>
+  } else if session.hint is some(hint) {
+    <HintAdvice hint={hint}/>
+  } else if not session.broken.is_empty() {
+    <Complaint/>
+  } else if session.selected is some(note) {
+    <NoteAdvice note={note}/>
+  } else {
+    <Welcome/>
+  }
+}
+
+view Welcome() {
+  <h2>"Which note is it?"</h2>
+  <p>
+    "Each hollow pair is one note, which could be either number. Press the one that fits the rules and the yellow marks. Black notes are given."
+  </p>
+  if session.game.chosen.last() == some(none) { <p>"Try starting with the bass's last note."</p> }
+}
+
+view NoteAdvice(note: Note) {
+  live sheet = session.game.puzzle.sheet
+
+  <h2>{note_title(note)}</h2>
+  <p>{what_it_could_be(@sheet.shapes[note])}</p>
+  for i, mark in @sheet.marks.filter(mark => mark.touches(note)) key i {
+    <p>{requirement(mark, note)}</p>
+  }
+}
+
+// One mistake can break several clues. The one at the selected note is the likeliest to help.
+view Complaint() {
+  near = session.selected else 0
+  clue = session.broken.min_by(clue => not clue.touches(near)) else return
+
+  <h2 class="wrong">
+    if clue.demand is :rule(rule) { {rule.title} } else { "Mind the mark" }
+  </h2>
+  <p>{complaint(clue, near, session.game.puzzle.sheet, session.game.chosen)}</p>
+}
+
+view HintAdvice(hint: Hint) {
+  <h2>"Hint: {note_title(hint.note())}"</h2>
+  if session.is_hint_explained {
+    for i, line in reasoning(hint, session.game.puzzle.sheet, session.game.chosen) key i {
+      <p>{line}</p>
+    }
+  } else {
+    <p>{nudge(hint)}</p>
+  }
+}
+
+// One button leads through a hint, so that the focus stays where it is.
+view HintButtons() {
+  <button class="primary" on.click={session.advance_hint()}>
+    <Icon name={icons.lightbulb}/>
+    match session.hint {
+      none => "Hint"
+      some(:mistake(_)) => "Rub it out"
+      some(_) => if session.is_hint_explained { "Write it in" } else { "Explain" }
+    }
+  </button>
+  if session.hint is not none {
+    <button class="ghost" on.click={session.dismiss_hint()}>"Close hint"</button>
+  }
+}

@@ -1,0 +1,74 @@
+import test_tabs { BrowserTab, css, open_tab }
+import ./playing { morning_hollow, staves, write_in }
+
+with test_tabs
+
+fn advice(tab: BrowserTab) -> List<Text> { tab.texts(css(".advice > *")) }
+
+test "a selected note's marks are put into words" {
+  tab = open_tab("/")
+  expect advice(tab)[0] == "Which note is it?" and tab.is_visible("27 to go")
+  tab.click("Alto, beat 7: 5")
+  expect advice(tab) == [
+    "Alto, beat 7",
+    "An oval is 2 or 5.",
+    "It's a leap from beat 8.",
+    "It's a 4th above the tenor.",
+  ]
+  expect tab.is_visible("26 to go")
+}
+
+test "a broken rule or mark is explained from the note that was pressed" {
+  tab = open_tab("/")
+  tab.click("Bass, beat 2: 5")
+  expect advice(tab) == ["No clashes", "Bass, beat 2: 5 clashes with the alto's 6."]
+  write_in(tab, ["..31....", "........", "........", "........"])
+  expect advice(tab) == ["Mind the mark", "Treble, beat 4: 1 isn't a step from the 3 on beat 3."]
+  tab.click("Bass, beat 8: 4")
+  expect advice(tab) == ["Come home", "Bass, beat 8: 4 doesn't bring the bass home to 1."]
+}
+
+test "a hint nudges, then explains, and only then writes the pitch" {
+  tab = open_tab("/")
+  tab.click("Hint")
+  expect advice(tab)
+    == ["Hint: Alto, beat 1", "You can settle this note with the rule “No clashes”."]
+  expect tab.attribute(css(".cell.hinted"), "id") == "note-1"
+  expect tab.texts(css(".rules .cited strong")) == ["No clashes."]
+  tab.click("Explain")
+  expect advice(tab)[1] == "It's 5, because 2 clashes with the tenor's 3."
+  expect staves(tab)[1] == ".6..17.."
+  tab.click("Write it in")
+  expect staves(tab)[1] == "56..17.." and tab.count(css(".hinted, .cited")) == 0
+}
+
+test "a hint goes when the page changes under it" {
+  tab = open_tab("/")
+  tab.click("Hint")
+  tab.click("Explain")
+  tab.click("Bass, beat 8: 1")
+  tab.click("Hint")
+  expect tab.is_visible("Explain")
+  tab.click("Next tune")
+  expect tab.is_visible("Hint") and tab.count(css(".hinted")) == 0
+}
+
+test "a hint finds a wrong pitch that breaks nothing yet" {
+  tab = open_tab("/")
+  tab.click("Treble, beat 1: 6")
+  expect tab.count(css(".broken")) == 0
+  tab.click("Hint")
+  expect advice(tab) == ["Hint: Treble, beat 1", "This pitch can't be part of the finished song."]
+  tab.click("Rub it out")
+  expect staves(tab)[0] == "......7."
+}
+
+test "hints lead all the way to the song" {
+  tab = open_tab("/")
+  for _ in 0..27 {
+    for button in ["Hint", "Explain", "Write it in"] { tab.click(button) }
+  }
+
+  expect staves(tab) == morning_hollow
+  expect advice(tab)[0] == "Morning Hollow is whole again"
+}
