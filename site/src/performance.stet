@@ -1,0 +1,65 @@
+// Works out what each voice sings, and when. It's given the player's choices and not the song, so
+// listening can't give an answer away.
+import ./scale { Degree, notes_in_scale }
+import ./tune { Key, Time }
+import ./voices { Voice, note_at }
+
+// `start` and `length` are in seconds, from when the singing begins.
+pub data Tone { voice: Voice, degree: Degree, hertz: F64, start: F64, length: F64 }
+
+// One beat of a performance. `breath` is the silence that follows it.
+pub data Slot { beat: Size, length: Duration, breath: Duration = 0s }
+
+const semitones_above_key: List<Int> = [0, 2, 4, 5, 7, 9, 11]
+
+pub fn hertz(key: Key, voice: Voice, degree: Degree) -> F64 {
+  octaves = voice.height(degree).floor_div(notes_in_scale)
+  key.hertz * 2.0.pow(F64(12 * octaves + semitones_above_key[degree - 1]) / 12.0)
+}
+
+// The whole tune, with a breath after each line.
+pub fn whole_tune(time: Time, lines: [Size]) -> List<Slot> {
+  var slots = List<Slot>()
+  for beats in lines {
+    for place in 0..beats - 1 {
+      slots.push(Slot { beat: slots.size, length: beat_length(time, place) })
+    }
+
+    slots.push(Slot { beat: slots.size, length: 1400ms, breath: 280ms })
+  }
+
+  slots
+}
+
+// `place` counts from the start of the line.
+fn beat_length(time: Time, place: Int) -> Duration {
+  match time {
+    :common => if place == 0 { 1120ms } else { 560ms }
+    :triple => if place % 2 == 0 { 420ms } else { 840ms }
+  }
+}
+
+pub fn one_chord(beat: Size) -> List<Slot> { [Slot { beat, length: 1100ms }] }
+
+// A voice rests wherever its note is still open.
+pub fn tones(key: Key, chosen: [Degree?], slots: [Slot]) -> List<Tone> {
+  var all = List<Tone>(), elapsed = 0s
+  for slot in slots {
+    for voice in Voice.all {
+      degree = chosen[note_at(slot.beat, voice)] else continue
+      all.push(Tone {
+        voice,
+        degree,
+        hertz: hertz(key, voice, degree),
+        start: seconds(elapsed),
+        length: seconds(slot.length),
+      })
+    }
+
+    elapsed += slot.length + slot.breath
+  }
+
+  all
+}
+
+fn seconds(time: Duration) -> F64 { F64(time.ms()) / 1000.0 }
