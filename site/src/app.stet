@@ -1,10 +1,16 @@
 import icons { Icon }
+import widgets/tooltips
+import ./choir { Choir }
 import ./coach { Coach }
 import ./heads { Head }
+import ./meeting_house { MeetingHouse }
+import ./playback
 import ./rules_card { MarksKey, RulesCard }
 import ./score { Score }
 import ./session
 import ./tune { Level, Number, TuneId }
+
+with Choir = MeetingHouse {}
 
 view Page() {
   <div class="book">
@@ -17,6 +23,7 @@ view Page() {
       </section>
       <aside><Coach/><RulesCard/></aside>
     </main>
+    <tooltips.Tooltips/>
   </div>
 }
 
@@ -52,12 +59,34 @@ view TuneHeading() {
       <h2>{@tune.name}</h2>
       <p>"{@id.level.meter} {@tune.key.title} major, {@tune.time.name} time"</p>
     </hgroup>
+    <Toolbar/>
     <nav aria-label="Tunes">
       <TurnButton label="Previous tune" by={-1}><Icon name={icons.chevron_left}/></TurnButton>
       <span>"No. {@id.number}"</span>
       <TurnButton label="Next tune" by={1}><Icon name={icons.chevron_right}/></TurnButton>
     </nav>
   </header>
+}
+
+view Toolbar() {
+  <div class="toolbar">
+    <button class="small" on.click={session.toggle_singing()}>
+      if playback.is_singing_tune {
+        <Icon name={icons.square}/>"Stop"
+      } else {
+        <Icon name={icons.play}/>if session.is_won { "Sing it" } else { "Sing it so far" }
+      }
+    </button>
+    <button
+      class="ghost icon"
+      aria-label="Sound as I choose"
+      data-tip="Sound as I choose"
+      aria-pressed={session.is_echoing}
+      on.click={session.toggle_echo()}
+    >
+      <Icon name={if session.is_echoing { icons.volume_2 } else { icons.volume_off }}/>
+    </button>
+  </div>
 }
 
 view TurnButton(label: Str, by: Int, children: view()) {

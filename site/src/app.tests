@@ -1,7 +1,9 @@
 import test_tabs { css, open_tab }
+import ./choir { Choir }
 import ./playing { morning_hollow, staves, write_in }
+import ./silent_choir { SilentChoir }
 
-with test_tabs
+with test_tabs, Choir = SilentChoir {}
 
 test "the first lesson shows its given pitches, its marks and the rules" {
   tab = open_tab("/")

@@ -1,7 +1,9 @@
 import test_tabs { BrowserTab, css, open_tab }
+import ./choir { Choir }
 import ./playing { morning_hollow, staves, write_in }
+import ./silent_choir { SilentChoir }
 
-with test_tabs
+with test_tabs, Choir = SilentChoir {}
 
 fn advice(tab: BrowserTab) -> List<Text> { tab.texts(css(".advice > *")) }
 

@@ -31,7 +31,9 @@
 }
 .staff .margin { margin-block: calc(var(--between) / -2) }
 
-.beats { margin-bottom: 17px; color: var(--soft); text-align: center }
+.beats { margin-bottom: 12px; color: var(--soft) }
+.beats button { gap: 2px; margin: 2px; padding-inline: 0; color: inherit }
+.beats .sounding { background: var(--ink); color: var(--paper) }
 
 .staff { height: calc(var(--rung) * 8 + 1px) }
 .staff + .staff { margin-top: var(--between) }
@@ -79,7 +81,7 @@
   transition: opacity 0.2s, scale 0.2s;
 }
 .reading[aria-pressed="true"] { --head-fill: currentColor; --head-number: var(--paper) }
-.reading:hover { scale: 1.1 }
+.reading:hover, .sounding .reading[aria-pressed="true"] { scale: 1.15 }
 .given .reading { --head-fill: var(--ink); --head-edge: var(--ink) }
 
 /* The reading that wasn't chosen steps back, but can still be reached. */

@@ -1,22 +1,45 @@
 // The puzzle itself: four staves, with each note's readings and the marks between them.
+import icons { Icon }
 import ./clues { Clue }
 import ./game { is_given }
 import ./heads { Head }
+import ./playback
 import ./scale { Degree }
 import ./session
 import ./voices { Note, Voice, beat_of, note_at, voice_of }
 import ./words { distance_label, note_title }
 
 pub view Score() {
+  task follow_the_singing {
+    run while playback.is_singing_tune
+    restart on playback.sounding
+
+    if playback.sounding is some(beat) { Window.scroll_into_view("beat-{beat}") }
+  }
+
   <div class="scroller">
     <div class="score" class.won={session.is_won} style.--beats={session.beats}>
       <div class="line beats">
         <span class="margin">"Beat"</span>
-        for beat in 0..session.beats { <span>"{beat + 1}"</span> }
+        for beat in 0..session.beats { <BeatButton beat={beat}/> }
       </div>
       for voice in Voice.all { <Staff voice={voice}/> }
     </div>
   </div>
+}
+
+view BeatButton(beat: Size) {
+  <button
+    class="ghost small"
+    id="beat-{beat}"
+    class.sounding={playback.sounding == beat}
+    aria-label="Hear beat {beat + 1}"
+    disabled={Voice.all.all(voice => session.game.chosen[note_at(beat, voice)] is none)}
+    on.click={session.hear_chord(beat)}
+  >
+    <Icon name={icons.volume_1}/>
+    "{beat + 1}"
+  </button>
 }
 
 view Staff(voice: Voice) {
@@ -55,6 +78,7 @@ view Cell(note: Note) {
     class="cell"
     id="note-{note}"
     class.selected={session.selected == note}
+    class.sounding={playback.sounding == beat_of(note)}
     class.settled={@choice is not none}
     class.given={@is_fixed}
     class.broken={session.broken.any(clue => clue.touches(note))}

@@ -1,10 +1,11 @@
 // The tune that's open, and what the player has done with it.
-import ./game { Game, is_given }
+import ./game { Game }
 import ./hints { Hint, find_hint }
+import ./playback
 import ./scale { Degree }
 import ./setter { set_leaf }
 import ./tune { TuneId }
-import ./voices { Note }
+import ./voices { Note, beat_of }
 
 pub var leaf = set_leaf(TuneId { level: :lesson, number: 1 })
 pub var game = Game(@leaf.puzzle)
@@ -14,12 +15,16 @@ pub var selected: Note? = none
 pub var hint: Hint? = none
 pub var is_hint_explained = false
 
+// Whether the choir answers each pitch that's pressed with its chord.
+pub var is_echoing = true
+
 pub live broken = @game.broken_clues()
 pub live hinted_clues = @hint.map(hint => hint.clues()) else []
 pub live is_won = @game.is_won()
 pub live beats = @leaf.tune.lines.sum()
 
 pub fn open(id: TuneId) {
+  playback.stop()
   @leaf = set_leaf(id)
   @game = Game(@leaf.puzzle)
   @selected = none
@@ -37,13 +42,31 @@ pub fn press(note: Note, degree: Degree) {
   write(note, if is_second_press { none } else { degree })
 }
 
-// A song that's been recovered can't be spoiled by a stray press.
 pub fn write(note: Note, choice: Degree?) {
   select(note)
-  if @is_won or @game.chosen[note] == choice or is_given(@game.puzzle.sheet, note) { return }
-  @game.choose(note, choice)
-  @hint = none
+  var changed = copy @game
+  changed.choose(note, choice)
+
+  // A song that's been recovered can't be spoiled by a stray press.
+  if not @is_won and changed.chosen != @game.chosen {
+    @game = changed
+    @hint = none
+  }
+
+  if @is_echoing and @game.chosen[note] is not none { hear_chord(beat_of(note)) }
 }
+
+pub fn hear_chord(beat: Size) { playback.sing_chord(@leaf.tune, @game.chosen, beat) }
+
+pub fn toggle_singing() {
+  if playback.is_singing_tune {
+    playback.stop()
+  } else {
+    playback.sing_tune(@leaf.tune, @game.chosen)
+  }
+}
+
+pub fn toggle_echo() { @is_echoing = not @is_echoing }
 
 // Finds a hint, then explains it, and then acts on it. A mistake has no more to explain.
 pub fn advance_hint() {

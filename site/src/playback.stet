@@ -1,0 +1,47 @@
+// Has the choir sing, and follows along so that the page can show which beat is sounding.
+import ./choir { Choir }
+import ./performance { Slot, one_chord, tones, whole_tune }
+import ./scale { Degree }
+import ./tune { Tune }
+
+// How long the choir takes to draw breath before its first beat.
+const lead_in = 100ms
+
+pub var sounding: Size? = none
+var is_whole_tune = false
+
+pub live is_singing_tune = perform.running and @is_whole_tune
+
+pub fn sing_chord(tune: Tune, chosen: [Degree?], beat: Size) {
+  start(tune, chosen, one_chord(beat))
+}
+
+pub fn sing_tune(tune: Tune, chosen: [Degree?]) {
+  start(tune, chosen, whole_tune(tune.time, tune.lines))
+}
+
+pub fn stop() {
+  perform.stop()
+  Choir.hush()
+  @sounding = none
+}
+
+fn start(tune: Tune, chosen: [Degree?], slots: [Slot]) {
+  Choir.sing(tones(tune.key, chosen, slots))
+  @is_whole_tune = slots.size > 1
+  perform(slots)
+}
+
+// Each wait is to a deadline, so that late timers don't add up and fall behind the sound.
+action perform(slots: List<Slot>) {
+  restart if running
+
+  var deadline = Clock.monotonic() + lead_in
+  for slot in slots {
+    @sounding = slot.beat
+    deadline = deadline + slot.length + slot.breath
+    await sleep(deadline - Clock.monotonic())
+  }
+
+  @sounding = none
+}
