@@ -2,13 +2,15 @@ import icons { Icon }
 import widgets/tooltips
 import ./choir { Choir }
 import ./coach { Coach }
+import ./finale
+import ./finale_dialog { FinaleDialog }
 import ./heads { Head }
 import ./meeting_house { MeetingHouse }
 import ./playback
 import ./rules_card { MarksKey, RulesCard }
 import ./score { Score }
 import ./session
-import ./tune { Level, Number, TuneId }
+import ./tune { Level, TuneId }
 
 with Choir = MeetingHouse {}
 
@@ -23,6 +25,7 @@ view Page() {
       </section>
       <aside><Coach/><RulesCard/></aside>
     </main>
+    if finale.is_open { <FinaleDialog/> }
     <tooltips.Tooltips/>
   </div>
 }
@@ -72,9 +75,9 @@ view Toolbar() {
   <div class="toolbar">
     <button class="small" on.click={session.toggle_singing()}>
       if playback.is_singing_tune {
-        <Icon name={icons.square}/>"Stop"
+        <Icon name={icons.circle_stop}/>"Stop"
       } else {
-        <Icon name={icons.play}/>if session.is_won { "Sing it" } else { "Sing it so far" }
+        <Icon name={icons.circle_play}/>if session.is_won { "Sing it" } else { "Sing it so far" }
       }
     </button>
     <button
@@ -90,13 +93,11 @@ view Toolbar() {
 }
 
 view TurnButton(label: Str, by: Int, children: view()) {
-  live number = Number.of(session.leaf.id.number + by)
-
   <button
     class="ghost icon"
     aria-label={label}
-    disabled={@number is none}
-    on.click={if @number is some(number) { session.open(TuneId { ..session.leaf.id, number }) }}
+    disabled={session.leaf.id.turned(by) is none}
+    on.click={session.turn_page(by)}
   >
     children()
   </button>

@@ -1,5 +1,6 @@
 // The card beside the score, which says whatever is most useful now, and gives hints.
 import icons { Icon }
+import ./finale
 import ./hints { Hint }
 import ./session
 import ./voices { Note }
@@ -9,7 +10,11 @@ pub view Coach() {
   <section class="coach" aria-label="Singing master">
     <div class="advice" role="status"><Advice/></div>
     <div class="tools">
-      if not session.is_won {
+      if session.is_won {
+        <button class="primary" on.click={finale.enter()}>
+          <Icon name={icons.users}/>"Hear it in the square"
+        </button>
+      } else {
         <HintButtons/>
         <span class="left">"{session.game.notes_left()} to go"</span>
       }

@@ -4,21 +4,26 @@ import random
 import ./choir { Choir }
 import ./performance { Tone }
 import ./singers { Section, consonant_time, start_section }
+import ./square { Spot }
 import ./voices { Voice }
 
 const echo_seconds = 1.5
+const meters_per_unit = 0.03
 
-data Room { context: AudioContext, noise: AudioBuffer, air: GainNode }
+// `sides` has a place in the room for each voice, in the order of `Voice.all`.
+data Room { context: AudioContext, noise: AudioBuffer, sides: List<PannerNode> }
 
 // A browser allows sound only after a press, so the room is built for the first note.
 var built_room: Room? = none
 var singing: List<Section> = []
+var listener = Spot {}
 
 pub data MeetingHouse {}
 
 pub MeetingHouse is Choir {
   fn sing(self, tones: [Tone]) { begin(tones) }
   fn hush(self) { fade_out() }
+  fn stand_at(self, spot: Spot) { place_sides(spot) }
 }
 
 fn begin(tones: [Tone]) {
@@ -29,12 +34,13 @@ fn begin(tones: [Tone]) {
 
   room = @built_room else return
   wake(room.context)
+  place_sides(@listener)
   zero = room.context.current_time + consonant_time + 0.02
   for voice in Voice.all {
     part = tones.filter(tone => tone.voice == voice)
     last = part.last() else continue
     section = start_section(room.context, room.noise, voice, part, zero)
-    section.output.connect(room.air)
+    section.output.connect(room.sides[Int(voice)])
     for source in section.sources { source.stop(zero + last.start + last.length + 0.5) }
     @singing.push(section)
   }
@@ -59,13 +65,40 @@ fn fade_out() {
   @singing.clear()
 }
 
+// Not every browser can move its listener smoothly, so the sides move round the listener instead.
+fn place_sides(spot: Spot) {
+  @listener = spot
+  room = @built_room else return
+  for voice in Voice.all {
+    (right, behind) = spot.way_to(voice)
+    side = room.sides[Int(voice)]
+    side.position_x.set_target_at_time(
+      F64(right) * meters_per_unit,
+      room.context.current_time,
+      0.03,
+    )
+    side.position_z.set_target_at_time(
+      F64(behind) * meters_per_unit,
+      room.context.current_time,
+      0.03,
+    )
+  }
+}
+
 fn build_room(context: AudioContext) -> Room {
-  air = GainNode(context, gain: 0.16)
+  air = GainNode(context, gain: 0.3)
   limiter = DynamicsCompressorNode(context, threshold: -10, knee: 8, ratio: 10)
   walls = ConvolverNode(context, buffer: noise_buffer(context, decay: 6.0))
   air.connect(limiter).connect(context.destination)
   air.connect(walls).connect(GainNode(context, gain: 0.45)).connect(limiter)
-  Room { context, noise: noise_buffer(context, decay: 0.0), air }
+  var sides = List<PannerNode>()
+  for _ in Voice.all {
+    side = PannerNode(context, panning_model: :hrtf, ref_distance: 1.2, position_z: -3)
+    side.connect(air)
+    sides.push(side)
+  }
+
+  Room { context, noise: noise_buffer(context, decay: 0.0), sides }
 }
 
 // Noise that dies away is how a room answers a clap, so it serves as the room's echo.

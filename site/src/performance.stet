@@ -8,7 +8,12 @@ import ./voices { Voice, note_at }
 pub data Tone { voice: Voice, degree: Degree, hertz: F64, start: F64, length: F64 }
 
 // One beat of a performance. `breath` is the silence that follows it.
-pub data Slot { beat: Size, length: Duration, breath: Duration = 0s }
+pub data Slot {
+  beat: Size,
+  length: Duration,
+  breath: Duration = 0s,
+  voices: List<Voice> = Voice.all,
+}
 
 const semitones_above_key: List<Int> = [0, 2, 4, 5, 7, 9, 11]
 
@@ -39,13 +44,27 @@ fn beat_length(time: Time, place: Int) -> Duration {
   }
 }
 
+// At a singing, the sides take their first pitches one by one. A short tune then goes round twice.
+pub fn full_singing(time: Time, lines: [Size]) -> List<Slot> {
+  entries: List<Voice> = [:tenor, :bass, :treble, :alto]
+  var slots = List<Slot>()
+  for count in 1..entries.size {
+    slots.push(Slot { beat: 0, length: 650ms, voices: entries[..count] })
+  }
+
+  slots.push(Slot { beat: 0, length: 1300ms, breath: 600ms })
+  verses = if lines.size <= 2 { 2 } else { 1 }
+  for _ in 0..verses { slots.append(whole_tune(time, lines)) }
+  slots
+}
+
 pub fn one_chord(beat: Size) -> List<Slot> { [Slot { beat, length: 1100ms }] }
 
 // A voice rests wherever its note is still open.
 pub fn tones(key: Key, chosen: [Degree?], slots: [Slot]) -> List<Tone> {
   var all = List<Tone>(), elapsed = 0s
   for slot in slots {
-    for voice in Voice.all {
+    for voice in slot.voices {
       degree = chosen[note_at(slot.beat, voice)] else continue
       all.push(Tone {
         voice,

@@ -1,15 +1,16 @@
 // Has the choir sing, and follows along so that the page can show which beat is sounding.
 import ./choir { Choir }
-import ./performance { Slot, one_chord, tones, whole_tune }
+import ./performance { Slot, full_singing, one_chord, tones, whole_tune }
 import ./scale { Degree }
 import ./tune { Tune }
 
 // How long the choir takes to draw breath before its first beat.
 const lead_in = 100ms
 
-pub var sounding: Size? = none
+pub var current: Slot? = none
 var is_whole_tune = false
 
+pub live sounding = @current?.beat
 pub live is_singing_tune = perform.running and @is_whole_tune
 
 pub fn sing_chord(tune: Tune, chosen: [Degree?], beat: Size) {
@@ -20,10 +21,14 @@ pub fn sing_tune(tune: Tune, chosen: [Degree?]) {
   start(tune, chosen, whole_tune(tune.time, tune.lines))
 }
 
+pub fn sing_in_full(tune: Tune, chosen: [Degree?]) {
+  start(tune, chosen, full_singing(tune.time, tune.lines))
+}
+
 pub fn stop() {
   perform.stop()
   Choir.hush()
-  @sounding = none
+  @current = none
 }
 
 fn start(tune: Tune, chosen: [Degree?], slots: [Slot]) {
@@ -38,10 +43,10 @@ action perform(slots: List<Slot>) {
 
   var deadline = Clock.monotonic() + lead_in
   for slot in slots {
-    @sounding = slot.beat
+    @current = slot
     deadline = deadline + slot.length + slot.breath
     await sleep(deadline - Clock.monotonic())
   }
 
-  @sounding = none
+  @current = none
 }

@@ -1,6 +1,7 @@
 // The puzzle itself: four staves, with each note's readings and the marks between them.
 import icons { Icon }
 import ./clues { Clue }
+import ./finale
 import ./game { is_given }
 import ./heads { Head }
 import ./playback
@@ -11,7 +12,7 @@ import ./words { distance_label, note_title }
 
 pub view Score() {
   task follow_the_singing {
-    run while playback.is_singing_tune
+    run while playback.is_singing_tune and not finale.is_open
     restart on playback.sounding
 
     if playback.sounding is some(beat) { Window.scroll_into_view("beat-{beat}") }
@@ -77,6 +78,7 @@ view Cell(note: Note) {
   <div
     class="cell"
     id="note-{note}"
+    role="presentation"
     class.selected={session.selected == note}
     class.sounding={playback.sounding == beat_of(note)}
     class.settled={@choice is not none}

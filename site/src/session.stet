@@ -1,4 +1,5 @@
 // The tune that's open, and what the player has done with it.
+import ./finale
 import ./game { Game }
 import ./hints { Hint, find_hint }
 import ./playback
@@ -24,11 +25,15 @@ pub live is_won = @game.is_won()
 pub live beats = @leaf.tune.lines.sum()
 
 pub fn open(id: TuneId) {
-  playback.stop()
+  finale.leave()
   @leaf = set_leaf(id)
   @game = Game(@leaf.puzzle)
   @selected = none
   @hint = none
+}
+
+pub fn turn_page(pages: Int) {
+  if @leaf.id.turned(pages) is some(id) { open(id) }
 }
 
 pub fn select(note: Note) {
@@ -51,6 +56,7 @@ pub fn write(note: Note, choice: Degree?) {
   if not @is_won and changed.chosen != @game.chosen {
     @game = changed
     @hint = none
+    if @is_won { finale.enter_soon() }
   }
 
   if @is_echoing and @game.chosen[note] is not none { hear_chord(beat_of(note)) }

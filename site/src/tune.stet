@@ -25,6 +25,11 @@ pub type Number = Int where 1 <= it <= last_number
 
 pub data TuneId { level: Level, number: Number }
 
+// The tune so many pages on, or none if that's past either end of the book.
+pub fn TuneId.turned(self, pages: Int) -> TuneId? {
+  TuneId { level: @level, number: try Number.of(@number + pages) }
+}
+
 // Each level and number has its own run of random numbers.
 pub fn TuneId.dice(self) -> Rng { random.stream(@number, Int(@level)) }
 
@@ -66,6 +71,15 @@ pub fn compose(id: TuneId, edit rng: Rng) -> Tune {
   Tune { name: id.name(), key, time, lines, song: arrange(melody, lines, edit rng) }
 }
 
-pub fn Tune.ends_line(self, beat: Size) -> Bool {
-  any line in 1..=@lines.size { beat == @lines[..line].sum() - 1 }
+// The first beat of the line that a beat is in, and the first beat after that line.
+pub fn Tune.line_around(self, beat: Size) -> (Int, Int) {
+  var start = 0
+  for beats in @lines {
+    if beat < start + beats { return (start, start + beats) }
+    start += beats
+  }
+
+  panic("the tune has no such beat")
 }
+
+pub fn Tune.ends_line(self, beat: Size) -> Bool { @line_around(beat).1 == beat + 1 }

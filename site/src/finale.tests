@@ -1,0 +1,82 @@
+import test_tabs { BrowserTab, css, open_tab, wait }
+import ./playing { morning_hollow, write_in }
+import ./silent_choir { SilentChoir }
+
+with test_tabs, Choir = SilentChoir {}
+
+fn open_square() -> BrowserTab {
+  tab = open_tab("/")
+  write_in(tab, morning_hollow)
+  wait(1300ms)
+  tab
+}
+
+fn syllables(tab: BrowserTab) -> List<Text> {
+  ["treble", "alto", "tenor", "bass"].map(
+    voice => tab.texts(css("[data-voice={voice}] .syllable")).first() else "-"
+  )
+}
+
+test "a win opens the square, where the sides take their pitches and sing the song twice" {
+  tab = open_square()
+  expect syllables(tab) == ["-", "-", "la", "-"]
+  wait(2s)
+  expect syllables(tab) == ["la", "sol", "la", "fa"]
+  wait(5900ms)
+  expect syllables(tab) == ["mi", "sol", "sol", "sol"]
+
+  tones = Choir.sing.calls[Choir.sing.calls.size - 1].args.tones
+  expect tones.filter(tone => tone.voice == :bass).map(tone => "{tone.degree}").join("")
+    == "111" + "12141551".repeat(2)
+  expect tab.texts(css(".sung-line [data-voice=alto] text")).join("") == morning_hollow[1]
+  wait(10s)
+  expect syllables(tab) == ["-", "-", "-", "-"] and tab.is_visible("Sing")
+}
+
+test "the arrow keys walk up to a side, and no farther" {
+  tab = open_square()
+  expect tab.is_visible("You're in the middle, where the leader stands.")
+  for _ in 0..9 { tab.press("right") }
+  expect tab.is_visible("You're standing by the basses.")
+  expect Choir.stand_at.calls.last()?.args.spot == Spot { x: 60, y: 0 }
+}
+
+test "a drag walks too, until it's let go or interrupted" {
+  tab = open_square()
+  tab.finger_down(css(".square"), 0.0, 0.0)
+  tab.finger_move(css(".square"), -45.0, 30.0)
+  expect Choir.stand_at.calls.last()?.args.spot == Spot { x: -45, y: 30 }
+  expect tab.is_visible("You're standing by the trebles.")
+  if each(true, false) { tab.finger_up() } else { tab.cancel_touch() }
+  tab.point_at(css(".square"), 0.0, -60.0)
+  expect tab.is_visible("You're standing by the trebles.")
+}
+
+test "leaving stops the singing, and the square can be entered again from its middle" {
+  tab = open_square()
+  tab.press("down")
+  tab.press("down")
+  if each(true, false) { tab.click("Close") } else { tab.press("escape") }
+  expect tab.count(css(".square, .sounding")) == 0
+  expect Choir.stand_at.calls.last()?.args.spot == Spot {}
+  tab.click("Hear it in the square")
+  expect tab.is_visible("Hush") and tab.is_visible("You're in the middle, where the leader stands.")
+  tab.click("Turn the page")
+  expect tab.is_visible("No. 2") and tab.count(css(".square, .sounding")) == 0
+}
+
+test "the square doesn't open over another tune" {
+  tab = open_tab("/")
+  write_in(tab, morning_hollow)
+  tab.click("Next tune")
+  wait(3s)
+  expect tab.count(css(".square")) == 0
+}
+
+test "someone who plays in silence isn't sung at" {
+  tab = open_tab("/")
+  tab.click("Sound as I choose")
+  write_in(tab, morning_hollow)
+  wait(2s)
+  expect tab.is_visible("Sing") and Choir.sing.calls.is_empty()
+}
