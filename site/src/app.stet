@@ -2,6 +2,7 @@ import icons { Icon }
 import widgets/tooltips
 import ./choir { Choir }
 import ./coach { Coach }
+import ./contents { Contents }
 import ./finale
 import ./finale_dialog { FinaleDialog }
 import ./heads { Head }
@@ -10,7 +11,7 @@ import ./playback
 import ./rules_card { MarksKey, RulesCard }
 import ./score { Score }
 import ./session
-import ./tune { Level, TuneId }
+import ./tune { Level }
 
 with Choir = MeetingHouse {}
 
@@ -31,6 +32,8 @@ view Page() {
 }
 
 view Masthead() {
+  var shows_contents = false
+
   <header class="masthead">
     <h1>"Four Shapes, Seven Notes"</h1>
     <div
@@ -44,12 +47,16 @@ view Masthead() {
       for level in Level.all {
         <button
           aria-pressed={session.leaf.id.level == level}
-          on.click={session.open(TuneId { level, number: 1 })}
+          on.click={
+            if session.leaf.id.level != level { session.open(session.book.value.bookmark(level)) }
+          }
         >
           {level.title}
         </button>
       }
     </div>
+    <button on.click={@shows_contents = true}><Icon name={icons.book_open}/>"Tunebook"</button>
+    if @shows_contents { <Contents on.close={@shows_contents = false}/> }
   </header>
 }
 

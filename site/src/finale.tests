@@ -1,12 +1,12 @@
-import test_tabs { BrowserTab, css, open_tab, wait }
-import ./playing { morning_hollow, write_in }
+import test_tabs { BrowserTab, css, wait }
+import ./playing { morning_hollow, open_nearly_done }
 import ./silent_choir { SilentChoir }
 
 with test_tabs, Choir = SilentChoir {}
 
 fn open_square() -> BrowserTab {
-  tab = open_tab("/")
-  write_in(tab, morning_hollow)
+  tab = open_nearly_done()
+  tab.click("Bass, beat 8: 1")
   wait(1300ms)
   tab
 }
@@ -66,17 +66,17 @@ test "leaving stops the singing, and the square can be entered again from its mi
 }
 
 test "the square doesn't open over another tune" {
-  tab = open_tab("/")
-  write_in(tab, morning_hollow)
+  tab = open_nearly_done()
+  tab.click("Bass, beat 8: 1")
   tab.click("Next tune")
   wait(3s)
   expect tab.count(css(".square")) == 0
 }
 
 test "someone who plays in silence isn't sung at" {
-  tab = open_tab("/")
+  tab = open_nearly_done()
   tab.click("Sound as I choose")
-  write_in(tab, morning_hollow)
+  tab.click("Bass, beat 8: 1")
   wait(2s)
   expect tab.is_visible("Sing") and Choir.sing.calls.is_empty()
 }

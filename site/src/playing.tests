@@ -1,5 +1,5 @@
 // Helpers for the page tests. Most use Lesson No. 1, which is the first tune that a visitor sees.
-import test_tabs { BrowserTab, css }
+import test_tabs { BrowserTab, css, open_tab }
 
 pub const voice_titles: List<Text> = ["Treble", "Alto", "Tenor", "Bass"]
 pub const morning_hollow: List<Text> = ["32343271", "56111753", "34565221", "12141551"]
@@ -22,4 +22,13 @@ pub fn write_in(tab: BrowserTab, parts: [Text]) {
       tab.click("{voice_titles[row]}, beat {beat + 1}: {Char(digit)}")
     }
   }
+}
+
+// Opens the first lesson with only the bass's last note left to choose.
+pub fn open_nearly_done() -> BrowserTab {
+  tab = open_tab("/")
+  id = `{"level":"lesson","number":1}`
+  entry = `{"id":` + id + `,"choices":"3531264231514164315127257525131.","is_won":false}`
+  tab.store(:local, "tunebook", `{"entries":[` + entry + "]}")
+  tab
 }

@@ -1,4 +1,6 @@
 // The tune that's open, and what the player has done with it.
+import router
+import storage
 import ./finale
 import ./game { Game }
 import ./hints { Hint, find_hint }
@@ -6,10 +8,13 @@ import ./playback
 import ./scale { Degree }
 import ./setter { set_leaf }
 import ./tune { TuneId }
+import ./tunebook { Entry, Tunebook }
 import ./voices { Note, beat_of }
 
-pub var leaf = set_leaf(TuneId { level: :lesson, number: 1 })
-pub var game = Game(@leaf.puzzle)
+pub live book = storage.slot("tunebook", Tunebook {}, on.outside_change: catch_up())
+
+pub var leaf = set_leaf(TuneId.from_slug(router.query("tune") else "") else @book.value.latest())
+pub var game = saved_game()
 pub var selected: Note? = none
 
 // A hint first says where to look, and gives its reasons only when the player asks for them.
@@ -17,7 +22,7 @@ pub var hint: Hint? = none
 pub var is_hint_explained = false
 
 // Whether the choir answers each pitch that's pressed with its chord.
-pub var is_echoing = true
+pub live is_echoing = @book.value.is_echoing
 
 pub live broken = @game.broken_clues()
 pub live hinted_clues = @hint.map(hint => hint.clues()) else []
@@ -27,8 +32,31 @@ pub live beats = @leaf.tune.lines.sum()
 pub fn open(id: TuneId) {
   finale.leave()
   @leaf = set_leaf(id)
-  @game = Game(@leaf.puzzle)
+  @game = saved_game()
   @selected = none
+  @hint = none
+}
+
+// The address always names the open tune, so that it can be sent to a friend.
+task keep_address {
+  restart on @leaf.id
+
+  router.replace("?tune={@leaf.id.slug()}")
+}
+
+fn saved_game() -> Game { Game.resume(@leaf.puzzle, @book.value.choices_for(@leaf.id)) }
+
+fn save() {
+  entry = Entry { id: @leaf.id, choices: @game.to_text(), is_won: @is_won }
+  @book.change(it => it.record(entry))
+}
+
+// Takes up what another tab has done to the open tune.
+fn catch_up() {
+  newer = saved_game()
+  if newer.chosen == @game.chosen { return }
+  finale.leave()
+  @game = newer
   @hint = none
 }
 
@@ -56,6 +84,7 @@ pub fn write(note: Note, choice: Degree?) {
   if not @is_won and changed.chosen != @game.chosen {
     @game = changed
     @hint = none
+    save()
     if @is_won { finale.enter_soon() }
   }
 
@@ -72,7 +101,7 @@ pub fn toggle_singing() {
   }
 }
 
-pub fn toggle_echo() { @is_echoing = not @is_echoing }
+pub fn toggle_echo() { @book.change(it => it.is_echoing = not it.is_echoing) }
 
 // Finds a hint, then explains it, and then acts on it. A mistake has no more to explain.
 pub fn advance_hint() {

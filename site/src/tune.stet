@@ -1,4 +1,5 @@
 // A newly composed hymn tune. The same level and number always give the same one.
+import json { Json }
 import random { Rng }
 import ./arranger { arrange }
 import ./melody { compose_melody }
@@ -24,6 +25,17 @@ pub const last_number = 9999
 pub type Number = Int where 1 <= it <= last_number
 
 pub data TuneId { level: Level, number: Number }
+
+pub Level is Json
+pub TuneId is Json
+
+// A tune as it's named in a link, such as "hymn-12".
+pub fn TuneId.slug(self) -> Text { "{@level.name}-{@number}" }
+
+pub fn TuneId.from_slug(slug: Str) -> TuneId? {
+  (name, some(digits)) = slug.cut('-') else return none
+  TuneId { level: try Level.from_name(name), number: try Number.of(try digits.to_int()) }
+}
 
 // The tune so many pages on, or none if that's past either end of the book.
 pub fn TuneId.turned(self, pages: Int) -> TuneId? {

@@ -1,0 +1,42 @@
+// The list of tunes that the player has begun or recovered.
+import widgets/dialog
+import ./session
+import ./tunebook { Entry }
+
+pub view Contents(on.close) {
+  live entries = session.book.value.entries.reversed()
+
+  <dialog.Dialog aria-label="Your tunebook" on.close={on.close()}>
+    <h2>"Your tunebook"</h2>
+    if @entries.is_empty() {
+      <p>"Each tune that you begin is kept here, in this browser."</p>
+    } else {
+      <p>"You've recovered {@entries.count(entry => entry.is_won).with_noun("tune", "tunes")}."</p>
+    }
+    <ul class="list">
+      for entry in @entries {
+        <li>
+          <div>
+            <button
+              class="link"
+              on.click={
+                session.open(entry.id)
+                on.close()
+              }
+            >
+              {entry.id.name()}
+            </button>
+            <small>"{entry.id.level.title} No. {entry.id.number}"</small>
+          </div>
+          <span class="badge" class.success={entry.is_won}>{progress(entry)}</span>
+        </li>
+      }
+    </ul>
+    <footer><button on.click={on.close()}>"Close"</button></footer>
+  </dialog.Dialog>
+}
+
+fn progress(entry: Entry) -> Text {
+  left = entry.choices.bytes.count(digit => digit == '.')
+  if entry.is_won { "Recovered" } else if left == 0 { "Has a mistake" } else { "{left} to go" }
+}

@@ -1,0 +1,33 @@
+// The record of every tune that the player has begun, as it's saved in the browser.
+import json { Json }
+import ./tune { Level, TuneId }
+
+// `choices` is a game's `to_text`.
+pub data Entry { key id: TuneId, choices: Text, is_won: Bool }
+
+// The entries are in the order that they were last written in.
+pub data Tunebook { entries: List<Entry> = [], is_echoing: Bool = true }
+
+pub Entry is Json
+pub Tunebook is Json
+
+pub fn Tunebook.choices_for(self, id: TuneId) -> Text {
+  @entries.last_where(entry => entry.id == id)?.choices else ""
+}
+
+pub fn Tunebook.record(edit self, entry: Entry) {
+  claim @choices_for(entry.id) == entry.choices
+
+  // Work on one tune never costs the player their work on another.
+  claim @entries == (old @entries).filter(other => other.id != entry.id) + [entry]
+
+  @entries.retain(other => other.id != entry.id)
+  @entries.push(entry)
+}
+
+// Where the player left off at this level.
+pub fn Tunebook.bookmark(self, level: Level) -> TuneId {
+  @entries.last_where(entry => entry.id.level == level)?.id else TuneId { level, number: 1 }
+}
+
+pub fn Tunebook.latest(self) -> TuneId { @entries.last()?.id else @bookmark(:lesson) }

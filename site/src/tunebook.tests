@@ -1,0 +1,78 @@
+import test_tabs { css, open_tab, wait }
+import ./choir { Choir }
+import ./playing { open_nearly_done, staves }
+import ./silent_choir { SilentChoir }
+
+with test_tabs, Choir = SilentChoir {}
+
+test "each tune keeps its own work, through a change of level and a reload" {
+  tab = open_tab("/")
+  tab.click("Next tune")
+  tab.click("Bass, beat 8: 4")
+  tab.click("Hymn")
+  tab.click("Bass, beat 14: 1")
+  tab.visit("/")
+  expect tab.is_visible("Poplar Springs") and staves(tab)[3].ends_with(".1")
+  tab.click("Lesson")
+  expect tab.is_visible("No. 2") and staves(tab)[3].ends_with("4")
+  tab.click("Previous tune")
+  expect staves(tab)[3] == "........"
+}
+
+test "the address names the tune, and gives a friend the same one" {
+  tab = open_tab("/")
+  tab.click("Hymn")
+  tab.click("Next tune")
+  expect tab.address() == "/?tune=hymn-2"
+  expect staves(open_tab(tab.address(), browser: "friend")) == staves(tab)
+  expect open_tab("/?tune=hymn-9999").is_disabled("Next tune")
+}
+
+test "an address that names no tune opens the first lesson" {
+  tab = open_tab("/?tune=" + each("hymn-0", "hymn-10000", "psalm-3", "hymn", ""))
+  expect tab.is_visible("Morning Hollow") and tab.address() == "/?tune=lesson-1"
+}
+
+test "the tunebook lists what's begun and what's recovered" {
+  tab = open_nearly_done()
+  tab.click("Bass, beat 8: 4")
+  tab.click("Tunebook")
+  expect tab.texts(css(".badge")) == ["Has a mistake"]
+  tab.click("Close")
+  tab.click("Bass, beat 8: 1")
+  tab.click("Hymn")
+  tab.click("Bass, beat 14: 1")
+  tab.click("Tunebook")
+  expect tab.is_visible("You've recovered 1 tune.")
+  expect tab.texts(css(".list small")) == ["Hymn No. 1", "Lesson No. 1"]
+  expect tab.texts(css(".badge")) == ["50 to go", "Recovered"]
+  tab.click("Morning Hollow")
+  wait(3s)
+  expect tab.is_visible("Hear it in the square") and tab.count(css("dialog")) == 0
+}
+
+test "an empty tunebook says what it's for" {
+  tab = open_tab("/")
+  tab.click("Tunebook")
+  expect tab.is_visible("Each tune that you begin is kept here, in this browser.")
+}
+
+test "two tabs on one tune build on each other's work" {
+  (first, second) = (open_tab("/"), open_tab("/"))
+  first.click("Bass, beat 1: 1")
+  second.click("Bass, beat 2: 2")
+  first.click("Bass, beat 3: 1")
+  expect staves(first)[3] == "121....." and staves(second) == staves(first)
+}
+
+test "play goes on when the saved text is damaged, or nothing can be saved" {
+  tab = open_tab("/")
+  tab.store(:local, "tunebook", "not a tunebook")
+  tab.reload()
+  tab.set_storage_full(true)
+  tab.click("Bass, beat 1: 1")
+  tab.click("Bass, beat 2: 2")
+  expect staves(tab)[3] == "12......"
+  tab.click("Sound as I choose")
+  expect tab.attribute("Sound as I choose", "aria-pressed") == "false"
+}
