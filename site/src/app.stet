@@ -6,17 +6,18 @@ import ./contents { Contents }
 import ./finale
 import ./finale_dialog { FinaleDialog }
 import ./heads { Head }
+import ./keys
 import ./meeting_house { MeetingHouse }
-import ./playback
 import ./rules_card { MarksKey, RulesCard }
 import ./score { Score }
 import ./session
 import ./tune { Level }
+import ./tune_heading { TuneHeading }
 
 with Choir = MeetingHouse {}
 
 view Page() {
-  <div class="book">
+  <div class="book" on.keydown={keys.handle(event)}>
     <Masthead/>
     <main>
       <section class="leaf" aria-label="The tune">
@@ -58,54 +59,4 @@ view Masthead() {
     <button on.click={@shows_contents = true}><Icon name={icons.book_open}/>"Tunebook"</button>
     if @shows_contents { <Contents on.close={@shows_contents = false}/> }
   </header>
-}
-
-view TuneHeading() {
-  live id = session.leaf.id
-  live tune = session.leaf.tune
-
-  <header class="tune-heading">
-    <hgroup>
-      <h2>{@tune.name}</h2>
-      <p>"{@id.level.meter} {@tune.key.title} major, {@tune.time.name} time"</p>
-    </hgroup>
-    <Toolbar/>
-    <nav aria-label="Tunes">
-      <TurnButton label="Previous tune" by={-1}><Icon name={icons.chevron_left}/></TurnButton>
-      <span>"No. {@id.number}"</span>
-      <TurnButton label="Next tune" by={1}><Icon name={icons.chevron_right}/></TurnButton>
-    </nav>
-  </header>
-}
-
-view Toolbar() {
-  <div class="toolbar">
-    <button class="small" on.click={session.toggle_singing()}>
-      if playback.is_singing_tune {
-        <Icon name={icons.circle_stop}/>"Stop"
-      } else {
-        <Icon name={icons.circle_play}/>if session.is_won { "Sing it" } else { "Sing it so far" }
-      }
-    </button>
-    <button
-      class="ghost icon"
-      aria-label="Sound as I choose"
-      data-tip="Sound as I choose"
-      aria-pressed={session.is_echoing}
-      on.click={session.toggle_echo()}
-    >
-      <Icon name={if session.is_echoing { icons.volume_2 } else { icons.volume_off }}/>
-    </button>
-  </div>
-}
-
-view TurnButton(label: Str, by: Int, children: view()) {
-  <button
-    class="ghost icon"
-    aria-label={label}
-    disabled={session.leaf.id.turned(by) is none}
-    on.click={session.turn_page(by)}
-  >
-    children()
-  </button>
 }

@@ -1,5 +1,6 @@
 .scroller {
   overflow-x: auto;
+  outline: none;
   scroll-padding-inline: 8rem 5rem;
   scrollbar-color: var(--faint) transparent;
 }

@@ -4,6 +4,7 @@ import ./clues { Clue }
 import ./finale
 import ./game { is_given }
 import ./heads { Head }
+import ./keys
 import ./playback
 import ./scale { Degree }
 import ./session
@@ -18,7 +19,13 @@ pub view Score() {
     if playback.sounding is some(beat) { Window.scroll_into_view("beat-{beat}") }
   }
 
-  <div class="scroller">
+  <div
+    class="scroller"
+    role="application"
+    aria-label="The score. The arrow keys move between notes."
+    tabindex="-1"
+    on.keydown={keys.move(event)}
+  >
     <div class="score" class.won={session.is_won} style.--beats={session.beats}>
       <div class="line beats">
         <span class="margin">"Beat"</span>
@@ -33,6 +40,7 @@ view BeatButton(beat: Size) {
   <button
     class="ghost small"
     id="beat-{beat}"
+    tabindex={if beat_of(session.selected else 0) == beat { 0 } else { -1 }}
     class.sounding={playback.sounding == beat}
     aria-label="Hear beat {beat + 1}"
     disabled={Voice.all.all(voice => session.game.chosen[note_at(beat, voice)] is none)}
@@ -92,6 +100,8 @@ view Cell(note: Note) {
     for degree in @sheet.shapes[note].readings() if @choice == degree or not @is_fixed {
       <button
         class="plain reading"
+        id="reading-{note}-{degree}"
+        tabindex={if (session.selected else 0) == note { 0 } else { -1 }}
         aria-label="{note_title(note)}: {degree}{if @is_fixed { ", given" } else { "" }}"
         aria-pressed={@choice == degree}
         style.top="{depth(voice_of(note), degree)}%"

@@ -1,6 +1,7 @@
 // The tune that's open, and what the player has done with it.
 import router
 import storage
+import extra/undo
 import ./finale
 import ./game { Game }
 import ./hints { Hint, find_hint }
@@ -16,6 +17,7 @@ pub live book = storage.slot("tunebook", Tunebook {}, on.outside_change: catch_u
 pub var leaf = set_leaf(TuneId.from_slug(router.query("tune") else "") else @book.value.latest())
 pub var game = saved_game()
 pub var selected: Note? = none
+var history = undo.History<Text>.new()
 
 // A hint first says where to look, and gives its reasons only when the player asks for them.
 pub var hint: Hint? = none
@@ -27,14 +29,15 @@ pub live is_echoing = @book.value.is_echoing
 pub live broken = @game.broken_clues()
 pub live hinted_clues = @hint.map(hint => hint.clues()) else []
 pub live is_won = @game.is_won()
+pub live can_undo = @history.can_undo() and not @is_won
+pub live can_redo = @history.can_redo()
+pub live is_begun = @game.chosen != Game(@leaf.puzzle).chosen
 pub live beats = @leaf.tune.lines.sum()
 
 pub fn open(id: TuneId) {
-  finale.leave()
   @leaf = set_leaf(id)
-  @game = saved_game()
   @selected = none
-  @hint = none
+  load()
 }
 
 // The address always names the open tune, so that it can be sent to a friend.
@@ -46,18 +49,25 @@ task keep_address {
 
 fn saved_game() -> Game { Game.resume(@leaf.puzzle, @book.value.choices_for(@leaf.id)) }
 
-fn save() {
-  entry = Entry { id: @leaf.id, choices: @game.to_text(), is_won: @is_won }
-  @book.change(it => it.record(entry))
+fn load() {
+  finale.leave()
+  @game = saved_game()
+  @history.clear()
+  @hint = none
 }
 
 // Takes up what another tab has done to the open tune.
 fn catch_up() {
-  newer = saved_game()
-  if newer.chosen == @game.chosen { return }
-  finale.leave()
-  @game = newer
+  if saved_game().chosen != @game.chosen { load() }
+}
+
+// Every change that the player makes comes through here, so that it's saved and no hint outlives
+// it.
+fn adopt(changed: Game) {
+  @game = changed
   @hint = none
+  entry = Entry { id: @leaf.id, choices: @game.to_text(), is_won: @is_won }
+  @book.change(it => it.record(entry))
 }
 
 pub fn turn_page(pages: Int) {
@@ -82,13 +92,30 @@ pub fn write(note: Note, choice: Degree?) {
 
   // A song that's been recovered can't be spoiled by a stray press.
   if not @is_won and changed.chosen != @game.chosen {
-    @game = changed
-    @hint = none
-    save()
+    @history.record(@game.to_text())
+    adopt(changed)
     if @is_won { finale.enter_soon() }
   }
 
   if @is_echoing and @game.chosen[note] is not none { hear_chord(beat_of(note)) }
+}
+
+// This can be undone like any other change, so it doesn't ask first.
+pub fn start_over() {
+  if not @is_begun { return }
+  finale.leave()
+  @history.record(@game.to_text())
+  adopt(Game(@leaf.puzzle))
+}
+
+pub fn step_back() {
+  var choices = @game.to_text()
+  if @can_undo and @history.undo(edit choices) { adopt(Game.resume(@leaf.puzzle, choices)) }
+}
+
+pub fn step_forward() {
+  var choices = @game.to_text()
+  if @history.redo(edit choices) { adopt(Game.resume(@leaf.puzzle, choices)) }
 }
 
 pub fn hear_chord(beat: Size) { playback.sing_chord(@leaf.tune, @game.chosen, beat) }

@@ -1,0 +1,67 @@
+// Playing from the keyboard.
+import widgets/shortcuts { Command }
+import ./scale { Degree }
+import ./session
+import ./voices { Note, beat_of, voice_of, voices_in_choir }
+
+pub type Shortcut = erase | hear_chord | sing | hint | undo | redo
+
+pub const commands: List<Command<Shortcut>> = [
+  Command { id: :erase, label: "Rub out the selected note", keys: "backspace" },
+  Command { id: :hear_chord, label: "Hear its chord", keys: "c" },
+  Command { id: :sing, label: "Sing the tune so far, or stop", keys: "s" },
+  Command { id: :hint, label: "Get a hint, or more of one", keys: "h" },
+  Command { id: :undo, label: "Undo", keys: "mod+z" },
+  Command { id: :redo, label: "Redo", keys: "mod+shift+z" },
+]
+
+var listener = shortcuts.Listener()
+
+// These keys work wherever the focus is.
+pub fn handle(event: KeyEvent) {
+  if @listener.press(event, commands) is some(shortcut) { return run(shortcut) }
+  if has_modifier(event) or event.repeat { return }
+  if event.key == "Delete" { return run(:erase) }
+  degree = Degree.of(event.key.to_int() else return) else return
+  session.write(session.selected else return, degree)
+}
+
+fn run(shortcut: Shortcut) {
+  match shortcut {
+    :erase => session.write(session.selected else return, none)
+    :hear_chord => session.hear_chord(beat_of(session.selected else return))
+    :sing => session.toggle_singing()
+    :hint => {
+      session.advance_hint()
+      go_to(session.selected else 0)
+    }
+    :undo => session.step_back()
+    :redo => session.step_forward()
+  }
+}
+
+// The arrows work only within the score, so that elsewhere they still scroll the page.
+pub fn move(event: KeyEvent) {
+  // Someone who has tabbed into the score is at its first note.
+  note = session.selected else 0
+  if session.selected is none and event.key != "Tab" { session.select(note) }
+  if has_modifier(event) { return }
+  target = match event.key {
+    "ArrowLeft" => note - voices_in_choir
+    "ArrowRight" => note + voices_in_choir
+    "ArrowUp" => if voice_of(note) == :treble { note } else { note - 1 }
+    "ArrowDown" => if voice_of(note) == :bass { note } else { note + 1 }
+    else => return
+  }
+
+  event.prevent_default()
+  go_to(if 0 <= target < session.game.chosen.size { target } else { note })
+}
+
+fn go_to(note: Note) {
+  session.select(note)
+  degree = session.game.chosen[note] else session.game.puzzle.sheet.shapes[note].low()
+  Window.focus("reading-{note}-{degree}")
+}
+
+fn has_modifier(event: KeyEvent) -> Bool { event.ctrl or event.meta or event.alt }

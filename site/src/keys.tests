@@ -1,0 +1,46 @@
+import test_tabs { css, open_tab }
+import ./choir { Choir }
+import ./playing { staves }
+import ./silent_choir { SilentChoir }
+
+with test_tabs, Choir = SilentChoir {}
+
+test "the arrows move between notes, and stop at the edges" {
+  tab = open_tab("/")
+  tab.focus("Treble, beat 1: 3")
+  for key in ["up", "left", "right", "down"] { tab.press(key) }
+  expect tab.is_focused("Alto, beat 2: 6, given")
+  for _ in 0..9 {
+    tab.press("down")
+    tab.press("right")
+  }
+
+  expect tab.is_focused("Bass, beat 8: 1") and tab.attribute(css(".selected"), "id") == "note-31"
+}
+
+test "a digit writes a pitch only if it matches the shape" {
+  tab = open_tab("/")
+  tab.press("3")
+  expect staves(tab)[0] == "......7."
+  tab.press_in("Treble, beat 1: 6", "3")
+  expect staves(tab)[0] == "3.....7."
+  tab.click("Bass, beat 1: 4")
+  for key in ["2", "7", "0", "9", "alt+1"] { tab.press(key) }
+  expect staves(tab)[3] == "4......."
+  tab.press("1")
+  expect staves(tab)[3] == "1......."
+  tab.press(each("backspace", "delete"))
+  expect staves(tab)[3] == "........"
+  tab.press("ctrl+z")
+  expect staves(tab)[3] == "1......."
+}
+
+test "letters give hints and sing" {
+  tab = open_tab("/")
+  for _ in 0..3 { tab.press("h") }
+  expect staves(tab)[1] == "56..17.." and tab.is_focused("Alto, beat 1: 5")
+  tab.press("s")
+  expect tab.is_visible("Stop")
+  tab.press("c")
+  expect tab.is_visible("Sing it so far") and tab.texts(css(".beats .sounding")) == ["1"]
+}

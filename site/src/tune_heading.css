@@ -1,0 +1,7 @@
+.tune-heading { display: flex; flex-wrap: wrap; align-items: center; gap: 0.25rem 1rem; margin-bottom: 0.5rem }
+.tune-heading hgroup { display: flex; flex-wrap: wrap; align-items: baseline; gap: 0 0.75rem; margin-right: auto }
+.tune-heading h2 { margin: 0; font-size: 1.5rem; letter-spacing: 0.06em; text-transform: uppercase }
+.tune-heading p { margin: 0; color: var(--soft); font: italic 1rem var(--font-heading) }
+.toolbar { display: flex; align-items: center; gap: 0.15rem }
+.tune-heading nav { display: flex; align-items: center; font-family: var(--font-heading); white-space: nowrap }
+.sing { min-width: 7.5rem }

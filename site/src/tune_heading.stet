@@ -1,0 +1,65 @@
+// The tune's name, and the buttons that act on the whole of it.
+import icons { Icon }
+import ./playback
+import ./session
+
+pub view TuneHeading() {
+  live id = session.leaf.id
+  live tune = session.leaf.tune
+
+  <header class="tune-heading">
+    <hgroup>
+      <h2>{@tune.name}</h2>
+      <p>"{@id.level.meter} {@tune.key.title} major, {@tune.time.name} time"</p>
+    </hgroup>
+    <Toolbar/>
+    <nav aria-label="Tunes">
+      <Tool
+        label="Previous tune"
+        disabled={@id.turned(-1) is none}
+        on.click={session.turn_page(-1)}
+      >
+        <Icon name={icons.chevron_left}/>
+      </Tool>
+      <span>"No. {@id.number}"</span>
+      <Tool label="Next tune" disabled={@id.turned(1) is none} on.click={session.turn_page(1)}>
+        <Icon name={icons.chevron_right}/>
+      </Tool>
+    </nav>
+  </header>
+}
+
+view Toolbar() {
+  <div class="toolbar">
+    <button class="small sing" on.click={session.toggle_singing()}>
+      <Icon name={if playback.is_singing_tune { icons.circle_stop } else { icons.circle_play }}/>
+      if playback.is_singing_tune {
+        "Stop"
+      } else if session.is_won {
+        "Sing it"
+      } else {
+        "Sing it so far"
+      }
+    </button>
+    <Tool
+      label="Sound as I choose"
+      aria-pressed={session.is_echoing}
+      on.click={session.toggle_echo()}
+    >
+      <Icon name={if session.is_echoing { icons.volume_2 } else { icons.volume_off }}/>
+    </Tool>
+    <Tool label="Undo" disabled={not session.can_undo} on.click={session.step_back()}>
+      <Icon name={icons.undo_2}/>
+    </Tool>
+    <Tool label="Redo" disabled={not session.can_redo} on.click={session.step_forward()}>
+      <Icon name={icons.redo_2}/>
+    </Tool>
+    <Tool label="Start over" disabled={not session.is_begun} on.click={session.start_over()}>
+      <Icon name={icons.eraser}/>
+    </Tool>
+  </div>
+}
+
+view Tool(label: Str, children: view(), ...button) {
+  <button class="ghost icon small" aria-label={label} data-tip={label} ...>children()</button>
+}
