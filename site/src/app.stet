@@ -6,6 +6,7 @@ import ./contents { Contents }
 import ./finale
 import ./finale_dialog { FinaleDialog }
 import ./heads { Head }
+import ./help { Help }
 import ./keys
 import ./meeting_house { MeetingHouse }
 import ./rules_card { MarksKey, RulesCard }
@@ -13,6 +14,7 @@ import ./score { Score }
 import ./session
 import ./tune { Level }
 import ./tune_heading { TuneHeading }
+import ./wheel { Wheel }
 
 with Choir = MeetingHouse {}
 
@@ -25,7 +27,7 @@ view Page() {
         <Score key={session.leaf.id}/>
         <MarksKey/>
       </section>
-      <aside><Coach/><RulesCard/></aside>
+      <aside><Coach/><RulesCard/><Wheel/></aside>
     </main>
     if finale.is_open { <FinaleDialog/> }
     <tooltips.Tooltips/>
@@ -34,6 +36,7 @@ view Page() {
 
 view Masthead() {
   var shows_contents = false
+  var shows_help = false
 
   <header class="masthead">
     <h1>"Four Shapes, Seven Notes"</h1>
@@ -56,7 +59,13 @@ view Masthead() {
         </button>
       }
     </div>
-    <button on.click={@shows_contents = true}><Icon name={icons.book_open}/>"Tunebook"</button>
+    <button class="ghost" on.click={@shows_contents = true}>
+      <Icon name={icons.book_open}/><span>"Tunebook"</span>
+    </button>
+    <button class="ghost" on.click={@shows_help = true}>
+      <Icon name={icons.circle_question_mark}/><span>"How to play"</span>
+    </button>
+    if @shows_help { <Help on.close={@shows_help = false}/> }
     if @shows_contents { <Contents on.close={@shows_contents = false}/> }
   </header>
 }

@@ -89,3 +89,26 @@ test "the levels are longer, and the pages turn" {
   tab.click("Anthem")
   expect tab.count(css(".cell")) == 112 and tab.count(css(".line-end")) == 16
 }
+
+test "the ring shows who sings what on the selected beat, and where they clash" {
+  tab = open_tab("/")
+  tab.click("Tenor, beat 7: 2")
+  tab.click("Bass, beat 7: 2")
+  expect tab.texts(css("[data-degree='7'] .names")) == ["treble"]
+  expect tab.texts(css("[data-degree='2'] .names")) == ["tenor", "bass"]
+  expect tab.count(css("figure line")) == 1 and tab.count(css(".clash")) == 0
+  tab.click("Treble, beat 6: 2")
+  tab.click("Alto, beat 5: 1, given")
+  tab.click("Tenor, beat 5: 2")
+  expect tab.texts(css("[data-degree='1'] .names")) == ["alto"] and tab.count(css(".clash")) == 1
+}
+
+test "the help opens over the tune, and its keys don't reach the score" {
+  tab = open_tab("/")
+  tab.click("Bass, beat 1: 1")
+  tab.click("How to play")
+  expect tab.texts(css(".shapes .triangle")) == ["1", "4"]
+  tab.press("4")
+  tab.click("Back to the tune")
+  expect staves(tab)[3] == "1......."
+}
