@@ -43,9 +43,17 @@ h2 { font-family: var(--font-heading) }
 }
 
 @media (max-width: 60rem) {
-  .book { padding-inline: 0.5rem }
+  .book { padding: 0.5rem 0.5rem 11rem }
   .book > main { grid-template-columns: minmax(0, 1fr) }
   .leaf { padding-inline: 0.6rem }
+}
+
+@media (max-width: 40rem) {
+  .masthead { gap: 0.25rem; margin-bottom: 0.5rem }
+  .masthead h1 { width: 100%; font-size: 1.25rem }
+  .masthead .scale { display: none }
+  .masthead .segmented { margin-right: auto }
+  .masthead > button span { position: absolute; width: 1px; overflow: hidden; clip-path: inset(50%); white-space: nowrap }
 }
 
 @media (prefers-reduced-motion: reduce) {

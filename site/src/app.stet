@@ -9,6 +9,7 @@ import ./heads { Head }
 import ./help { Help }
 import ./keys
 import ./meeting_house { MeetingHouse }
+import ./overview { Overview }
 import ./rules_card { MarksKey, RulesCard }
 import ./score { Score }
 import ./session
@@ -25,6 +26,7 @@ view Page() {
       <section class="leaf" aria-label="The tune">
         <TuneHeading/>
         <Score key={session.leaf.id}/>
+        <Overview/>
         <MarksKey/>
       </section>
       <aside><Coach/><RulesCard/><Wheel/></aside>

@@ -112,3 +112,26 @@ test "the help opens over the tune, and its keys don't reach the score" {
   tab.click("Back to the tune")
   expect staves(tab)[3] == "1......."
 }
+
+test "the overview of a long tune shows where the work is, and goes there" {
+  tab = open_tab("/?tune=anthem-1")
+  expect tab.count(css("[data-state=open]")) == tab.count(css(".cell:not(.settled)"))
+  tab.click("Bass, beat 28: 4")
+  tab.click("Go to beat 1")
+  expect tab.bounding_box(css("#note-111")).x > tab.bounding_box(css(".leaf")).width
+  expect tab.count(css(".overview button:last-child i:last-child[data-state=broken]")) == 1
+  expect tab.bounding_box(css(".overview button:last-child i:last-child")).width > 10.0
+  tab.click("Go to beat 28")
+  expect tab.bounding_box(css(".cell.selected.broken")).overlaps(tab.bounding_box(css(".leaf")))
+}
+
+test "on a phone nothing spills sideways, and a hinted note is clear of its hint" {
+  tab = open_tab("/?tune=" + each("lesson-1", "anthem-1"))
+  tab.resize(360, 640)
+  tab.click("Go to beat 8")
+  tab.click("Hint")
+  expect not tab.overflows_horizontally(css("html"))
+  hinted = tab.bounding_box(css(".hinted"))
+  expect hinted.x + hinted.width <= 360.0
+    and hinted.y + hinted.height <= tab.bounding_box(css(".coach")).y
+}

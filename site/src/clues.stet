@@ -9,7 +9,7 @@ const longest_stride = 4
 pub table Rule | title: Str    | wording: Str {
   no_clash     | "No clashes"  | "Two voices never sing neighboring numbers on one beat. 7 and 1 are neighbors too."
   firm_bass    | "Firm bass"   | "No voice sings a 4th above the bass, such as a 4 over its 1, or a 1 over its 5."
-  short_leaps  | "Short leaps" | "A voice moves at most four lines and spaces from one beat to the next."
+  short_leaps  | "Short leaps" | "A voice moves at most four places at a time, counting lines and spaces."
   home         | "Come home"   | "The bass ends the song on 1."
 }
 

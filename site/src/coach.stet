@@ -40,7 +40,7 @@ view Advice() {
 view Welcome() {
   <h2>"Which note is it?"</h2>
   <p>
-    "Each hollow pair is one note, which could be either number. Press the one that fits the rules and the yellow marks. Black notes are given."
+    "Each hollow pair is one note, which could be either number. Press the one that fits the rules and the yellow marks. Notes in plain ink are given."
   </p>
   if session.game.chosen.last() == some(none) { <p>"Try starting with the bass's last note."</p> }
 }

@@ -8,20 +8,34 @@ import ./scale { Shape }
 pub view Help(on.close) {
   <dialog.Dialog class="help" aria-label="How to play" on.close={on.close()}>
     <h2 tabindex="-1" autofocus>"How to play"</h2>
-    <p>"Four-shape singers have seven notes, but only four shapes to print them in. This song has kept its shapes and lost most of its pitches."</p>
+    <p>
+      "Four-shape singers have seven notes, but only four shapes to print them in. This song has kept its shapes and lost most of its pitches."
+    </p>
     <ul class="shapes">
       for shape in Shape.all {
         <li>
-          <span>for degree in shape.readings() { <Head degree={degree}/> }</span>
+          <span>
+            for degree in shape.readings() { <Head degree={degree}/> }
+          </span>
           "{shape.name}, sung “{shape.syllable}”"
         </li>
       }
     </ul>
-    <p>"Just one choice of pitches keeps the four rules and every yellow mark, and you can reason your way to it. You need no ear and no taste."</p>
-    <p>"Say that the tenor sings 3, and the alto has an oval on the same beat. An oval is 2 or 5, but 2 is next to 3 and would clash. So the alto sings 5."</p>
-    <p>"A distance mark joins two staves. Count up from the lower voice's number, including both ends, and go on from 7 to 1. So from 5 up to 1 is 5·6·7·1, a 4th."</p>
-    <p>"Steps and leaps go by height on the staff. Each voice has its own range, so a higher number isn't always a higher note."</p>
-    <p>"In a lesson or a hymn, some one clue always settles another note. In an anthem, you'll sometimes have to suppose a pitch, and see what it breaks."</p>
+    <p>
+      "Just one choice of pitches keeps the four rules and every yellow mark, and you can reason your way to it. You need no ear and no taste."
+    </p>
+    <p>
+      "Say that the tenor sings 3, and the alto has an oval on the same beat. An oval is 2 or 5, but 2 is next to 3 and would clash. So the alto sings 5."
+    </p>
+    <p>
+      "A distance mark joins two staves. Count up from the lower voice's number, including both ends, and go on from 7 to 1. So from 5 up to 1 is 5·6·7·1, a 4th."
+    </p>
+    <p>
+      "Steps and leaps go by height on the staff. Each voice has its own range, so a higher number isn't always a higher note."
+    </p>
+    <p>
+      "In a lesson or a hymn, some one clue always settles another note. In an anthem, you'll sometimes have to suppose a pitch, and see what it breaks."
+    </p>
     <h3>"Keys"</h3>
     <p>"In the score, the arrows move between notes, and 1 to 6 write a pitch."</p>
     <shortcuts.Sheet commands={keys.commands}/>

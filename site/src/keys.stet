@@ -59,7 +59,7 @@ pub fn move(event: KeyEvent) {
 }
 
 fn go_to(note: Note) {
-  session.select(note)
+  session.show(note)
   degree = session.game.chosen[note] else session.game.puzzle.sheet.shapes[note].low()
   Window.focus("reading-{note}-{degree}")
 }

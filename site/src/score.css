@@ -1,17 +1,22 @@
 .scroller {
   overflow-x: auto;
   outline: none;
+
+  /* The shadow stays at the right edge, and the patch of paper covers it once the end is in view. */
+  background:
+    linear-gradient(to left, var(--paper) 2.5rem, transparent) right / 5rem 100% no-repeat local,
+    linear-gradient(to left, var(--faint), transparent) right / 2.5rem 100% no-repeat scroll;
   scroll-padding-inline: 8rem 5rem;
   scrollbar-color: var(--faint) transparent;
 }
 
 .score {
   --rung: clamp(11px, (100dvh - 370px) / 34, 15px);
-  --head-width: calc(var(--rung) * 3.1);
+  --head-width: min(var(--rung) * 3.1, 40px);
   --between: 34px;
   --margin: 3.6rem;
-  min-width: calc(var(--margin) + var(--beats) * 3.75rem);
-  padding-bottom: 1rem;
+  min-width: calc(var(--margin) + var(--beats) * 3.75rem + 3px);
+  padding: 0 3px 1rem 0;
 }
 
 .line {
@@ -94,7 +99,7 @@
   content: "";
   position: absolute;
   z-index: -1;
-  width: calc(var(--rung) * 3.7);
+  width: calc(var(--head-width) * 1.2);
   aspect-ratio: 1;
   border: 2px solid var(--wrong);
   border-radius: 50%;
@@ -128,3 +133,13 @@
 .distance::after { top: 100% }
 .mark.kept { --tag-edge: var(--faint); background: var(--paper); color: var(--soft); font-weight: 400 }
 .mark.unkept { --tag-edge: var(--wrong); background: var(--wrong); color: var(--paper) }
+
+@media (max-width: 60rem) {
+  .score { --rung: 11px; --between: 28px; --margin: 3rem; min-width: calc(var(--margin) + var(--beats) * 3.5rem) }
+  .beats { margin-bottom: 6px }
+  .margin { font-size: 0.9rem }
+  .distance::before, .distance::after { height: 5px }
+
+  /* This keeps a hinted note clear of the card at the bottom of the screen. */
+  .cell { scroll-margin-bottom: 10rem }
+}

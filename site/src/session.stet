@@ -74,8 +74,12 @@ pub fn turn_page(pages: Int) {
   if @leaf.id.turned(pages) is some(id) { open(id) }
 }
 
-pub fn select(note: Note) {
-  @selected = note
+pub fn select(note: Note) { @selected = note }
+
+// A press only selects, since a score that moved under the pointer would turn a double click into a
+// choice for another note.
+pub fn show(note: Note) {
+  select(note)
   Window.scroll_into_view("note-{note}")
 }
 
@@ -143,7 +147,7 @@ pub fn advance_hint() {
 fn ask_for_hint() {
   @hint = find_hint(@game, @selected else 0)
   @is_hint_explained = false
-  if @hint is some(hint) { select(hint.note()) }
+  if @hint is some(hint) { show(hint.note()) }
 }
 
 pub fn dismiss_hint() { @hint = none }

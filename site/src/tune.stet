@@ -5,10 +5,10 @@ import ./arranger { arrange }
 import ./melody { compose_melody }
 import ./scale { Degree }
 
-pub table Level | title: Str | meter: Str {
-  lesson        | "Lesson"   | "8."
-  hymn          | "Hymn"     | "8.6."
-  anthem        | "Anthem"   | "8.6.8.6."
+pub table Level | title: Str {
+  lesson        | "Lesson"
+  hymn          | "Hymn"
+  anthem        | "Anthem"
 }
 
 // The number of beats in each line.

@@ -5,3 +5,10 @@
 .toolbar { display: flex; align-items: center; gap: 0.15rem }
 .tune-heading nav { display: flex; align-items: center; font-family: var(--font-heading); white-space: nowrap }
 .sing { min-width: 7.5rem }
+
+@media (max-width: 40rem) {
+  .tune-heading { justify-content: space-between; gap: 0.25rem 0; margin-bottom: 0.1rem }
+  .tune-heading hgroup { width: 100% }
+  .tune-heading h2 { font-size: 1.1rem }
+  .tune-heading p { font-size: 0.85rem }
+}

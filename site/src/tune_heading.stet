@@ -10,7 +10,7 @@ pub view TuneHeading() {
   <header class="tune-heading">
     <hgroup>
       <h2>{@tune.name}</h2>
-      <p>"{@id.level.meter} {@tune.key.title} major, {@tune.time.name} time"</p>
+      <p>"{session.beats} beats in {@tune.key.title} major"</p>
     </hgroup>
     <Toolbar/>
     <nav aria-label="Tunes">

@@ -15,7 +15,11 @@ pub view Wheel() {
   live sung = Set.of(@chord.filter_map(choice => choice))
 
   <figure>
-    <svg viewBox="-148 -98 296 188" role="img" aria-label="The scale as a ring, with the voices of beat {@beat + 1}">
+    <svg
+      viewBox="-148 -98 296 188"
+      role="img"
+      aria-label="The scale as a ring, with the voices of beat {@beat + 1}"
+    >
       <circle class="ring" r={radius}/>
       for low in @sung {
         for high in @sung if low < high { <Link from={low} to={high}/> }
@@ -37,18 +41,32 @@ fn position(degree: Degree) -> (F64, F64) {
 view Link(from: Degree, to: Degree) {
   (x1, y1) = position(from)
   (x2, y2) = position(to)
+
   <line class.clash={distance_up(from, to) is 2 | 7} x1={x1} y1={y1} x2={x2} y2={y2}/>
 }
 
 view Place(degree: Degree, singers: [Voice]) {
   (x, y) = position(degree)
-  <g class="place" class.silent={singers.is_empty()} data-degree={degree} transform="translate({x} {y})">
+
+  <g
+    class="place"
+    class.silent={singers.is_empty()}
+    data-degree={degree}
+    transform="translate({x} {y})"
+  >
     <g transform="scale(0.85)"><Figure degree={degree}/></g>
     if degree == 1 {
-      <text class="names" y="-17" text-anchor="middle">{singers.map(voice => "{voice.name}").join(", ")}</text>
+      <text class="names" y="-17" text-anchor="middle">
+        {singers.map(voice => "{voice.name}").join(", ")}
+      </text>
     } else {
       for row, voice in singers key row {
-        <text class="names" x={if x > 0.0 { 19 } else { -19 }} y={12 * row - 6 * singers.size + 10} text-anchor={if x > 0.0 { "start" } else { "end" }}>
+        <text
+          class="names"
+          x={if x > 0.0 { 19 } else { -19 }}
+          y={12 * row - 6 * singers.size + 10}
+          text-anchor={if x > 0.0 { "start" } else { "end" }}
+        >
           {voice.name}
         </text>
       }

@@ -1,0 +1,32 @@
+// The whole tune in miniature, for finding the way round one that's wider than the screen.
+import ./session
+import ./voices { Note, Voice, beat_of, note_at }
+
+pub view Overview() {
+  <nav class="overview" class.long={session.leaf.id.level == :anthem} aria-label="The whole tune">
+    for beat in 0..session.beats {
+      <button
+        class="plain"
+        class.here={session.selected.map(note => beat_of(note)) == beat}
+        aria-label="Go to beat {beat + 1}"
+        tabindex="-1"
+        on.click={session.show(first_to_see(beat))}
+      >
+        for voice in Voice.all { <i data-state={state_of(note_at(beat, voice)).name}></i> }
+      </button>
+    }
+  </nav>
+}
+
+// These are in the order that they need the player's attention.
+type State = broken | open | chosen
+
+fn state_of(note: Note) -> State {
+  if session.broken.any(clue => clue.touches(note)) { return :broken }
+  if session.game.chosen[note] is none { :open } else { :chosen }
+}
+
+fn first_to_see(beat: Size) -> Note {
+  voice = Voice.all.min_by(voice => Int(state_of(note_at(beat, voice)))) else :treble
+  note_at(beat, voice)
+}
