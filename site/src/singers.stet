@@ -9,10 +9,11 @@ import ./voices { Voice }
 pub const consonant_time = 0.08
 
 // No two singers are quite in tune or in time with each other, which is what makes them a crowd.
+// The leader is louder than the others together, so that they can't cancel the note out.
 table Singer | cents: F64 | vibrato_hertz: F64 | lag: F64 | loudness: F64 {
-  leader     | 0.0        | 5.3                | 0.0      | 0.5
-  flat       | -7.0       | 4.7                | 0.015    | 0.25
-  sharp      | 8.0        | 5.9                | 0.03     | 0.25
+  leader     | 0.0        | 5.3                | 0.0      | 0.6
+  flat       | -7.0       | 4.7                | 0.015    | 0.22
+  sharp      | 8.0        | 5.9                | 0.03     | 0.22
 }
 
 // The mouth's two lowest resonances, in hertz, which are what tell one sound from another.

@@ -1,0 +1,81 @@
+// Serves the built site on the loopback address, and opens it in a headless Chromium.
+import { spawn, spawnSync } from "node:child_process";
+import { once } from "node:events";
+import { mkdtempSync, readFileSync, rmSync } from "node:fs";
+import { createServer } from "node:http";
+import { tmpdir } from "node:os";
+import { extname, join } from "node:path";
+
+const types = { ".html": "text/html", ".js": "text/javascript", ".svg": "image/svg+xml" };
+
+export function findChromium() {
+  const names = [process.env.CHROME_PATH, process.env.CHROME, "chromium", "google-chrome"];
+  return names.find((name) => name && spawnSync(name, ["--version"]).status === 0);
+}
+
+async function serve(folder) {
+  const server = createServer((request, response) => {
+    const { pathname } = new URL(request.url, "http://localhost");
+    const file = join(folder, pathname === "/" ? "index.html" : pathname);
+    try {
+      const body = readFileSync(file);
+      response.writeHead(200, { "content-type": types[extname(file)] ?? "text/plain" }).end(body);
+    } catch {
+      response.writeHead(404).end();
+    }
+  });
+  await once(server.listen(0, "127.0.0.1"), "listening");
+  return server;
+}
+
+// Returns a function that sends a DevTools command, and waits for its answer.
+function connect(browser) {
+  const waiting = new Map();
+  let unread = "";
+  let lastId = 0;
+  browser.stdio[4].setEncoding("utf8").on("data", (text) => {
+    const messages = (unread + text).split("\0");
+    unread = messages.pop();
+    for (const message of messages.map((each) => JSON.parse(each))) waiting.get(message.id)?.(message);
+  });
+  return async (method, params, sessionId) => {
+    const id = ++lastId;
+    browser.stdio[3].write(JSON.stringify({ id, method, params, sessionId }) + "\0");
+    const { result, error } = await new Promise((resolve) => waiting.set(id, resolve));
+    if (error) throw new Error(`${method}: ${error.message}`);
+    return result;
+  };
+}
+
+// Calls `use` with a function that loads the page afresh, runs a function in it, and gives its result.
+export async function withPage(chromium, folder, use) {
+  const server = await serve(folder);
+  const profile = mkdtempSync(join(tmpdir(), "four-shapes-"));
+  const flags = ["--headless", "--no-sandbox", "--remote-debugging-pipe", `--user-data-dir=${profile}`];
+  const stdio = ["ignore", "ignore", "ignore", "pipe", "pipe"];
+  const browser = spawn(chromium, flags, { stdio, timeout: 120_000 });
+  const exited = once(browser, "exit");
+  const send = connect(browser);
+
+  async function run(script, ...values) {
+    const { browserContextId } = await send("Target.createBrowserContext");
+    const { targetId } = await send("Target.createTarget", { url: "about:blank", browserContextId });
+    const { sessionId } = await send("Target.attachToTarget", { targetId, flatten: true });
+    await send("Page.navigate", { url: `http://127.0.0.1:${server.address().port}/` }, sessionId);
+    const expression = `(${script})(...${JSON.stringify(values)})`;
+    const options = { expression, awaitPromise: true, returnByValue: true };
+    const { result, exceptionDetails } = await send("Runtime.evaluate", options, sessionId);
+    if (exceptionDetails) throw new Error(result.description);
+    await send("Target.closeTarget", { targetId });
+    return result.value;
+  }
+
+  try {
+    await use(run);
+  } finally {
+    send("Browser.close").catch(() => {});
+    await exited;
+    server.close();
+    rmSync(profile, { recursive: true, force: true, maxRetries: 5 });
+  }
+}
