@@ -3,7 +3,8 @@ import ./clues { Clue, Rule }
 import ./scale { Degree }
 import ./voices { voice_of, voices_in_choir }
 
-// The four rules as the page words them, with no help from the clues.
+// The four rules as the page words them, with no help from the clues. `low` is any note, and `high`
+// is each one above it on its beat. A beat has four notes, of which the last is the bass's.
 pub spec fn keeps_harmony(song: [Degree]) -> Bool {
   has_no_clash = every low in 0..song.size {
     every high in (low - low % 4)..low { (song[high] - song[low]).abs() is not 1 | 6 }
@@ -63,28 +64,24 @@ fn rules_between(first: Size, second: Size, size: Size) -> List<Clue> {
 pub proof fn clues_are_the_rules(song: [Degree]) {
   claim keeps_harmony(song) == keeps_rule_clues(song)
 
-  if keeps_rule_clues(song) {
+  // Each rule is kept because of one particular clue, which the prover has to be shown.
+  if keeps_rule_clues(song) and song.size > 0 {
     prove every low in 0..song.size {
       every high in (low - low % 4)..low {
-        Clue { first: high, second: low, demand: :rule(:no_clash) }.holds_in(song)
-          and (low % 4 != 3
-            or Clue { first: high, second: low, demand: :rule(:firm_bass) }.holds_in(song))
+        holds(:no_clash, high, low, song) and (low % 4 != 3 or holds(:firm_bass, high, low, song))
       }
     }
 
-    prove every note in 4..song.size {
-      Clue { first: note - 4, second: note, demand: :rule(:short_leaps) }.holds_in(song)
-    }
-
-    if song.size > 0 {
-      prove Clue { first: song.size - 1, second: song.size - 1, demand: :rule(:home) }.holds_in(
-        song
-      )
-    }
+    prove every note in 4..song.size { holds(:short_leaps, note - 4, note, song) }
+    prove holds(:home, song.size - 1, song.size - 1, song)
   }
 }
 
-pub spec fn keeps_rule_clues(song: [Degree]) -> Bool {
+spec fn holds(rule: Rule, first: Size, second: Size, song: [Degree]) -> Bool {
+  Clue { first, second, demand: :rule(rule) }.holds_in(song)
+}
+
+spec fn keeps_rule_clues(song: [Degree]) -> Bool {
   every clue: Clue {
     if is_rule_in(clue, song.size) { clue.holds_in(song) }
   }

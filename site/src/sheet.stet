@@ -1,6 +1,6 @@
 // What's printed on the page: a shape for each note, and the setter's marks.
 import ./clues { Clue }
-import ./harmony { clues_are_the_rules, is_rule_in, keeps_harmony, keeps_rule_clues, rule_clues }
+import ./harmony { clues_are_the_rules, is_rule_in, keeps_harmony, rule_clues }
 import ./scale { Degree, Shape, shape_of }
 
 // `clues` has all that a deduction may use, which is the marks and the harmony rules.
