@@ -1,6 +1,8 @@
 import test_tabs { css, open_tab }
 import ./choir { Choir }
 import ./playing { morning_hollow, staves, write_in }
+import ./setter { set_leaf }
+import ./tune { TuneId }
 import ./silent_choir { SilentChoir }
 
 with test_tabs, Choir = SilentChoir {}
@@ -134,4 +136,34 @@ test "on a phone nothing spills sideways, and a hinted note is clear of its hint
   hinted = tab.bounding_box(css(".hinted"))
   expect hinted.x + hinted.width <= 360.0
     and hinted.y + hinted.height <= tab.bounding_box(css(".coach")).y
+}
+
+test "every mark is drawn at its note, and what it says is true of the song" {
+  tab = open_tab("/?tune=hymn-1")
+  puzzle = set_leaf(TuneId { level: :hymn, number: 1 }).puzzle
+  expect tab.count(css(".mark")) + 2 == puzzle.sheet.marks.size
+
+  // This counts as the help says to, from each voice's own seven notes.
+  ranges = ["6712345", "3456712", "7123456", "7123456"]
+  labels = ["same", "2nd", "3rd", "4th", "5th", "6th", "7th"]
+  for note, degree in puzzle.song {
+    for label in tab.texts(css("#note-{note} .distance")) {
+      expect label == labels[(degree - puzzle.song[note + 1]).floor_mod(7)]
+    }
+
+    for label in tab.texts(css("#note-{note} .motion")) {
+      place = ranges[note % 4].find_bytes("{degree}") else panic("a range has every number")
+      next = ranges[note % 4].find_bytes("{puzzle.song[note + 4]}")
+        else panic("a range has every number")
+      expect label == ["stay", "step", "leap"][min((next - place).abs(), 2)]
+    }
+  }
+}
+
+test "a short tune can be opened from the far end of a long one, in mid-song" {
+  tab = open_tab("/?tune=anthem-1")
+  tab.click("Bass, beat 28: 1")
+  tab.click("Hint")
+  tab.click("Lesson")
+  expect tab.is_visible("27 to go") and tab.browser_messages().is_empty()
 }

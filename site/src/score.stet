@@ -9,7 +9,7 @@ import ./playback
 import ./scale { Degree }
 import ./session
 import ./voices { Note, Voice, beat_of, note_at, voice_of }
-import ./words { distance_label, note_title }
+import ./words { mark_label, note_title }
 
 pub view Score() {
   task follow_the_singing {
@@ -115,23 +115,14 @@ view Cell(note: Note) {
 }
 
 view Mark(mark: Clue) {
-  live is_kept = session.game.keeps(mark)
+  label = mark_label(mark) else return
+  is_kept = session.game.keeps(mark)
 
-  match mark.demand {
-    :motion(motion) => <span
-      class="mark motion"
-      class.kept={@is_kept == true}
-      class.unkept={@is_kept == false}
-    >
-      {motion.name}
-    </span>
-    :distance(distance) => <span
-      class="mark distance"
-      class.kept={@is_kept == true}
-      class.unkept={@is_kept == false}
-    >
-      {distance_label(distance)}
-    </span>
-    :printed(_) | :rule(_) => {}
-  }
+  <span
+    class="mark {if mark.demand is :motion(_) { "motion" } else { "distance" }}"
+    class.kept={is_kept == true}
+    class.unkept={is_kept == false}
+  >
+    {label}
+  </span>
 }

@@ -8,7 +8,16 @@ import ./voices { Note, beat_of, voice_of }
 
 pub fn note_title(note: Note) -> Text { "{voice_of(note).title}, beat {beat_of(note) + 1}" }
 
-pub table distance_label(distance: Distance) -> Str {
+// What's printed between a mark's two notes. A printed pitch needs no words.
+pub fn mark_label(mark: Clue) -> Text? {
+  match mark.demand {
+    :motion(motion) => "{motion.name}"
+    :distance(distance) => "{distance_label(distance)}"
+    :printed(_) | :rule(_) => none
+  }
+}
+
+table distance_label(distance: Distance) -> Str {
   1    => "same"
   2    => "2nd"
   3    => "3rd"
@@ -87,12 +96,8 @@ pub fn nudge(hint: Hint) -> Text {
 }
 
 fn clue_title(clue: Clue) -> Text {
-  match clue.demand {
-    :rule(rule) => "the rule “{rule.title}”"
-    :motion(motion) => "its “{motion.name}” mark"
-    :distance(distance) => "its “{distance_label(distance)}” mark"
-    :printed(_) => "its printed pitch"
-  }
+  if clue.demand is :rule(rule) { return "the rule “{rule.title}”" }
+  if mark_label(clue) is some(label) { "its “{label}” mark" } else { "its printed pitch" }
 }
 
 // The whole of a hint's reasoning, a sentence at a time.
