@@ -22,7 +22,7 @@ pub view Help(on.close) {
       }
     </ul>
     <p>
-      "Just one choice of pitches keeps the four rules and every yellow mark, and you can reason your way to it. You need no ear and no taste."
+      "Just one choice of pitches keeps the four rules and every yellow mark, and you can reason your way to it. You need no ear and no taste. Press a pitch to choose it, and press it again to rub it out."
     </p>
     <p>
       "Say that the tenor sings 3, and the alto has an oval on the same beat. An oval is 2 or 5, but 2 is next to 3 and would clash. So the alto sings 5."

@@ -45,7 +45,7 @@ action perform(slots: List<Slot>) {
   for slot in slots {
     @current = slot
     deadline = deadline + slot.length + slot.breath
-    await sleep(deadline - Clock.monotonic())
+    await sleep(max(0s, deadline - Clock.monotonic()))
   }
 
   @current = none
