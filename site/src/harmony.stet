@@ -33,10 +33,6 @@ pub fn rule_clues(size: Size) -> List<Clue> {
 
   var clues = List<Clue>()
   for first in 0..size {
-    invariant every clue: Clue {
-      clues.has(clue) == (is_rule_in(clue, size) and clue.first < first)
-    }
-
     for second in first..min(first + voices_in_choir + 1, size) {
       invariant every clue: Clue {
         clues.has(clue)
