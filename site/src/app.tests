@@ -167,3 +167,11 @@ test "a short tune can be opened from the far end of a long one, in mid-song" {
   tab.click("Lesson")
   expect tab.is_visible("27 to go") and tab.browser_messages().is_empty()
 }
+
+test "the ring counts up clockwise, as its caption says" {
+  tab = open_tab("/")
+  [top, right, left] = [1, 2, 7].map(
+    degree => tab.bounding_box(css("[data-degree='{degree}'] .figure"))
+  ) else panic("there are three")
+  expect left.x < top.x < right.x and top.y < right.y
+}

@@ -1,6 +1,10 @@
-import test_tabs { BrowserTab, css, wait }
+import json
+import test_tabs { BrowserTab, css, open_tab, wait }
 import ./playing { morning_hollow, open_nearly_done }
+import ./setter { set_leaf }
 import ./silent_choir { SilentChoir }
+import ./tune { TuneId }
+import ./tunebook { Entry, Tunebook }
 
 with test_tabs, Choir = SilentChoir {}
 
@@ -79,4 +83,32 @@ test "someone who plays in silence isn't sung at" {
   tab.click("Bass, beat 8: 1")
   wait(2s)
   expect tab.is_visible("Sing") and Choir.sing.calls.is_empty()
+}
+
+test "each side's benches are where its sound comes from, and the printed line rises with the tune" {
+  tab = open_square()
+  middle = tab.bounding_box(css(".halo"))
+  benches = ["treble", "alto", "tenor", "bass"].map(
+    voice => tab.bounding_boxes(css("[data-voice={voice}] .bench"))[0]
+  )
+  expect benches[0].x + benches[0].width < middle.x and benches[3].x > middle.x + middle.width
+  expect benches[2].y + benches[2].height < middle.y and benches[1].y > middle.y + middle.height
+
+  // The tenors' 3 on the first beat and their 6 on the fourth are both rectangles.
+  heads = tab.bounding_boxes(css(".sung-line [data-voice=tenor] .rectangle"))
+  expect heads[1].y < heads[0].y and heads[1].x > heads[0].x
+}
+
+test "the printed line turns over when the singers reach the next one" {
+  tab = open_tab("/?tune=hymn-1")
+  id = TuneId { level: :hymn, number: 1 }
+  song = set_leaf(id).puzzle.song
+  entry = Entry { id: id, choices: song.map(degree => "{degree}").join(""), is_won: true }
+  tab.store(:local, "tunebook", json.encode(Tunebook { entries: [entry] }))
+  tab.click("Hear it in the square")
+  wait(9s)
+  expect tab.attribute(css(".sung-line"), "aria-label") == "Beats 1 to 8"
+  wait(1s)
+  expect tab.attribute(css(".sung-line"), "aria-label") == "Beats 9 to 14"
+  expect tab.texts(css(".sung-line [data-voice=tenor] text")).join("") == "332171"
 }
