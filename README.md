@@ -1,3 +1,61 @@
 # Four Shapes, Seven Notes
 
-A puzzle in which you recover a four-part song from its note shapes. It's a web page, written in Stet.
+A puzzle in which you recover a four-part song from its note shapes, and then hear it sung from the four sides of a square. It's a web page that composes its own tunes and synthesizes its own singers. It's written in Stet, whose pages are experimental, and has been tried only in Chromium.
+
+    stet run --watch    # serves it at http://127.0.0.1:8080
+    stet release        # writes the site to site/dist
+
+## Playing
+
+A triangle is 1 or 4, an oval is 2 or 5, a rectangle is 3 or 6, and a diamond is 7. Press the reading that fits, and press it again to rub it out. A beat's number plays its chord. **Hint** first says where to look, then why, and only then writes the pitch. **How to play** has an example and the keys.
+
+A lesson has 8 beats and a hymn has 14, and in those a single clue always settles another note. An anthem has 28, and sometimes you have to suppose a pitch and see what it breaks. Each level has 9,999 numbered tunes, and the address names the open one, so you can send it to a friend. Your work is kept in the browser. After a win you can walk about the square while the choir sings.
+
+## The rules
+
+Every pitch matches its shape. The tunes are all in major keys, so the diamond is always the seventh note. Each voice keeps to seven neighboring notes, so a number names one pitch.
+
+The page prints four rules of harmony, which are this puzzle's own and not a textbook's:
+
+1. **No clashes.** Two voices never sing neighboring numbers on one beat. 7 and 1 are neighbors too.
+2. **Firm bass.** No voice sings a 4th above the bass.
+3. **Short leaps.** A voice moves at most four places at a time, counting lines and spaces.
+4. **Come home.** The bass ends the song on 1.
+
+The setter adds marks wherever two readings survive. *Stay*, *step* and *leap* lie between a voice's notes, and *same*, *3rd*, *4th*, *5th* and *6th* between two voices, leaving octaves aside. Lessons and hymns may have more marks than they strictly need, so that nothing has to be supposed.
+
+## What's proved
+
+- The diamond is 7 and nothing else is, and each other shape stands for exactly two notes.
+- The clues that deductions use are exactly the four rules and the sheet's marks.
+- A puzzle's song keeps every shape, rule and mark, and no other song does. This is checked as each puzzle is set, by a solver that's proved never to rule out a song that fits. A draft that fails is thrown away.
+- Every pitch that you choose or load matches its shape, and a given pitch never changes.
+- You win exactly when you have that song. If none of your pitches is wrong, no rule or mark counts as broken.
+- A hint's pitch is always the right one, and a pitch that it calls a mistake always is one.
+- Recording one tune in the tunebook leaves the others' entries as they were.
+
+## What's only tested
+
+- What each mark means, and each voice's range. The proofs take these from the code.
+- That the setter always finds a puzzle. `slow/every_tune.sh` sets all 29,997, and the gate tries a sample.
+- That there's always a next hint, that its reasons hold up, and that only anthems need supposing.
+- All that the page draws and says, the keys, undo, links and saving.
+- The sound. `test/sound.mjs` records the built page singing the first lesson, and checks each note's pitch, the loudness, and that the trebles are on the left and the basses on the right. Nobody has yet judged the voices or the tunes by ear.
+
+To check it all, run `stet prove --thorough` and `stet test --thorough --scripts`.
+
+## The code
+
+It's in site/src.
+
+| | |
+|-|-|
+| The rules | scale, voices, clues, harmony, sheet, solver, puzzle, game, hints |
+| Composing and setting | melody, arranger, tune, setter |
+| Sound | performance, square, choir, singers, meeting_house, playback |
+| State | session, tunebook, finale, keys |
+| Views | app and the rest, with their sentences in words |
+
+A link or a saved game holds only a tune's number. So a change to the composer or the setter changes what those mean, and several tests will fail to say so.
+
+The page uses Stet's look, icons, dialogs, tooltips, shortcuts and undo. It leaves widgets/tabs, since a level opens another tune and has no panel of its own, and widgets/list_keys, which moves along one axis where the score has two.
