@@ -25,6 +25,7 @@
 
 html, body { background: var(--desk); color: var(--ink) }
 h2 { font-family: var(--font-heading) }
+dialog { background: var(--paper); color: var(--ink) }
 
 .book { max-width: 96rem; margin: 0 auto; padding: 0.75rem 1rem 1rem }
 .book > main { display: grid; grid-template-columns: minmax(0, 1fr) 18.5rem; align-items: start; gap: 1rem }

@@ -1,4 +1,4 @@
-.help { width: 38rem; background: var(--paper); color: var(--ink) }
+.help { width: 38rem }
 .help h2 { font-size: 1.5rem; outline: none; box-shadow: none }
 .help p { color: inherit; font-size: 0.925rem }
 .shapes { display: grid; grid-template-columns: repeat(auto-fit, minmax(7.5rem, 1fr)); gap: 0.5rem; padding: 0; list-style: none }

@@ -1,6 +1,6 @@
 .square { display: block; width: 100%; border-radius: 8px; cursor: grab; touch-action: none; user-select: none }
 .square:active { cursor: grabbing }
-.square:focus-visible { outline: none; box-shadow: none }
+.square:focus { outline: none; box-shadow: none }
 .square:focus-visible .halo { stroke: var(--ink); stroke-width: 1 }
 .square text { text-anchor: middle }
 
