@@ -37,7 +37,7 @@ The setter adds marks wherever two readings survive. *Stay*, *step* and *leap* l
 ## What's only tested
 
 - What each mark means, and each voice's range. The proofs take these from the code.
-- That the setter always finds a puzzle. `slow/every_tune.sh` sets all 29,997, and the gate tries a sample.
+- That the setter always finds a puzzle, and that no tune ever changes. `test/every_tune.sh` sets all 29,997, and compares them with fingerprints of the published ones.
 - That there's always a next hint, that its reasons hold up, and that only anthems need supposing.
 - All that the page draws and says, the keys, undo, links and saving.
 - The sound. `test/sound.mjs` records the built page singing the first lesson, and checks each note's pitch, the loudness, and that the trebles are on the left and the basses on the right. Nobody has yet judged the voices or the tunes by ear.
@@ -56,6 +56,6 @@ It's in site/src.
 | State | session, tunebook, finale, keys |
 | Views | app and the rest, with their sentences in words |
 
-A link or a saved game holds only a tune's number. So a change to the composer or the setter changes what those mean, and several tests will fail to say so.
+A link or a saved game holds only a tune's number. So a change to the composer or the setter changes what those mean, and `test/every_tune.sh` fails if it alters even one tune. Mend the change, and not the fingerprints.
 
 The page uses Stet's look, icons, dialogs, tooltips, shortcuts and undo. It leaves widgets/tabs, since a level opens another tune and has no panel of its own, and widgets/list_keys, which moves along one axis where the score has two.

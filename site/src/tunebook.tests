@@ -1,7 +1,10 @@
+import json
 import test_tabs { css, open_tab, wait }
 import ./choir { Choir }
 import ./playing { open_nearly_done, staves }
+import ./setter { set_leaf }
 import ./silent_choir { SilentChoir }
+import ./words { mark_label }
 
 with test_tabs, Choir = SilentChoir {}
 
@@ -75,4 +78,35 @@ test "play goes on when the saved text is damaged, or nothing can be saved" {
   expect staves(tab)[3] == "12......"
   tab.click("Sound as I choose")
   expect tab.attribute("Sound as I choose", "aria-pressed") == "false"
+}
+
+// The fingerprints in published/ are checked in native code, and the page runs as JavaScript.
+test "a link opens the very tune that has its fingerprint taken" {
+  set_time_limit(120s)
+  id = TuneId { level: each(Level.lesson, Level.hymn, Level.anthem), number: each(37, 5000, 9999) }
+  leaf = set_leaf(id)
+  song = leaf.puzzle.song.map(degree => "{degree}").join("")
+  tab = open_tab("/?tune={id.level.name}-{id.number}")
+  expect tab.texts(css(".tune-heading h2")) == [leaf.tune.name]
+  expect tab.is_visible("{song.size / 4} beats in {leaf.tune.key.title} major")
+  expect tab.texts(css(".mark")).sorted() == leaf.puzzle.sheet.marks.filter_map(mark_label).sorted()
+  entry = Entry { id: id, choices: song, is_won: true }
+  tab.store(:local, "tunebook", json.encode(Tunebook { entries: [entry] }))
+  expect tab.texts(css(".won [aria-pressed=true]")).size == song.size
+}
+
+test "a tunebook that the first version saved still opens, with all its work" {
+  tab = open_tab("/")
+  entries = [
+    `{"id":{"level":"hymn","number":4321},"is_won":true,"choices":"`
+      + `53115531464227551164315166147525131625752575351157253511"}`,
+    `{"id":{"level":"lesson","number":9999},"is_won":false,"choices":"`
+      + `3511.6.41..............27......1"}`,
+  ]
+  tab.store(:local, "tunebook", `{"is_echoing":false,"entries":[` + entries.join(",") + "]}")
+  tab.visit("/")
+  expect staves(tab) == ["3.1...7.", "56......", "1.......", "14...2.1"]
+  expect tab.attribute("Sound as I choose", "aria-pressed") == "false"
+  tab.click("Hymn")
+  expect tab.is_visible("Union Mill is whole again")
 }
