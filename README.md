@@ -13,7 +13,7 @@ A lesson has 8 beats and a hymn has 14, and in those a single clue always settle
 
 ## The rules
 
-Every pitch matches its shape. The tunes are all in major keys, so the diamond is always the seventh note. Each voice keeps to seven neighboring notes, so a number names one pitch.
+Every pitch matches its shape. The tunes are all in major keys, so the diamond is always the seventh note. Each voice keeps to seven neighboring notes, so a number names one pitch. From the bottom up, the treble's run from 6 to 5, the alto's from 3 to 2, and the tenor's and the bass's from 7 to 6. The tenor's 1 is the key note, the bass's is an octave lower, and the other two are an octave higher.
 
 The page prints four rules of harmony, which are this puzzle's own and not a textbook's:
 
@@ -27,7 +27,7 @@ The setter adds marks wherever two readings survive. *Stay*, *step* and *leap* l
 ## What's proved
 
 - The diamond is 7 and nothing else is, and each other shape stands for exactly two notes.
-- The clues that deductions use are exactly the four rules and the sheet's marks.
+- The clues that deductions use are exactly the four rules and the sheet's marks. What each rule and mark means, and each voice's range, is stated apart from the code.
 - A puzzle's song keeps every shape, rule and mark, and no other song does. This is checked as each puzzle is set, by a solver that's proved never to rule out a song that fits. A draft that fails is thrown away.
 - Every pitch that you choose or load matches its shape, and a given pitch never changes.
 - You win exactly when you have that song. If none of your pitches is wrong, no rule or mark counts as broken.
@@ -36,7 +36,6 @@ The setter adds marks wherever two readings survive. *Stay*, *step* and *leap* l
 
 ## What's only tested
 
-- What each mark means, and each voice's range. The proofs take these from the code.
 - That the setter always finds a puzzle, and that no tune ever changes. `test/every_tune.sh` sets all 29,997, and compares them with fingerprints of the published ones.
 - That there's always a next hint, that its reasons hold up, and that only anthems need supposing.
 - All that the page draws and says, the keys, undo, links and saving.
@@ -50,7 +49,7 @@ It's in site/src.
 
 | | |
 |-|-|
-| The rules | scale, voices, clues, harmony, sheet, solver, puzzle, game, hints |
+| The rules | scale, voices, clues, marks, harmony, sheet, solver, puzzle, game, hints |
 | Composing and setting | melody, arranger, tune, setter |
 | Sound | performance, square, choir, singers, meeting_house, playback |
 | State | session, tunebook, finale, keys |

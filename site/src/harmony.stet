@@ -1,7 +1,8 @@
 // Turns the printed harmony rules into clues, and proves that those say just what the rules say.
 import ./clues { Clue, Rule }
+import ./marks { places_moved }
 import ./scale { Degree }
-import ./voices { voice_of, voices_in_choir }
+import ./voices { voices_in_choir }
 
 // The four rules as the page words them, with no help from the clues. `low` is any note, and `high`
 // is each one above it on its beat. A beat has four notes, of which the last is the bass's.
@@ -14,9 +15,7 @@ pub spec fn keeps_harmony(song: [Degree]) -> Bool {
     every high in (low - low % 4)..low { low % 4 != 3 or song[high] - song[low] is not 3 | -4 }
   }
 
-  has_short_leaps = every note in 4..song.size {
-    (voice_of(note).height(song[note]) - voice_of(note).height(song[note - 4])).abs() <= 4
-  }
+  has_short_leaps = every note in 4..song.size { places_moved(song, note - 4, note) <= 4 }
 
   comes_home = song.is_empty() or song[song.size - 1] == 1
 

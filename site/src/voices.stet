@@ -15,7 +15,26 @@ pub table Voice | title: Str | lowest: Degree | floor: Int {
 // A line or a space of a voice's staff, counted from its bottom note.
 pub type Rung = Int where 0 <= it <= 6
 
-pub fn Voice.rung(self, degree: Degree) -> Rung { distance_up(@lowest, degree) - 1 }
+// Each voice's seven notes from the bottom up, as the README gives them. The claims go by this
+// list, and not by the table that the code uses.
+spec fn range_of(voice: Voice) -> [Int] {
+  match voice {
+    :treble => [6, 7, 1, 2, 3, 4, 5]
+    :alto => [3, 4, 5, 6, 7, 1, 2]
+    :tenor | :bass => [7, 1, 2, 3, 4, 5, 6]
+  }
+}
+
+// How many places up its voice's range a number is.
+pub spec fn place_in_range(voice: Voice, degree: Degree) -> Int {
+  range_of(voice).find_where(other => other == degree) else -1
+}
+
+pub fn Voice.rung(self, degree: Degree) -> Rung {
+  claim result == place_in_range(self, degree)
+
+  distance_up(@lowest, degree) - 1
+}
 
 // How many steps of the scale a voice's note lies above the key note.
 pub fn Voice.height(self, degree: Degree) -> Int {
@@ -24,6 +43,9 @@ pub fn Voice.height(self, degree: Degree) -> Int {
   @floor + @rung(degree)
 }
 
+// The tenor's 1 is the key note. The bass's is an octave lower, and the others' an octave higher.
+claim Voice.all.map(voice => voice.height(1)) == [7, 7, 0, -7]
+
 // How many lines and spaces a voice moves by to get from one note to another.
 pub fn Voice.stride(self, from: Degree, to: Degree) -> Int { (@rung(to) - @rung(from)).abs() }
 
@@ -31,11 +53,17 @@ pub fn Voice.stride(self, from: Degree, to: Degree) -> Int { (@rung(to) - @rung(
 // the bass. A Note is a position in that list.
 pub type Note = Size
 
-pub fn note_at(beat: Size, voice: Voice) -> Note { beat * voices_in_choir + Int(voice) }
+pub fn note_at(beat: Size, voice: Voice) -> Note {
+  claim beat_of(result) == beat and voice_of(result) == voice
+
+  beat * voices_in_choir + Int(voice)
+}
 
 pub fn beat_of(note: Note) -> Size { note / voices_in_choir }
 
 pub fn voice_of(note: Note) -> Voice {
+  claim result == [Voice.treble, :alto, :tenor, :bass][note % 4]
+
   match note % voices_in_choir {
     0 => :treble
     1 => :alto
