@@ -1,7 +1,8 @@
 // Finds the next thing that a player could work out. The song is looked at only to find a mistake.
 import ./clues { Clue }
 import ./game { Game }
-import ./scale { Degree }
+import ./reasons { after, is_chain, is_forced, is_hopeless, leads_to, needs_no_other_note }
+import ./scale { Degree, shape_of }
 import ./sheet { Sheet }
 import ./solver { Known, Step, agrees, consult, suppose, survives }
 import ./voices { Note, beat_of }
@@ -13,6 +14,15 @@ pub data Refutation {
   steps: List<Step>,
   broken: Clue,
   degree: Degree,
+}
+
+// Whether the supposed reading fails just as the story says, which leaves the note's other one.
+spec fn Refutation.holds_up(self, sheet: Sheet, known: [Degree?]) -> Bool {
+  @note < known.size == sheet.shapes.size
+    and @supposed != @degree
+    and shape_of(@supposed) == shape_of(@degree)
+    and shape_of(@degree) == sheet.shapes[@note]
+    and leads_to(@broken, @steps, sheet, known.with_item_at(@note, some(@supposed)))
 }
 
 pub type Hint = mistake(Note) | direct(Step) | refuted(Refutation)
@@ -46,16 +56,21 @@ pub fn Hint.clues(self) -> List<Clue> {
 // Prefers something easy, and near the note that the player is looking at.
 pub fn find_hint(game: Game, near: Note) -> Hint? {
   spec song = game.puzzle.song
+  claim (result is some(:mistake(_))) == not agrees(game.chosen, song)
   claim if result is some(:mistake(note)) {
     game.chosen[note] is not none and game.chosen[note] != song[note]
   }
 
   claim if result is some(:direct(step)) {
-    game.chosen[step.note] is none and step.degree == song[step.note]
+    game.chosen[step.note] is none
+      and step.degree == song[step.note]
+      and is_forced(step, game.puzzle.sheet, game.chosen)
   }
 
   claim if result is some(:refuted(found)) {
-    game.chosen[found.note] is none and found.degree == song[found.note]
+    game.chosen[found.note] is none
+      and found.degree == song[found.note]
+      and found.holds_up(game.puzzle.sheet, game.chosen)
   }
 
   if find_mistake(game) is some(note) { return :mistake(note) }
@@ -81,11 +96,15 @@ fn find_mistake(game: Game) -> Note? {
 
 fn find_step(sheet: Sheet, known: [Degree?], near: Note) -> Step? {
   require known.size == sheet.shapes.size
-  claim if result is some(step) { is_sound(step.note, step.degree, sheet, known) }
+  claim if result is some(step) {
+    is_sound(step.note, step.degree, sheet, known) and is_forced(step, sheet, known)
+  }
 
   var steps = List<Step>()
   for clue in sheet.clues {
-    invariant every step in steps { is_sound(step.note, step.degree, sheet, known) }
+    invariant every step in steps {
+      is_sound(step.note, step.degree, sheet, known) and is_forced(step, sheet, known)
+    }
 
     if consult(sheet, known, clue) is :settles(step) { steps.push(step) }
   }
@@ -109,11 +128,16 @@ spec fn is_sound(note: Note, degree: Degree, sheet: Sheet, known: [Degree?]) -> 
 
 fn find_refutation(sheet: Sheet, known: [Degree?]) -> Refutation? {
   require known.size == sheet.shapes.size
-  claim if result is some(found) { is_sound(found.note, found.degree, sheet, known) }
+  proved require every note, shape in sheet.shapes { shape != :diamond or known[note] is not none }
+  claim if result is some(found) {
+    is_sound(found.note, found.degree, sheet, known) and found.holds_up(sheet, known)
+  }
 
   var all = List<Refutation>()
   for note, shape in sheet.shapes {
-    invariant every found in all { is_sound(found.note, found.degree, sheet, known) }
+    invariant every found in all {
+      is_sound(found.note, found.degree, sheet, known) and found.holds_up(sheet, known)
+    }
 
     if known[note] is not none { continue }
     if refute(sheet, known, note, shape.low(), shape.high()) is some(found) { all.push(found) }
@@ -132,17 +156,31 @@ fn refute(
 ) -> Refutation? {
   trail = suppose(sheet, known, note, supposed)
   broken = try trail.broken
-  Refutation { note, supposed, steps: steps_behind(broken, trail.steps), broken, degree }
+  spec start = known.with_item_at(note, some(supposed))
+  steps = steps_behind(broken, trail.steps, proof_only(sheet), proof_only(start))
+  Refutation { note, supposed, steps, broken, degree }
 }
 
 // Walks back from a broken clue, and leaves out the steps that had no part in breaking it.
-fn steps_behind(broken: Clue, steps: [Step]) -> List<Step> {
+fn steps_behind(
+  broken: Clue,
+  steps: [Step],
+  sheet: ProofOnly<Sheet>,
+  start: ProofOnly<List<Degree?>>,
+) -> List<Step> {
+  proved require is_chain(steps, sheet, start) and is_hopeless(broken, sheet, after(start, steps))
+  claim leads_to(broken, result, sheet, start)
+
   var behind = List<Step>()
-  for step in reverse steps {
+  for at, step in reverse steps {
+    invariant leads_to(broken, behind, sheet, after(start, steps[..at]))
+
     if broken.touches(step.note) or behind.any(later => later.clue.touches(step.note)) {
-      behind.push(step)
+      behind.insert(0, step)
+    } else {
+      proof needs_no_other_note(broken, behind, sheet, after(start, steps[..at]), step)
     }
   }
 
-  behind.reversed()
+  behind
 }

@@ -1,5 +1,6 @@
 // Works out notes as a player would, from the sheet alone. It never sees the composer's song.
 import ./clues { Clue }
+import ./reasons { after, is_chain, is_forced, is_hopeless }
 import ./scale { Degree }
 import ./sheet { Sheet }
 import ./voices { Note }
@@ -45,10 +46,8 @@ fn options(sheet: Sheet, known: [Degree?], note: Note) -> (Degree, Degree) {
 pub fn consult(sheet: Sheet, known: [Degree?], clue: Clue) -> Verdict {
   require known.size == sheet.shapes.size
   proved require sheet.clues.has(clue)
-  claim if result is :settles(step) {
-    step.clue == clue and clue.touches(step.note) and known[step.note] is none
-  }
-
+  claim if result is :settles(step) { step.clue == clue and is_forced(step, sheet, known) }
+  claim (result is :broken) == is_hopeless(clue, sheet, known)
   claim every song: List<Degree> {
     if survives(song, sheet, known) {
       result is not :broken and if result is :settles(step) { song[step.note] == step.degree }
@@ -86,6 +85,8 @@ pub fn consult(sheet: Sheet, known: [Degree?], clue: Clue) -> Verdict {
 pub fn follow(sheet: Sheet, edit known: Known, take queue: List<Note>) -> Trail {
   require known.size == sheet.shapes.size
   claim known.size == sheet.shapes.size
+  claim is_chain(result.steps, sheet, old known) and known == after(old known, result.steps)
+  claim if result.broken is some(clue) { is_hopeless(clue, sheet, known) }
   claim every song: List<Degree> {
     if survives(song, sheet, old known) { result.broken is none and agrees(known, song) }
   }
@@ -114,6 +115,9 @@ pub fn follow(sheet: Sheet, edit known: Known, take queue: List<Note>) -> Trail 
 // What would follow if a note were this degree.
 pub fn suppose(sheet: Sheet, known: [Degree?], note: Note, degree: Degree) -> Trail {
   require note < known.size == sheet.shapes.size
+  spec start = known.with_item_at(note, some(degree))
+  claim is_chain(result.steps, sheet, start)
+  claim if result.broken is some(clue) { is_hopeless(clue, sheet, after(start, result.steps)) }
   claim every song: List<Degree> {
     if survives(song, sheet, known) and song[note] == degree { result.broken is none }
   }
