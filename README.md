@@ -31,6 +31,7 @@ The setter adds marks wherever two readings survive. *Stay*, *step* and *leap* l
 - A puzzle's song keeps every shape, rule and mark, and no other song does. This is checked as each puzzle is set, by a solver that's proved never to rule out a song that fits. A draft that fails is thrown away.
 - Every pitch that you choose or load matches its shape, and a given pitch never changes.
 - You win exactly when you have that song. If none of your pitches is wrong, no rule or mark counts as broken.
+- You can't get stuck. Until you've won there's always a hint, whatever order you work in, and only an anthem's hint ever supposes.
 - A hint's pitch is always the right one, and a pitch that it calls a mistake always is one. While you have a wrong pitch, the hint is about that.
 - A hint's reasons hold up. The clue that it cites is on the sheet, and settles the note by itself. In a supposition, each step that's told follows from those before it, and the last clue then can't be kept.
 - Recording one tune in the tunebook leaves the others' entries as they were.
@@ -38,7 +39,7 @@ The setter adds marks wherever two readings survive. *Stay*, *step* and *leap* l
 ## What's only tested
 
 - That the setter always finds a puzzle, and that no tune ever changes. `test/every_tune.sh` sets all 29,997, and compares them with fingerprints of the published ones.
-- That there's always a next hint, and that only anthems need supposing.
+- That an anthem does need supposing, which is tried on a few.
 - All that the page draws and says, the keys, undo, links and saving.
 - The sound. `test/sound.mjs` records the built page singing the first lesson, and checks each note's pitch, the loudness, and that the trebles are on the left and the basses on the right. Nobody has yet judged the voices or the tunes by ear.
 
@@ -50,7 +51,7 @@ It's in site/src.
 
 | | |
 |-|-|
-| The rules | scale, voices, clues, marks, harmony, sheet, reasons, solver, puzzle, game, hints |
+| The rules | scale, voices, clues, marks, harmony, sheet, reasons, standstill, solver, puzzle, game, hints |
 | Composing and setting | melody, arranger, tune, setter |
 | Sound | performance, square, choir, singers, meeting_house, playback |
 | State | session, tunebook, finale, keys |

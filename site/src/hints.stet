@@ -5,6 +5,7 @@ import ./reasons { after, is_chain, is_forced, is_hopeless, leads_to, needs_no_o
 import ./scale { Degree, shape_of }
 import ./sheet { Sheet }
 import ./solver { Known, Step, agrees, consult, suppose, survives }
+import ./standstill { is_at_rest, is_silent, is_standstill, is_undecided }
 import ./voices { Note, beat_of }
 
 // If `note` were `supposed`, each of `steps` would follow, and then `broken` couldn't be kept.
@@ -56,6 +57,13 @@ pub fn Hint.clues(self) -> List<Clue> {
 // Prefers something easy, and near the note that the player is looking at.
 pub fn find_hint(game: Game, near: Note) -> Hint? {
   spec song = game.puzzle.song
+
+  // There's a hint for as long as the game isn't won, and it supposes only where that's allowed.
+  claim terminates
+  claim never panics
+  claim (result is none) == game.is_won()
+  claim if result is some(:refuted(_)) { game.puzzle.may_suppose }
+
   claim (result is some(:mistake(_))) == not agrees(game.chosen, song)
   claim if result is some(:mistake(note)) {
     game.chosen[note] is not none and game.chosen[note] != song[note]
@@ -96,6 +104,12 @@ fn find_mistake(game: Game) -> Note? {
 
 fn find_step(sheet: Sheet, known: [Degree?], near: Note) -> Step? {
   require known.size == sheet.shapes.size
+  claim if result is none {
+    every clue in sheet.clues {
+      is_silent(clue, sheet, known) or is_hopeless(clue, sheet, known)
+    }
+  }
+
   claim if result is some(step) {
     is_sound(step.note, step.degree, sheet, known) and is_forced(step, sheet, known)
   }
@@ -129,6 +143,7 @@ spec fn is_sound(note: Note, degree: Degree, sheet: Sheet, known: [Degree?]) -> 
 fn find_refutation(sheet: Sheet, known: [Degree?]) -> Refutation? {
   require known.size == sheet.shapes.size
   proved require every note, shape in sheet.shapes { shape != :diamond or known[note] is not none }
+  claim if result is none and is_at_rest(known, sheet) { is_standstill(known, sheet, true) }
   claim if result is some(found) {
     is_sound(found.note, found.degree, sheet, known) and found.holds_up(sheet, known)
   }
@@ -137,6 +152,10 @@ fn find_refutation(sheet: Sheet, known: [Degree?]) -> Refutation? {
   for note, shape in sheet.shapes {
     invariant every found in all {
       is_sound(found.note, found.degree, sheet, known) and found.holds_up(sheet, known)
+    }
+
+    invariant if all.is_empty() and is_at_rest(known, sheet) {
+      every done in 0..note { known[done] is not none or is_undecided(done, sheet, known) }
     }
 
     if known[note] is not none { continue }

@@ -26,6 +26,7 @@ fn needs_supposing(level: Level) -> Bool { level == :anthem }
 
 pub fn set_leaf(id: TuneId) -> Leaf {
   claim result.id == id and result.puzzle.song == result.tune.song
+  claim result.puzzle.may_suppose == (id.level == :anthem)
 
   var rng = id.dice()
   for _ in 0..most_drafts {
@@ -38,7 +39,9 @@ pub fn set_leaf(id: TuneId) -> Leaf {
 }
 
 fn set_puzzle(song: [Degree], level: Level, edit rng: Rng) -> Puzzle? {
-  claim if result is some(puzzle) { puzzle.song == song }
+  claim if result is some(puzzle) {
+    puzzle.song == song and puzzle.may_suppose == needs_supposing(level)
+  }
 
   may_suppose = needs_supposing(level)
   var marks = printed_pitches(song, printed_notes(level), edit rng)
