@@ -30,10 +30,12 @@ The setter adds marks wherever two readings survive. *Stay*, *step* and *leap* l
 - The clues that deductions use are exactly the four rules and the sheet's marks. What each rule and mark means, and each voice's range, is stated apart from the code.
 - A puzzle's song keeps every shape, rule and mark, and no other song does. This is checked as each puzzle is set, by a solver that's proved never to rule out a song that fits. A draft that fails is thrown away.
 - Every pitch that you choose or load matches its shape, and a given pitch never changes.
-- You win exactly when you have that song. If none of your pitches is wrong, no rule or mark counts as broken.
+- You win exactly when you have that song. A rule or a mark counts as broken just when two chosen pitches break it, so never if none of yours is wrong.
 - You can't get stuck. Until you've won there's always a hint, whatever order you work in, and only an anthem's hint ever supposes.
 - A hint's pitch is always the right one, and a pitch that it calls a mistake always is one. While you have a wrong pitch, the hint is about that.
 - A hint's reasons hold up. The clue that it cites is on the sheet, and settles the note by itself. In a supposition, each step that's told follows from those before it, and the last clue then can't be kept.
+- The tones that are worked out for the choir are only of pitches that you've chosen or been given.
+- A game's saved text gives back the same choices, and a tune's name in a link gives back its level and number.
 - Recording one tune in the tunebook leaves the others' entries as they were.
 
 ## What's only tested

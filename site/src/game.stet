@@ -59,6 +59,15 @@ pub fn Game.broken_clues(self) -> List<Clue> {
   // A player who has made no mistake is never told of one.
   claim if agrees(@chosen, @puzzle.song) { result.is_empty() }
 
+  // A clue counts as broken just when both of its notes are chosen, and it doesn't allow them.
+  claim every clue: Clue {
+    result.has(clue)
+      == (@puzzle.sheet.clues.has(clue)
+        and @chosen[clue.first] is some(first)
+        and @chosen[clue.second] is some(second)
+        and not clue.allows(first, second))
+  }
+
   @puzzle.sheet.clues.filter(clue => @keeps(clue) == false)
 }
 
@@ -76,14 +85,25 @@ pub fn Game.is_won(self) -> Bool {
   true
 }
 
+spec fn saved_byte(choice: Degree?) -> u8 { "1234567.".bytes[(choice else 8) - 1] }
+
 // The choices as they're saved, with a digit for each note and a dot for one that's open.
 pub fn Game.to_text(self) -> Text {
+  claim result.bytes == @chosen.map(saved_byte)
+
   @chosen.map(choice => if choice is some(degree) { "{degree}" } else { "." }).join("")
 }
 
 // Saved text may have been edited by hand, so it's played in like any other choices.
 pub fn Game.resume(puzzle: Puzzle, saved: Str) -> Game {
   claim result.puzzle == puzzle
+
+  // A game that was saved comes back with every choice as it was.
+  claim every earlier: Game {
+    if earlier.puzzle == puzzle and saved.bytes == earlier.chosen.map(saved_byte) {
+      result.chosen == earlier.chosen
+    }
+  }
 
   var game = Game(puzzle)
   if saved.size != puzzle.song.size { return game }

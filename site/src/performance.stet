@@ -62,6 +62,13 @@ pub fn one_chord(beat: Size) -> List<Slot> { [Slot { beat, length: 1100ms }] }
 
 // A voice rests wherever its note is still open.
 pub fn tones(key: Key, chosen: [Degree?], slots: [Slot]) -> List<Tone> {
+  // Nothing is sung but a pitch that's been chosen for that voice.
+  claim every tone in result {
+    any slot in slots {
+      chosen.get(note_at(slot.beat, tone.voice)) == some(some(tone.degree))
+    }
+  }
+
   var all = List<Tone>(), elapsed = 0s
   for slot in slots {
     for voice in slot.voices {

@@ -37,6 +37,8 @@ pub fn TuneId.from_slug(slug: Str) -> TuneId? {
   TuneId { level: try Level.from_name(name), number: try Number.of(try digits.to_int()) }
 }
 
+pub proof fn link_names_its_tune(id: TuneId) { claim TuneId.from_slug(id.slug()) == id }
+
 // The tune so many pages on, or none if that's past either end of the book.
 pub fn TuneId.turned(self, pages: Int) -> TuneId? {
   TuneId { level: @level, number: try Number.of(@number + pages) }

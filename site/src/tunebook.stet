@@ -20,6 +20,7 @@ pub fn Tunebook.record(edit self, entry: Entry) {
 
   // Work on one tune never costs the player their work on another.
   claim @entries == (old @entries).filter(other => other.id != entry.id) + [entry]
+  claim every id: TuneId { id == entry.id or @choices_for(id) == old @choices_for(id) }
 
   @entries.retain(other => other.id != entry.id)
   @entries.push(entry)
