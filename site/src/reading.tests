@@ -29,11 +29,11 @@ pub fn places_between(note: Int, from: Int, to: Int) -> Int {
   (place_of(note, to) - place_of(note, from)).abs()
 }
 
-pub fn motion_label(note: Int, from: Int, to: Int) -> Text {
+pub fn motion_said(note: Int, from: Int, to: Int) -> Text {
   ["stay", "step", "leap"][min(places_between(note, from, to), 2)]
 }
 
-pub fn distance_label(upper: Int, lower: Int) -> Text {
+pub fn distance_said(upper: Int, lower: Int) -> Text {
   distance_labels[(upper - lower).floor_mod(7)]
 }
 

@@ -2,7 +2,7 @@ import test_tabs { BrowserTab, css, open_tab }
 import ./choir { Choir }
 import ./clues { Clue, Demand }
 import ./harmony { rule_clues }
-import ./reading { blanks, distance_label, number_in, places_between }
+import ./reading { blanks, distance_said, number_in, places_between }
 import ./silent_choir { SilentChoir }
 
 with test_tabs, Choir = SilentChoir {}
@@ -52,11 +52,11 @@ test "“Firm bass” forbids just what it says, and its examples are right" {
     "Firm bass. No voice sings a _ above the bass, such as a _ over its _, or a _ over its _."
   found = read(open_tab("/"), ".rules li", pattern)
   expect_rule("Firm bass", (first, second, a, b) => {
-    is_chord(first, second) and second % 4 == 3 and distance_label(a, b) == found[0]
+    is_chord(first, second) and second % 4 == 3 and distance_said(a, b) == found[0]
   })
 
   for example in found[1..].map(number_in).chunks(2) {
-    expect distance_label(example[0], example[1]) == found[0]
+    expect distance_said(example[0], example[1]) == found[0]
   }
 }
 
@@ -100,7 +100,7 @@ test "the help's examples are true" {
 
   count = "A distance mark joins two staves. Count up from the lower voice's number, including both ends, and go on from 7 to 1. So from _ up to _ is _, a _."
   [lower, upper, run, label] = read(tab, ".help p", count) else panic("there are four")
-  expect distance_label(number_in(upper), number_in(lower)) == label
+  expect distance_said(number_in(upper), number_in(lower)) == label
   fits = Clue { first: 1, second: 2, demand: :distance(run.split_text("·").list().size) }
   expect fits.allows(number_in(upper), number_in(lower))
 }
