@@ -1,14 +1,14 @@
 // Serves the built site on the loopback address, and opens it in a headless Chromium.
 import { spawn, spawnSync } from "node:child_process";
 import { once } from "node:events";
-import { mkdtempSync, readFileSync, rmSync } from "node:fs";
+import { mkdtempSync, readFileSync, rmSync, writeFileSync } from "node:fs";
 import { createServer } from "node:http";
 import { tmpdir } from "node:os";
 import { extname, join } from "node:path";
 
 const types = { ".html": "text/html", ".js": "text/javascript", ".svg": "image/svg+xml" };
 
-export function findChromium() {
+function findChromium() {
   const names = [process.env.CHROME_PATH, process.env.CHROME, "chromium", "google-chrome"];
   return names.find((name) => name && spawnSync(name, ["--version"]).status === 0);
 }
@@ -47,11 +47,33 @@ function connect(browser) {
   };
 }
 
-// Calls `use` with a function that loads the page afresh, runs a function in it, and gives its result.
-export async function withPage(chromium, folder, use) {
+// This runs in the page. It presses each of these buttons, and waits for one that isn't there yet.
+async function press(...labels) {
+  const pause = () => new Promise((resolve) => setTimeout(resolve, 5));
+  for (const label of labels) {
+    const find = () => [...document.querySelectorAll("button")].find(
+      (button) => (button.ariaLabel ?? button.textContent.trim()) === label,
+    );
+    for (let tries = 0; tries < 4000 && !find(); tries++) await pause();
+    if (!find()) throw new Error(`there's no button called ${label}`);
+    find().click();
+    await pause();
+  }
+}
+
+// Calls `use` with a function that loads the page afresh, runs a function in it, and gives its
+// result. That function gets `press` as its first argument.
+export async function withBuiltPage(use) {
+  const chromium = findChromium();
+  if (chromium) await withPage(chromium, process.env.SITE, use);
+  else writeFileSync(process.env.SKIP_FILE, "Chromium wasn't found.");
+}
+
+async function withPage(chromium, folder, use) {
   const server = await serve(folder);
   const profile = mkdtempSync(join(tmpdir(), "four-shapes-"));
   const flags = ["--headless", "--no-sandbox", "--remote-debugging-pipe", `--user-data-dir=${profile}`];
+  flags.push("--window-size=1400,1000");
   const stdio = ["ignore", "ignore", "ignore", "pipe", "pipe"];
   const browser = spawn(chromium, flags, { stdio, timeout: 120_000 });
   const exited = once(browser, "exit");
@@ -62,7 +84,7 @@ export async function withPage(chromium, folder, use) {
     const { targetId } = await send("Target.createTarget", { url: "about:blank", browserContextId });
     const { sessionId } = await send("Target.attachToTarget", { targetId, flatten: true });
     await send("Page.navigate", { url: `http://127.0.0.1:${server.address().port}/` }, sessionId);
-    const expression = `(${script})(...${JSON.stringify(values)})`;
+    const expression = `(${script})(${press}, ...${JSON.stringify(values)})`;
     const options = { expression, awaitPromise: true, returnByValue: true };
     const { result, exceptionDetails } = await send("Runtime.evaluate", options, sessionId);
     if (exceptionDetails) throw new Error(result.description);
