@@ -1,0 +1,51 @@
+import test_tabs { BoundingBox, css, open_tab }
+import ./choir { Choir }
+import ./reading { number_in, place_of }
+import ./setter { set_leaf }
+import ./silent_choir { SilentChoir }
+import ./tune { TuneId }
+
+with test_tabs, Choir = SilentChoir {}
+
+fn middle(box: BoundingBox) -> (F64, F64) { (box.x + box.width / 2.0, box.y + box.height / 2.0) }
+
+fn is_near(a: F64, b: F64) -> Bool { (a - b).abs() < 3.0 }
+
+// A player knows a voice's range only from how high its notes are drawn.
+test "each note offers the readings of its shape, on the lines and spaces of its voice's range" {
+  set_time_limit(120s)
+  tab = open_tab("/?tune=hymn-1")
+  tab.resize(each(360, 1400), 900)
+  puzzle = set_leaf(TuneId { level: :hymn, number: 1 }).puzzle
+  for note, sung in puzzle.song {
+    cell = tab.bounding_box(css("#note-{note}"))
+    offered = tab.texts(css("#note-{note} .reading")).map(number_in)
+    is_given =
+      sung == 7 or puzzle.sheet.marks.any(mark => mark.first == note and mark.demand is :printed(_))
+    low = (sung - 1) % 3 + 1
+    expect offered == if is_given { [sung] } else { [low, low + 3] }
+    for at, head in tab.bounding_boxes(css("#note-{note} .head")) {
+      // A staff is eight places high, and a voice's bottom note is in its first space.
+      rise = F64(place_of(note, offered[at]) + 1) * cell.height / 8.0
+      expect is_near(middle(head).1, cell.y + cell.height - rise)
+    }
+  }
+}
+
+test "each mark lies halfway between the two notes that it's about" {
+  set_time_limit(120s)
+  tab = open_tab("/?tune=hymn-1")
+  tab.resize(each(360, 1400), 900)
+  expect tab.texts(css(".staff .margin")) == ["Treble", "Alto", "Tenor", "Bass"]
+  for mark in set_leaf(TuneId { level: :hymn, number: 1 }).puzzle.sheet.marks {
+    if mark.demand is :printed(_) { continue }
+    kind = if mark.demand is :motion(_) { "motion" } else { "distance" }
+    (x, y) = middle(tab.bounding_box(css("#note-{mark.first} .{kind}")))
+    first = middle(tab.bounding_box(css("#note-{mark.first}")))
+    second = middle(tab.bounding_box(css("#note-{mark.second}")))
+    expect is_near(x, (first.0 + second.0) / 2.0) and is_near(y, (first.1 + second.1) / 2.0)
+
+    // The beats run to the right, and the voices downward.
+    expect if kind == "motion" { first.0 < x } else { first.1 < y }
+  }
+}
