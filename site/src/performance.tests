@@ -8,6 +8,30 @@ test "in the key of A, each voice has its own octave" {
   expect hertz(:a, :treble, 5).to_fixed(1) == "659.3"
 }
 
+// The MIDI number of the note that a key's title names, in the octave below middle C.
+fn key_note(title: Str) -> Int {
+  letter = "C.D.EF.G.A.B".find(title[0]) else panic("{title} isn't a note")
+  48 + letter + if title.ends_with("♭") { -1 } else if title.ends_with("♯") { 1 } else { 0 }
+}
+
+test "every note of every key is within a cent of its pitch, when A is 440" {
+  // Each voice's 1 to 7, in semitones above the key note.
+  semitones = [
+    (Voice.treble, [12, 14, 16, 17, 19, 9, 11]),
+    (:alto, [12, 14, 4, 5, 7, 9, 11]),
+    (:tenor, [0, 2, 4, 5, 7, 9, -1]),
+    (:bass, [-12, -10, -8, -7, -5, -3, -13]),
+  ]
+  for key in Key.all {
+    for (voice, offsets) in semitones {
+      for degree in 1..=7 {
+        sung = 69.0 + 12.0 * (hertz(key, voice, degree) / 440.0).log2()
+        expect (sung - F64(key_note(key.title) + offsets[degree - 1])).abs() < 0.01
+      }
+    }
+  }
+}
+
 test "what's higher on a staff sounds higher" (key: Key, voice: Voice, a: Degree, b: Degree) {
   expect (hertz(key, voice, a) < hertz(key, voice, b)) == (voice.rung(a) < voice.rung(b))
 }

@@ -15,6 +15,13 @@ test "a press sings its chord as far as it's known, even if it's wrong" {
   expect last_sung() == ["alto 6 at 349", "bass 5 at 156"]
 }
 
+test "a tune is sung in the key that its heading names" {
+  (number, key, hertz) = each((2, "F", 87), (4, "G", 98), (1, "A♭", 104), (6, "A", 110))
+  tab = open_tab("/?tune=lesson-{number}")
+  tab.click("Bass, beat 8: 1")
+  expect tab.is_visible("8 beats in {key} major") and last_sung().last() == "bass 1 at {hertz}"
+}
+
 test "any beat that has a pitch can be heard" {
   tab = open_tab("/")
   expect tab.is_disabled("Hear beat 3")

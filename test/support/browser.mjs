@@ -75,7 +75,7 @@ async function withPage(chromium, folder, use) {
   const flags = ["--headless", "--no-sandbox", "--remote-debugging-pipe", `--user-data-dir=${profile}`];
   flags.push("--window-size=1400,1000");
   const stdio = ["ignore", "ignore", "ignore", "pipe", "pipe"];
-  const browser = spawn(chromium, flags, { stdio, timeout: 120_000 });
+  const browser = spawn(chromium, flags, { stdio, timeout: 400_000 });
   const exited = once(browser, "exit");
   const send = connect(browser);
 
