@@ -34,6 +34,14 @@ pub live can_redo = @history.can_redo()
 pub live is_begun = @game.chosen != Game(@leaf.puzzle).chosen
 pub live beats = @leaf.tune.lines.sum()
 
+// The tune that's named, sung and saved is the one that's being played.
+tested claim @game.puzzle == @leaf.puzzle
+
+// A hint that's showing is still about the page as it stands.
+tested claim if @hint is some(shown) {
+  (@game.chosen[shown.note()] is none) == (shown is not :mistake(_))
+}
+
 pub fn open(id: TuneId) {
   @leaf = set_leaf(id)
   @selected = none

@@ -1,4 +1,5 @@
-import test_tabs { css, open_tab, wait }
+import random
+import test_tabs { BrowserTab, css, open_tab, wait }
 import ./choir { Choir }
 import ./playing { morning_hollow, open_nearly_done, staves }
 import ./silent_choir { SilentChoir }
@@ -41,4 +42,108 @@ test "a recovered song can't be changed by a stray press, only started over" {
 test "no run of random presses upsets the page" {
   set_time_limit(120s)
   open_nearly_done().run_random_steps(80)
+}
+
+// The presses are all on the bass's last two notes, so a run of moves often wins.
+type Move =
+  | press(is_last: Bool, is_high: Bool)
+  | erase
+  | undo
+  | redo
+  | start_over
+  | reload
+  | play_another
+
+// The likelier moves are listed more often.
+const moves: List<Move> = [
+  :press(true, false), :press(true, false), :press(true, true), :press(false, false),
+  :press(false, true), :erase, :undo, :undo, :undo, :redo, :redo, :start_over, :reload,
+  :play_another,
+]
+
+// What one tab remembers. Each page in its history is a list of staves.
+data Sitting { beat: Int? = none, past: List<List<Text>> = [], future: List<List<Text>> = [] }
+
+const blank_lesson: List<Text> = ["......7.", ".6..17..", "3.......", "........"]
+
+fn Sitting.change(edit self, edit page: List<Text>, changed: List<Text>) {
+  if changed == page { return }
+  @past.push(page)
+  @future.clear()
+  page = changed
+}
+
+fn Sitting.write(edit self, edit page: List<Text>, beat: Int, pitch: Str) {
+  if page == morning_hollow { return }
+  bass = "{page[3][..beat]}{pitch}{page[3][beat + 1..]}"
+  @change(edit page, page[..3] + [bass])
+}
+
+// Makes a move both in the tab and in the model.
+fn Sitting.play(edit self, move: Move, tab: BrowserTab, edit page: List<Text>) {
+  match move {
+    :press(is_last, is_high) => {
+      beat = if is_last { 7 } else { 6 }
+      readings = if is_last { ["1", "4"] } else { ["2", "5"] }
+      pitch = if is_high { readings[1] } else { readings[0] }
+      is_chosen = page[3][beat..beat + 1] == pitch
+
+      // A recovered song hides its other readings.
+      if page == morning_hollow and not is_chosen { return }
+      tab.click("Bass, beat {beat + 1}: {pitch}")
+      @write(edit page, beat, if is_chosen and @beat == beat { "." } else { pitch })
+      @beat = beat
+    }
+    :erase => {
+      tab.press_in("Tunebook", "backspace")
+      if @beat is some(beat) { @write(edit page, beat, ".") }
+    }
+    :undo => {
+      tab.press_in("Tunebook", "ctrl+z")
+      if page != morning_hollow and @past.pop() is some(last) {
+        @future.push(replace(edit page, last))
+      }
+    }
+    :redo => {
+      tab.press_in("Tunebook", "ctrl+shift+z")
+      if @future.pop() is some(next) { @past.push(replace(edit page, next)) }
+    }
+    :start_over => {
+      if page != blank_lesson { tab.click("Start over") }
+      @change(edit page, blank_lesson)
+    }
+    :reload => {
+      tab.reload()
+      self = Sitting {}
+    }
+    :play_another => {
+      for button in ["Next tune", "Bass, beat 8: 4", "Previous tune"] { tab.click(button) }
+      self = Sitting {}
+    }
+  }
+}
+
+// Opening a tab is slow, so this makes a few long runs in place of hundreds of generated ones.
+test "two tabs agree with a plain model of the page, through a run of random moves" {
+  set_time_limit(240s)
+  var rng = random.new(each(0..16))
+  tabs = [open_nearly_done(), open_tab("/")]
+  var page: List<Text> = morning_hollow[..3] + ["1214155."]
+  var sittings = [Sitting {}, Sitting {}]
+  for _ in 0..30 {
+    move = moves[rng.below(moves.size)]
+    (mine, theirs) = if rng.chance(0.2) { (1, 0) } else { (0, 1) }
+    before = copy page
+    sittings[mine].play(move, tabs[mine], edit page)
+    if page != before { sittings[theirs] = Sitting { beat: sittings[theirs].beat } }
+    for at, tab in tabs {
+      expect tab.texts(css(".cell [aria-pressed=true]")).join("") == page.join("").replace(".", "")
+      expect (tab.count(css(".won")) == 1) == (page == morning_hollow)
+      expect tab.is_disabled("Undo") == (sittings[at].past.is_empty() or page == morning_hollow)
+      expect tab.is_disabled("Redo") == sittings[at].future.is_empty()
+    }
+  }
+
+  tabs[0].reload()
+  expect staves(tabs[0]) == page
 }
