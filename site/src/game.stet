@@ -19,6 +19,12 @@ pub type Game { pub readonly puzzle: Puzzle, pub readonly chosen: Known }
 
 // Whether a note's pitch is on the page from the start.
 pub fn is_given(sheet: Sheet, note: Note) -> Bool {
+  spec is_printed = any degree: Degree {
+    sheet.marks.has(Clue { first: note, second: note, demand: :printed(degree) })
+  }
+
+  claim result == (sheet.shapes[note] == shape_of(7) or is_printed)
+
   sheet.shapes[note] == :diamond
     or sheet.marks.any(mark => mark.first == note and mark.demand is :printed(_))
 }

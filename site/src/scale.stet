@@ -37,6 +37,9 @@ pub table Shape.high(self) -> Degree {
   :diamond   => 7
 }
 
+claim [Shape.triangle, :oval, :rectangle].map(shape => (shape.low(), shape.high()))
+  == [(1, 4), (2, 5), (3, 6)]
+
 claim every shape: Shape { (shape.low() == shape.high()) == (shape == :diamond) }
 
 claim every shape: Shape {
