@@ -127,12 +127,15 @@ pub fn follow(sheet: Sheet, edit known: Known, take queue: List<Note>) -> Trail 
   while next < queue.size {
     // A note joins the queue only when it stops being open.
     decreases known.count(degree => degree is none) + queue.size - next
+
+    // This is why, once the queue is used up, no clue has anything left to say.
     invariant if is_told { is_watched(sheet, known, queue, next) }
 
     note = queue[next]
     next += 1
     spec work = known.count(degree => degree is none) + queue.size
     for at, clue in sheet.clues {
+      invariant is_chain(steps, sheet, old known) and known == after(old known, steps)
       invariant known.count(degree => degree is none) + queue.size == work
       invariant if is_told {
         every index, other in sheet.clues {
