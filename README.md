@@ -26,24 +26,31 @@ The setter adds marks wherever two readings survive. *Stay*, *step* and *leap* l
 
 ## What's proved
 
-- The diamond is 7 and nothing else is, and each other shape stands for exactly two notes.
+- The diamond is 7 and nothing else is. A triangle is just 1 or 4, an oval 2 or 5, and a rectangle 3 or 6.
 - The clues that deductions use are exactly the four rules and the sheet's marks. What each rule and mark means, and each voice's range, is stated apart from the code.
 - A puzzle's song keeps every shape, rule and mark, and no other song does. This is checked as each puzzle is set, by a solver that's proved never to rule out a song that fits. A draft that fails is thrown away.
-- Every pitch that you choose or load matches its shape, and a given pitch never changes.
-- You win exactly when you have that song. A rule or a mark counts as broken just when two chosen pitches break it, so never if none of yours is wrong.
-- You can't get stuck. Until you've won there's always a hint, whatever order you work in, and only an anthem's hint ever supposes.
-- A hint's pitch is always the right one, and a pitch that it calls a mistake always is one. While you have a wrong pitch, the hint is about that.
+- Every pitch that you choose or load matches its shape. Only diamonds and printed pitches are given, and they never change.
+- You win exactly when you have that song. A rule or a mark counts as broken just when the pitches on its notes break it, so never if none of yours is wrong.
+- You can't get stuck. Until you've won there's always a hint, whatever order you work in, and only an anthem's hint ever supposes. The search for one always ends, and never panics.
+- A hint's pitch is always the right one, and a pitch that it calls a mistake always is one. While you have a wrong pitch, the hint points to one.
 - A hint's reasons hold up. The clue that it cites is on the sheet, and settles the note by itself. In a supposition, each step that's told follows from those before it, and the last clue then can't be kept.
-- The tones that are worked out for the choir are only of pitches that you've chosen or been given.
+- The choir's tones come only from the pitches that it's handed. That the page hands it your pitches, and never the answer, is only tested.
 - A game's saved text gives back the same choices, and a tune's name in a link gives back its level and number.
 - Recording one tune in the tunebook leaves the others' entries as they were.
 
+The proofs are about values. They stop short of the views, the wording, the handlers, the browser's storage and the sound. Apart from the search for a hint, they say nothing of a call that panics or never ends.
+
 ## What's only tested
 
-- That the setter always finds a puzzle, and that no tune ever changes. `test/every_tune.sh` sets all 29,997, and compares them with fingerprints of the published ones.
-- That an anthem does need supposing, which is tried on a few.
-- All that the page draws and says, the keys, undo, links and saving.
-- The sound. `test/sound.mjs` records the built page singing the first lesson, and checks each note's pitch, the loudness, and that the trebles are on the left and the basses on the right. Nobody has yet judged the voices or the tunes by ear.
+- That the setter always finds a puzzle, and that no tune ever changes. `test/every_tune.sh` sets all 29,997 in native code, and compares them with the fingerprints in published/. Nine are also opened in the page, which runs as JavaScript.
+- That an anthem does need supposing, and has no interval mark to spare, which is tried on a few.
+- That the printed rules are the ones that deductions use. The tests read each rule's figures off the page, and try it on every two notes of three beats.
+- That hints and complaints are worded truly. Each sentence is read back and checked, on generated tunes.
+- What's drawn. `test/shapes.mjs` traces each number's outline on the screen, and page tests measure where each reading and mark lies on the staves.
+- The keys, undo, links and saving, partly by playing two tabs against a plain model. After each event of a page test, it's checked that the game belongs to the open tune, and that a hint's note is still open, or still chosen if it's a mistake.
+- The sound. Every note of every key is compared with A = 440. `test/sound.mjs` records the built page singing the first lesson. It checks each note's pitch, the loudness, that Stop stops it, that each voice comes from its own side, and that walking up to a side brings its part out.
+
+Nothing checks that the sung syllables sound like fa, sol, la and mi, and nobody has yet judged the voices or the tunes by ear.
 
 To check it all, run `stet prove --thorough` and `stet test --thorough --scripts`.
 
