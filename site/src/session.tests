@@ -39,6 +39,23 @@ test "a recovered song can't be changed by a stray press, only started over" {
   expect staves(tab) == morning_hollow
 }
 
+test "a slip onto Start over costs nothing, even if the player then goes away and comes back" {
+  tab = open_nearly_done()
+  before = staves(tab)
+  tab.click("Start over")
+  tab.press("escape")
+  for button in each(["Next tune", "Previous tune"], ["Hymn", "Lesson"]) { tab.click(button) }
+  tab.press("ctrl+z")
+  expect staves(tab) == before
+}
+
+test "picking the open tune from the tunebook leaves its changes there to be undone" {
+  tab = open_tab("/")
+  for button in ["Bass, beat 1: 1", "Tunebook", "Morning Hollow"] { tab.click(button) }
+  tab.press("ctrl+z")
+  expect staves(tab)[3] == "........"
+}
+
 test "no run of random presses upsets the page" {
   set_time_limit(120s)
   open_nearly_done().run_random_steps(80)
