@@ -1,4 +1,5 @@
 import icons { Icon }
+import widgets/dialog
 import widgets/tooltips
 import ./choir { Choir }
 import ./coach { Coach }
@@ -18,6 +19,9 @@ import ./tune_heading { TuneHeading }
 import ./wheel { Wheel }
 
 with Choir = MeetingHouse {}
+
+// Undo is soon forgotten, so a tune's pitches are all rubbed out only once the player has agreed.
+claim before session.start_over() { dialog.confirm returned true }
 
 view Page() {
   <div class="book" on.keydown={keys.handle(event)}>

@@ -49,6 +49,33 @@ test "a slip onto Start over costs nothing, even if the player then goes away an
   expect staves(tab) == before
 }
 
+// The label of each button, apart from the notes' readings.
+fn buttons(tab: BrowserTab) -> List<Text> {
+  shown = tab.screen().split('[').list()[1..].map(rest => "{rest.cut(']').0}")
+  shown.filter(label => not label.contains(", beat ")).map(label => "{label.cut(',').0}")
+}
+
+// Undo doesn't outlast a reload, so it's no excuse for taking more. The second tab shows what's
+// saved.
+test "no one press of any button costs the player more than one pitch, won or not" {
+  set_time_limit(120s)
+  (tab, witness) = (open_nearly_done(), open_tab("/"))
+  tab.click("Bass, beat 8: " + each("4", "1"))
+  expect buttons(tab).has("Start over")
+
+  var costly = List<Text>()
+  for label in buttons(tab) {
+    if tab.is_disabled(label) { continue }
+    before = witness.count(css(".settled"))
+    tab.click(label)
+    tab.press("escape")
+    if witness.count(css(".settled")) < before - 1 { costly.push(label) }
+    for button in ["Tunebook", "Morning Hollow"] { tab.click(button) }
+  }
+
+  expect costly == []
+}
+
 test "picking the open tune from the tunebook leaves its changes there to be undone" {
   tab = open_tab("/")
   for button in ["Bass, beat 1: 1", "Tunebook", "Morning Hollow"] { tab.click(button) }
