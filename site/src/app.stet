@@ -36,6 +36,7 @@ view Page() {
       <aside><Coach/><RulesCard/><Wheel/></aside>
     </main>
     if finale.is_open { <FinaleDialog/> }
+    <dialog.ConfirmDialog/>
     <tooltips.Tooltips/>
   </div>
 }

@@ -43,6 +43,8 @@ tested claim if @hint is some(shown) {
 }
 
 pub fn open(id: TuneId) {
+  // Loading the open tune again would forget what there is to undo.
+  if id == @leaf.id { return }
   @leaf = set_leaf(id)
   @selected = none
   load()
@@ -112,7 +114,6 @@ pub fn write(note: Note, choice: Degree?) {
   if @is_echoing and @game.chosen[note] is not none { hear_chord(beat_of(note)) }
 }
 
-// This can be undone like any other change, so it doesn't ask first.
 pub fn start_over() {
   if not @is_begun { return }
   finale.leave()

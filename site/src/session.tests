@@ -6,6 +6,11 @@ import ./silent_choir { SilentChoir }
 
 with test_tabs, Choir = SilentChoir {}
 
+fn agree_to_start_over(tab: BrowserTab) {
+  tab.click("Start over")
+  tab.click("Rub them out")
+}
+
 test "undo and redo go a change at a time, and pass over presses that changed nothing" {
   tab = open_tab("/")
   expect tab.is_disabled("Undo") and tab.is_disabled("Redo") and tab.is_disabled("Start over")
@@ -32,7 +37,7 @@ test "a recovered song can't be changed by a stray press, only started over" {
   tab.double_click("Bass, beat 8: 1")
   for key in ["4", "backspace", "ctrl+z"] { tab.press(key) }
   expect staves(tab) == morning_hollow
-  tab.click("Start over")
+  agree_to_start_over(tab)
   wait(3s)
   expect tab.is_visible("27 to go") and tab.count(css("dialog")) == 0
   tab.click("Undo")
@@ -47,6 +52,21 @@ test "a slip onto Start over costs nothing, even if the player then goes away an
   for button in each(["Next tune", "Previous tune"], ["Hymn", "Lesson"]) { tab.click(button) }
   tab.press("ctrl+z")
   expect staves(tab) == before
+}
+
+test "the question about starting over is declined by Enter, and doesn't outlast its tune" {
+  tab = open_nearly_done()
+  tab.press_in("Start over", "enter")
+  expect tab.is_visible("Start Morning Hollow over?")
+  tab.press("enter")
+  expect tab.is_visible("1 to go") and tab.count(css("dialog")) == 0
+
+  // The square opens over the question, and leads on to another tune.
+  tab.click("Bass, beat 8: 1")
+  tab.click("Start over")
+  wait(2s)
+  tab.click("Turn the page")
+  expect tab.is_visible("No. 2") and tab.count(css("dialog")) == 0
 }
 
 // The label of each button, apart from the notes' readings.
@@ -153,7 +173,7 @@ fn Sitting.play(edit self, move: Move, tab: BrowserTab, edit page: List<Text>) {
       if @future.pop() is some(next) { @past.push(replace(edit page, next)) }
     }
     :start_over => {
-      if page != blank_lesson { tab.click("Start over") }
+      if page != blank_lesson { agree_to_start_over(tab) }
       @change(edit page, blank_lesson)
     }
     :reload => {

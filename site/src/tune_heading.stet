@@ -1,5 +1,6 @@
 // The tune's name, and the buttons that act on the whole of it.
 import icons { Icon }
+import widgets/dialog
 import ./playback
 import ./session
 
@@ -12,7 +13,7 @@ pub view TuneHeading() {
       <h2>{@tune.name}</h2>
       <p>"{session.beats} beats in {@tune.key.title} major"</p>
     </hgroup>
-    <Toolbar/>
+    <Toolbar key={@id}/>
     <nav aria-label="Tunes">
       <Tool
         label="Previous tune"
@@ -29,7 +30,21 @@ pub view TuneHeading() {
   </header>
 }
 
+// Each tune has its own, so that a question about one can't be answered for the next.
 view Toolbar() {
+  action ask_to_start_over() {
+    skip if running
+
+    is_agreed = await dialog.confirm(
+      "Start {session.leaf.tune.name} over?",
+      detail: "This rubs out every pitch that you've chosen. Undo brings them back, but only until you reload or leave the tune.",
+      accept: "Rub them out",
+      decline: "Keep them",
+      is_destructive: true,
+    )
+    if is_agreed { session.start_over() }
+  }
+
   <div class="toolbar">
     <button class="small sing" on.click={session.toggle_singing()}>
       <Icon name={if playback.is_singing_tune { icons.circle_stop } else { icons.circle_play }}/>
@@ -54,7 +69,7 @@ view Toolbar() {
     <Tool label="Redo" disabled={not session.can_redo} on.click={session.step_forward()}>
       <Icon name={icons.redo_2}/>
     </Tool>
-    <Tool label="Start over" disabled={not session.is_begun} on.click={session.start_over()}>
+    <Tool label="Start over" disabled={not session.is_begun} on.click={ask_to_start_over()}>
       <Icon name={icons.eraser}/>
     </Tool>
   </div>
