@@ -62,25 +62,32 @@ async function press(...labels) {
 }
 
 // Calls `use` with a function that loads the page afresh, runs a function in it, and gives its
-// result. That function gets `press` as its first argument.
-export async function withBuiltPage(use) {
+// result. That function gets `press` as its first argument. Each run is a new visitor, unless
+// `isSameVisitor` is set. `use` also gets a function that kills the browser and starts it again.
+export async function withBuiltPage(use, { isSameVisitor = false } = {}) {
   const chromium = findChromium();
-  if (chromium) await withPage(chromium, process.env.SITE, use);
+  if (chromium) await withPage(chromium, process.env.SITE, use, isSameVisitor);
   else writeFileSync(process.env.SKIP_FILE, "Chromium wasn't found.");
 }
 
-async function withPage(chromium, folder, use) {
-  const server = await serve(folder);
-  const profile = mkdtempSync(join(tmpdir(), "four-shapes-"));
+function launch(chromium, profile) {
   const flags = ["--headless", "--no-sandbox", "--remote-debugging-pipe", `--user-data-dir=${profile}`];
   flags.push("--window-size=1400,1000");
   const stdio = ["ignore", "ignore", "ignore", "pipe", "pipe"];
-  const browser = spawn(chromium, flags, { stdio, timeout: 400_000 });
-  const exited = once(browser, "exit");
-  const send = connect(browser);
+
+  // In a group of its own, it can be killed along with the processes that keep its storage.
+  const child = spawn(chromium, flags, { stdio, detached: true, timeout: 400_000 });
+  return { group: -child.pid, exited: once(child, "exit"), send: connect(child) };
+}
+
+async function withPage(chromium, folder, use, isSameVisitor) {
+  const server = await serve(folder);
+  const profile = mkdtempSync(join(tmpdir(), "four-shapes-"));
+  let browser = launch(chromium, profile);
 
   async function run(script, ...values) {
-    const { browserContextId } = await send("Target.createBrowserContext");
+    const { send } = browser;
+    const { browserContextId } = isSameVisitor ? {} : await send("Target.createBrowserContext");
     const { targetId } = await send("Target.createTarget", { url: "about:blank", browserContextId });
     const { sessionId } = await send("Target.attachToTarget", { targetId, flatten: true });
     await send("Page.navigate", { url: `http://127.0.0.1:${server.address().port}/` }, sessionId);
@@ -88,15 +95,23 @@ async function withPage(chromium, folder, use) {
     const options = { expression, awaitPromise: true, returnByValue: true };
     const { result, exceptionDetails } = await send("Runtime.evaluate", options, sessionId);
     if (exceptionDetails) throw new Error(result.description);
-    await send("Target.closeTarget", { targetId });
+
+    // Closing a tab saves its storage, which would hide what a crash does.
+    if (!isSameVisitor) await send("Target.closeTarget", { targetId });
     return result.value;
   }
 
+  async function crash() {
+    process.kill(browser.group, "SIGKILL");
+    await browser.exited;
+    browser = launch(chromium, profile);
+  }
+
   try {
-    await use(run);
+    await use(run, crash);
   } finally {
-    send("Browser.close").catch(() => {});
-    await exited;
+    browser.send("Browser.close").catch(() => {});
+    await browser.exited;
     server.close();
     rmSync(profile, { recursive: true, force: true, maxRetries: 5 });
   }
