@@ -1,5 +1,5 @@
 import json
-import test_tabs { css, open_tab, wait }
+import test_tabs { TabStorageArea, css, open_tab, wait }
 import ./choir { Choir }
 import ./playing { open_nearly_done, staves }
 import ./setter { set_leaf }
@@ -66,6 +66,19 @@ test "two tabs on one tune build on each other's work" {
   second.click("Bass, beat 2: 2")
   first.click("Bass, beat 3: 1")
   expect staves(first)[3] == "121....." and staves(second) == staves(first)
+}
+
+// test/crash.mjs shows that what's kept there outlasts a real crash.
+test "whatever the page saves, it saves in the one area that outlasts a crash" {
+  set_time_limit(120s)
+  tab = open_tab("/")
+  for button in ["Bass, beat 1: 1", "Undo", "Redo", "Sound as I choose", "Hymn", "Next tune"] {
+    tab.click(button)
+  }
+
+  tab.run_random_steps(20)
+  for area in [TabStorageArea.local, :device, :session, :tab] { expect tab.stored_keys(area) == [] }
+  expect tab.stored_keys(:unsent) == ["tunebook"]
 }
 
 test "play goes on when the saved text is damaged, or nothing can be saved" {
