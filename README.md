@@ -9,7 +9,7 @@ A puzzle in which you recover a four-part song from its note shapes, and then he
 
 A triangle is 1 or 4, an oval is 2 or 5, a rectangle is 3 or 6, and a diamond is 7. Press the reading that fits, and press it again to rub it out. A beat's number plays its chord. **Hint** first says where to look, then why, and only then writes the pitch. **How to play** has an example and the keys.
 
-A lesson has 8 beats and a hymn has 14, and in those a single clue always settles another note. An anthem has 28, and sometimes you have to suppose a pitch and see what it breaks. Each level has 9,999 numbered tunes, and the address names the open one, so you can send it to a friend. Your work is kept in the browser. Undo lasts until you reload or leave the tune, so **Start over** asks first. After a win you can walk about the square while the choir sings.
+A lesson has 8 beats and a hymn has 14, and in those a single clue always settles another note. An anthem has 28, and sometimes you have to suppose a pitch and see what it breaks. Each level has 9,999 numbered tunes, and the address names the open one, so you can send it to a friend. Your work is kept in the browser, even through a crash. Undo lasts until you reload or leave the tune, so **Start over** asks first. After a win you can walk about the square while the choir sings.
 
 ## The rules
 
@@ -48,6 +48,7 @@ The proofs are about values. They stop short of the views, the wording, the hand
 - That hints and complaints are worded truly. Each sentence is read back and checked, on generated tunes.
 - What's drawn. `test/shapes.mjs` traces each number's outline on the screen, and page tests measure where each reading and mark lies on the staves.
 - The keys, undo, links and saving, partly by playing two tabs against a plain model. After each event of a page test, it's checked that the game belongs to the open tune, and that a hint's note is still open, or still chosen if it's a mistake.
+- That work outlasts a crash. `test/crash.mjs` kills Chromium in mid-game.
 - The sound. Every note of every key is compared with A = 440. `test/sound.mjs` records the built page singing the first lesson. It checks each note's pitch, the loudness, that Stop stops it, that each voice comes from its own side, and that walking up to a side brings its part out.
 
 Nothing checks that the sung syllables sound like fa, sol, la and mi, and nobody has yet judged the voices or the tunes by ear.

@@ -104,7 +104,7 @@ test "the printed line turns over when the singers reach the next one" {
   id = TuneId { level: :hymn, number: 1 }
   song = set_leaf(id).puzzle.song
   entry = Entry { id: id, choices: song.map(degree => "{degree}").join(""), is_won: true }
-  tab.store(:local, "tunebook", json.encode(Tunebook { entries: [entry] }))
+  tab.store(:unsent, "tunebook", json.encode(Tunebook { entries: [entry] }))
   tab.click("Hear it in the square")
   wait(9s)
   expect tab.attribute(css(".sung-line"), "aria-label") == "Beats 1 to 8"

@@ -29,6 +29,6 @@ pub fn open_nearly_done() -> BrowserTab {
   tab = open_tab("/")
   id = `{"level":"lesson","number":1}`
   entry = `{"id":` + id + `,"choices":"3531264231514164315127257525131.","is_won":false}`
-  tab.store(:local, "tunebook", `{"entries":[` + entry + "]}")
+  tab.store(:unsent, "tunebook", `{"entries":[` + entry + "]}")
   tab
 }

@@ -12,7 +12,12 @@ import ./tune { TuneId }
 import ./tunebook { Entry, Tunebook }
 import ./voices { Note, beat_of }
 
-pub live book = storage.slot("tunebook", Tunebook {}, on.outside_change: catch_up())
+// The page's first version kept the tunebook here, and this stands in until the next save.
+live first_book = storage.slot("tunebook", Tunebook {}, on.outside_change: catch_up())
+
+// Only this area outlasts a browser that's killed.
+pub live book =
+  storage.slot("tunebook", @first_book.value, area: :unsent, on.outside_change: catch_up())
 
 pub var leaf = set_leaf(TuneId.from_slug(router.query("tune") else "") else @book.value.latest())
 pub var game = saved_game()
@@ -66,7 +71,7 @@ fn load() {
   @hint = none
 }
 
-// Takes up what another tab has done to the open tune.
+// Takes up what another tab has done to the open tune, or what a crash had taken from it.
 fn catch_up() {
   if saved_game().chosen != @game.chosen { load() }
 }

@@ -83,7 +83,7 @@ test "whatever the page saves, it saves in the one area that outlasts a crash" {
 
 test "play goes on when the saved text is damaged, or nothing can be saved" {
   tab = open_tab("/")
-  tab.store(:local, "tunebook", "not a tunebook")
+  tab.store(:unsent, "tunebook", "not a tunebook")
   tab.reload()
   tab.set_storage_full(true)
   tab.click("Bass, beat 1: 1")
@@ -104,7 +104,7 @@ test "a link opens the very tune that has its fingerprint taken" {
   expect tab.is_visible("{song.size / 4} beats in {leaf.tune.key.title} major")
   expect tab.texts(css(".mark")).sorted() == leaf.puzzle.sheet.marks.filter_map(mark_label).sorted()
   entry = Entry { id: id, choices: song, is_won: true }
-  tab.store(:local, "tunebook", json.encode(Tunebook { entries: [entry] }))
+  tab.store(:unsent, "tunebook", json.encode(Tunebook { entries: [entry] }))
   expect tab.texts(css(".won [aria-pressed=true]")).size == song.size
 }
 
@@ -122,4 +122,26 @@ test "a tunebook that the first version saved still opens, with all its work" {
   expect tab.attribute("Sound as I choose", "aria-pressed") == "false"
   tab.click("Hymn")
   expect tab.is_visible("Union Mill is whole again")
+
+  // The next save brings all of it along, and from then on the first version's copy isn't needed.
+  for button in ["Lesson", "Bass, beat 1: 4"] { tab.click(button) }
+  if each(true, false) { tab.store(:local, "tunebook", none) }
+  tab.reload()
+  expect staves(tab) == ["3.1...7.", "56......", "1.......", "44...2.1"]
+  tab.click("Hymn")
+  expect tab.is_visible("Union Mill is whole again")
+}
+
+test "work that's done in a tab of the first version isn't saved over" {
+  tab = open_tab("/")
+  entry = Entry {
+    id: TuneId { level: :lesson, number: 1 },
+    choices: "3" + ".".repeat(31),
+    is_won: false,
+  }
+
+  tab.store(:local, "tunebook", json.encode(Tunebook { entries: [entry] }))
+  tab.click("Bass, beat 1: 1")
+  tab.reload()
+  expect staves(tab) == ["3.....7.", ".6..17..", "3.......", "1......."]
 }
