@@ -44,3 +44,10 @@ test "letters give hints and sing" {
   tab.press("c")
   expect tab.is_visible("Sing it so far") and tab.texts(css(".beats .sounding")) == ["1"]
 }
+
+test "holding H asks for one hint, and doesn't give the song away" {
+  tab = open_tab("/")
+  tab.key_down("h")
+  for _ in 0..30 { tab.key_repeat("h") }
+  expect tab.texts(css(".left")) == ["27 to go"] and tab.is_visible("Explain")
+}
