@@ -51,3 +51,36 @@ test "holding H asks for one hint, and doesn't give the song away" {
   for _ in 0..30 { tab.key_repeat("h") }
   expect tab.texts(css(".left")) == ["27 to go"] and tab.is_visible("Explain")
 }
+
+test "a held key acts just once, unless it moves, undoes or redoes" {
+  set_time_limit(120s)
+  tab = open_tab("/")
+  shortcuts = commands.filter(command => command.id is not :undo | :redo)
+  var repeated = Set<Text>()
+  for key in shortcuts.map(command => "{command.keys}") + ["1", "4", "delete", "enter", "space"] {
+    for place in ["Bass, beat 1: 1", css(".coach .primary")] {
+      tab.click("Bass, beat 1: 4")
+      tab.focus(place)
+      tab.key_down(key)
+      (screen, sung) = (tab.screen(), Choir.sing.calls.size)
+      tab.key_repeat(key)
+      if tab.screen() != screen or Choir.sing.calls.size != sung { _ = repeated.add(key) }
+      tab.key_up(key)
+    }
+  }
+
+  expect repeated == Set<Text>()
+}
+
+test "a held arrow goes on moving, and a held undo goes on undoing" {
+  tab = open_tab("/")
+  for button in ["Bass, beat 1: 1", "Bass, beat 2: 2", "Bass, beat 3: 1"] { tab.click(button) }
+  tab.key_down("right")
+  tab.key_repeat("right")
+  tab.key_up("right")
+  expect tab.is_focused("Bass, beat 5: 1")
+  tab.key_down("ctrl")
+  tab.key_down("z")
+  tab.key_repeat("z")
+  expect staves(tab)[3] == "1......."
+}
