@@ -19,7 +19,12 @@ var listener = shortcuts.Listener()
 
 // These keys work wherever the focus is.
 pub fn handle(event: KeyEvent) {
-  if @listener.press(event, commands) is some(shortcut) { return run(shortcut) }
+  if @listener.press(event, commands) is some(shortcut) {
+    // A held H would otherwise run through hint after hint, and give the song away.
+    if not event.repeat or shortcut is :undo | :redo { run(shortcut) }
+    return
+  }
+
   if has_modifier(event) or event.repeat { return }
   if event.key == "Delete" { return run(:erase) }
   degree = Degree.of(event.key.to_int() else return) else return
