@@ -1,5 +1,6 @@
-import test_tabs { BoundingBox, css, open_tab }
+import test_tabs { BoundingBox, css, open_blank_tab, open_tab }
 import ./choir { Choir }
+import ./playing { staves }
 import ./reading { number_in, place_of }
 import ./setter { set_leaf }
 import ./silent_choir { SilentChoir }
@@ -48,4 +49,18 @@ test "each mark lies halfway between the two notes that it's about" {
     // The beats run to the right, and the voices downward.
     expect if kind == "motion" { first.0 < x } else { first.1 < y }
   }
+}
+
+test "a finger on the empty part of a settled note doesn't change its pitch" {
+  tab = open_blank_tab()
+  tab.add_touch_screen()
+  tab.resize(390, 800)
+  tab.visit("/")
+  tab.tap("Treble, beat 2: 2")
+  tab.tap("Alto, beat 3: 1")
+
+  // This is where the 5 was, before it faded away.
+  tab.finger_down(css("#note-4"), 28.0, 12.0)
+  tab.finger_up()
+  expect staves(tab)[0] == ".2....7." and tab.attribute(css(".selected"), "id") == "note-4"
 }
