@@ -1,6 +1,6 @@
 import test_tabs { BoundingBox, css, open_blank_tab, open_tab }
 import ./choir { Choir }
-import ./playing { staves }
+import ./playing { staves, write_in }
 import ./reading { number_in, place_of }
 import ./setter { set_leaf }
 import ./silent_choir { SilentChoir }
@@ -63,4 +63,28 @@ test "a finger on the empty part of a settled note doesn't change its pitch" {
   tab.finger_down(css("#note-4"), 28.0, 12.0)
   tab.finger_up()
   expect staves(tab)[0] == ".2....7." and tab.attribute(css(".selected"), "id") == "note-4"
+}
+
+// A laptop may have a touch screen and still report a mouse, so both are tried.
+test "wherever a finger first lands on a settled note, it only selects it" {
+  set_time_limit(120s)
+  tab = open_blank_tab()
+  if each(true, false) { tab.add_touch_screen() }
+  tab.resize(390, 1000)
+  tab.visit("/")
+  write_in(tab, ["..6.....", "..1.....", "..2.....", "..4....."])
+  chosen = tab.texts(css(".cell [aria-pressed=true]"))
+  for note in 8..12 {
+    for depth in 4..88 by 16 {
+      tab.tap("Tenor, beat 1: 3, given")
+      tab.finger_down(css("#note-{note}"), 28.0, F64(depth))
+      tab.finger_up()
+      expect tab.texts(css(".cell [aria-pressed=true]")) == chosen
+      expect tab.attribute(css(".selected"), "id") == "note-{note}"
+    }
+  }
+
+  // Its other reading shows now, and can be chosen.
+  tab.tap("Bass, beat 3: 1")
+  expect staves(tab)[3] == "..1....."
 }
