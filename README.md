@@ -7,7 +7,7 @@ A puzzle in which you recover a four-part song from its note shapes, and then he
 
 ## Playing
 
-A triangle is 1 or 4, an oval is 2 or 5, a rectangle is 3 or 6, and a diamond is 7. Press the reading that fits, and press it again to rub it out. A beat's number plays its chord. **Hint** first says where to look, then why, and only then writes the pitch. **How to play** has an example and the keys.
+A triangle is 1 or 4, an oval is 2 or 5, a rectangle is 3 or 6, and a diamond is 7. Press the reading that fits, and press it again to rub it out. Coming back to a settled note with a finger first selects it, and shows its other reading. A beat's number plays its chord. **Hint** first says where to look, then why, and only then writes the pitch. **How to play** has an example and the keys.
 
 A lesson has 8 beats and a hymn has 14, and in those a single clue always settles another note. An anthem has 28, and sometimes you have to suppose a pitch and see what it breaks. Each level has 9,999 numbered tunes, and the address names the open one, so you can send it to a friend. Your work is kept in the browser, even through a crash. Undo lasts until you reload or leave the tune, so **Start over** asks first. After a win you can walk about the square while the choir sings.
 

@@ -105,7 +105,9 @@ view Cell(note: Note) {
         aria-label="{note_title(note)}: {degree}{if @is_fixed { ", given" } else { "" }}"
         aria-pressed={@choice == degree}
         style.top="{depth(voice_of(note), degree)}%"
-        on.click={session.press(note, degree)}
+        on.click={
+          if event.touch { session.touch(note, degree) } else { session.press(note, degree) }
+        }
       >
         <Head degree={degree}/>
       </button>

@@ -104,6 +104,12 @@ pub fn press(note: Note, degree: Degree) {
   write(note, if is_second_press { none } else { degree })
 }
 
+// A settled note hides its other reading until it's selected or hovered over. A finger can't hover,
+// so wherever its first touch lands, it counts as a press on the pitch that's showing.
+pub fn touch(note: Note, degree: Degree) {
+  press(note, if @selected == note { degree } else { @game.chosen[note] else degree })
+}
+
 pub fn write(note: Note, choice: Degree?) {
   select(note)
   var changed = copy @game
