@@ -3,10 +3,13 @@
 // transparent.
 import assert from "node:assert/strict";
 import { withBuiltPage } from "./support/browser.mjs";
+import { wholeLesson } from "./support/first_lesson.mjs";
 
 // This runs in the page. It focuses each tab stop in a place, and names those that stay unseen.
 async function unseenStops(press, labels, place) {
+  const settle = () => Promise.allSettled(document.getAnimations().map((animation) => animation.finished));
   await press("Sound as I choose", ...labels);
+  await settle();
   const stops = [...document.querySelectorAll(`${place} *`)].filter(
     (element) => element.tabIndex >= 0 && !element.disabled && element.checkVisibility(),
   );
@@ -15,7 +18,7 @@ async function unseenStops(press, labels, place) {
   const unseen = [];
   for (const stop of stops) {
     stop.focus({ focusVisible: true });
-    await Promise.all(stop.getAnimations().map((animation) => animation.finished.catch(() => {})));
+    await settle();
     if (!stop.checkVisibility({ opacityProperty: true })) unseen.push(stop.ariaLabel ?? stop.textContent);
   }
 
@@ -24,6 +27,26 @@ async function unseenStops(press, labels, place) {
 
 const comeBack = ["Next tune", "Previous tune"];
 
+// Each screen is the buttons that lead to it, and the part of the page that then takes the focus.
+const screens = {
+  "a new tune": [[], "body"],
+  "a selected note": [["Treble, beat 1: 6"], "body"],
+  "a 3, on coming back": [["Treble, beat 1: 3", ...comeBack], "body"],
+  "a 6, on coming back": [["Treble, beat 1: 6", ...comeBack], "body"],
+  "a hint": [["Treble, beat 1: 6", "Hint"], "body"],
+  "an anthem": [["Anthem"], "body"],
+  "a win, on coming back": [[...wholeLesson, ...comeBack], "body"],
+  "the square": [[...wholeLesson, "Hear it in the square"], "dialog"],
+  "the help": [["How to play"], "dialog"],
+  "the tunebook": [["Treble, beat 1: 6", "Tunebook"], "dialog"],
+  "starting over": [["Treble, beat 1: 6", "Start over"], "dialog"],
+};
+
 await withBuiltPage(async (run) => {
-  assert.deepEqual(await run(unseenStops, ["Treble, beat 1: 6", ...comeBack], ".score"), []);
+  const unseen = [];
+  for (const [screen, [labels, place]] of Object.entries(screens)) {
+    for (const stop of await run(unseenStops, labels, place)) unseen.push(`${screen}: ${stop}`);
+  }
+
+  assert.deepEqual(unseen, []);
 });
