@@ -4,20 +4,33 @@ import ./marks { places_moved }
 import ./scale { Degree }
 import ./voices { voices_in_choir }
 
-// The four rules as the page words them, with no help from the clues. `low` is any note, and `high`
-// is each one above it on its beat. A beat has four notes, of which the last is the bass's.
+// A rule as the page words it, with no help from the clues. `first` is the earlier note or the
+// higher voice.
+spec fn keeps_rule(rule: Rule, first: Int, second: Int, song: [Degree]) -> Bool {
+  require 0 <= first < song.size and 0 <= second < song.size
+
+  match rule {
+    :no_clash => (song[first] - song[second]).abs() is not 1 | 6
+    :firm_bass => song[first] - song[second] is not 3 | -4
+    :short_leaps => places_moved(song, first, second) <= 4
+    :home => song[first] == 1
+  }
+}
+
+// Each rule, wherever the page says that it applies. `low` is any note, and `high` is each one
+// above it on its beat. A beat has four notes, of which the last is the bass's.
 pub spec fn keeps_harmony(song: [Degree]) -> Bool {
   has_no_clash = every low in 0..song.size {
-    every high in (low - low % 4)..low { (song[high] - song[low]).abs() is not 1 | 6 }
+    every high in (low - low % 4)..low { keeps_rule(:no_clash, high, low, song) }
   }
 
   has_firm_bass = every low in 0..song.size {
-    every high in (low - low % 4)..low { low % 4 != 3 or song[high] - song[low] is not 3 | -4 }
+    every high in (low - low % 4)..low { low % 4 != 3 or keeps_rule(:firm_bass, high, low, song) }
   }
 
-  has_short_leaps = every note in 4..song.size { places_moved(song, note - 4, note) <= 4 }
+  has_short_leaps = every note in 4..song.size { keeps_rule(:short_leaps, note - 4, note, song) }
 
-  comes_home = song.is_empty() or song[song.size - 1] == 1
+  comes_home = song.is_empty() or keeps_rule(:home, song.size - 1, song.size - 1, song)
 
   has_no_clash and has_firm_bass and has_short_leaps and comes_home
 }
@@ -54,6 +67,14 @@ fn rules_between(first: Size, second: Size, size: Size) -> List<Clue> {
   Rule.all
     .map(rule => Clue { first, second, demand: :rule(rule) })
     .filter(clue => clue.is_in_place(size))
+}
+
+// A hint or a complaint names one rule, so one rule's clue mustn't do another's work.
+pub proof fn clue_is_its_rule(clue: Clue, song: [Degree]) {
+  require is_rule_in(clue, song.size)
+  claim if clue.demand is :rule(rule) {
+    clue.holds_in(song) == keeps_rule(rule, clue.first, clue.second, song)
+  }
 }
 
 pub proof fn clues_are_the_rules(song: [Degree]) {
