@@ -81,6 +81,15 @@ pub fn find_hint(game: Game, near: Note) -> Hint? {
       and found.holds_up(game.puzzle.sheet, game.chosen)
   }
 
+  // The page acts on a hint through these two. Doing so rubs out a wrong pitch, or writes a right
+  // one.
+  claim if result is some(hint) {
+    match game.chosen[hint.note()] {
+      some(degree) => degree != song[hint.note()] and hint.choice() is none
+      none => hint.choice() == song[hint.note()]
+    }
+  }
+
   if find_mistake(game) is some(note) { return :mistake(note) }
 
   sheet = game.puzzle.sheet
