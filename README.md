@@ -37,8 +37,9 @@ The setter adds marks wherever two readings survive. *Stay*, *step* and *leap* l
 - The choir's tones come only from the pitches that it's handed. That the page hands it your pitches, and never the answer, is only tested.
 - A game's saved text gives back the same choices, and a tune's name in a link gives back its level and number.
 - Recording one tune in the tunebook leaves the others' entries as they were.
+- Start over does nothing until you've said yes. That no other button takes more than one pitch is only tested, and Redo can repeat a Start over that you've undone.
 
-The proofs are about values. They stop short of the views, the wording, the handlers, the browser's storage and the sound. Apart from the search for a hint, they say nothing of a call that panics or never ends.
+Apart from that last one, the proofs are about values. They stop short of the views, the wording, the handlers, the browser's storage and the sound. They say nothing of a call that panics or never ends, except for the search for a hint.
 
 ## What's only tested
 
@@ -47,7 +48,7 @@ The proofs are about values. They stop short of the views, the wording, the hand
 - That the printed rules are the ones that deductions use. The tests read each rule's figures off the page, and try it on every two notes of three beats.
 - That hints and complaints are worded truly. Each sentence is read back and checked, on generated tunes.
 - What's drawn. `test/shapes.mjs` traces each number's outline on the screen, and page tests measure where each reading and mark lies on the staves. `test/focus.mjs` checks that whatever Tab stops at can be seen.
-- The keys, undo, links and saving, partly by playing two tabs against a plain model. After each event of a page test, it's checked that the game belongs to the open tune, and that a hint's note is still open, or still chosen if it's a mistake.
+- The keys, touch, undo, links and saving, partly by playing two tabs against a plain model. After each event of a page test, it's checked that the game belongs to the open tune, and that a hint's note is still open, or still chosen if it's a mistake.
 - That work outlasts a crash. `test/crash.mjs` kills Chromium in mid-game.
 - The sound. Every note of every key is compared with A = 440. `test/sound.mjs` records the built page singing the first lesson. It checks each note's pitch, the loudness, that Stop stops it, that each voice comes from its own side, and that walking up to a side brings its part out.
 
@@ -68,5 +69,7 @@ It's in site/src.
 | Views | app and the rest, with their sentences in words |
 
 A link or a saved game holds only a tune's number. So a change to the composer or the setter changes what those mean, and `test/every_tune.sh` fails if it alters even one tune. Mend the change, and not the fingerprints.
+
+The tunebook is saved in storage's `:unsent` area, which outlasts a crash. One that the first version left in `:local` is read until the next save.
 
 The page uses Stet's look, icons, dialogs, tooltips, shortcuts and undo. It leaves widgets/tabs, since a level opens another tune and has no panel of its own, and widgets/list_keys, which moves along one axis where the score has two.
