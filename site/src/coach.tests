@@ -74,3 +74,26 @@ test "hints lead all the way to the song" {
   expect staves(tab) == morning_hollow
   expect advice(tab)[0] == "Morning Hollow is whole again"
 }
+
+test "a hint that supposes names its note, and neither pitch until it's explained" {
+  set_time_limit(120s)
+  tab = open_tab("/?tune=anthem-1")
+  for _ in 0..79 {
+    for button in ["Hint", "Explain", "Write it in"] { tab.click(button) }
+  }
+
+  tab.click("Hint")
+
+  // This is the part of the card that a screen reader announces.
+  expect tab.texts(css(".coach [role=status] > *")) == [
+    "Hint: Treble, beat 16",
+    "No one clue settles a note now. Suppose each reading of this one in turn, and see what follows.",
+  ]
+  expect tab.attribute(css(".cell.hinted"), "id") == "note-60"
+  expect tab.count(css(".cell.cited")) == 2 and tab.count(css("#note-64.cited")) == 1
+  expect tab.texts(css(".rules .cited strong")) == ["Short leaps."]
+  tab.click("Explain")
+  expect advice(tab)[1] == "Suppose that it's 4." and advice(tab).last() == "So it's 1."
+  tab.click("Write it in")
+  expect tab.texts(css("#note-60 [aria-pressed=true]")) == ["1"]
+}
