@@ -1,7 +1,12 @@
 import test_tabs { BrowserTab, css, open_tab }
 import ./choir { Choir }
-import ./playing { morning_hollow, staves, write_in }
+import ./game { Game }
+import ./hints { find_hint }
+import ./playing { morning_hollow, staves, store_choices, write_in }
+import ./reading { distance_labels }
+import ./setter { set_leaf }
 import ./silent_choir { SilentChoir }
+import ./tune { TuneId }
 
 with test_tabs, Choir = SilentChoir {}
 
@@ -96,4 +101,38 @@ test "a hint that supposes names its note, and neither pitch until it's explaine
   expect advice(tab)[1] == "Suppose that it's 4." and advice(tab).last() == "So it's 1."
   tab.click("Write it in")
   expect tab.texts(css("#note-60 [aria-pressed=true]")) == ["1"]
+}
+
+// Asks for a hint by its key, which also takes a screen reader to the note.
+fn expect_hint_to_tell_no_pitch(tab: BrowserTab) {
+  readings = tab.texts(css(".reading[aria-pressed=false]"))
+  tab.press("h")
+  expect tab.texts(css(".reading[aria-pressed=false]")) == readings
+
+  // The only figures on the card are the beat's number, and the name of a mark.
+  [heading, words] = advice(tab) else panic("a hint has a heading and one paragraph")
+  title = heading.strip_prefix("Hint: ") else panic("“{heading}” isn't a hint's heading")
+  var rest = copy words
+  for label in distance_labels { rest = rest.replace("“{label}” mark", "") }
+  expect not rest.bytes.any(byte => byte.is_digit())
+
+  // The focus goes to the lower number, whichever is right.
+  [lower, _] = tab.texts(css(".hinted .reading")) else panic("an open note has two readings")
+  expect tab.is_focused("{title}: {lower}")
+}
+
+test "no hint's first step tells a pitch, wherever in an anthem it's asked for" {
+  set_time_limit(120s)
+  id = TuneId { level: :anthem, number: each(2, 3, 20, 9999) }
+  tab = open_tab("/?tune={id.slug()}")
+  var game = Game(set_leaf(id).puzzle)
+  while find_hint(game, 0) is some(hint) {
+    // Every hint that supposes is tried, and a sample of the rest.
+    if hint is :refuted(_) or game.notes_left() % 10 == 0 {
+      store_choices(tab, id, game.to_text())
+      expect_hint_to_tell_no_pitch(tab)
+    }
+
+    game.choose(hint.note(), hint.choice())
+  }
 }

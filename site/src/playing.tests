@@ -1,5 +1,7 @@
 // Helpers for the page tests. Most use Lesson No. 1, which is the first tune that a visitor sees.
+import json
 import test_tabs { BrowserTab, css, open_tab }
+import ./tune { TuneId }
 
 pub const voice_titles: List<Text> = ["Treble", "Alto", "Tenor", "Bass"]
 pub const morning_hollow: List<Text> = ["32343271", "56111753", "34565221", "12141551"]
@@ -24,11 +26,15 @@ pub fn write_in(tab: BrowserTab, parts: [Text]) {
   }
 }
 
+// Replaces the tunebook with one that has just this unfinished tune.
+pub fn store_choices(tab: BrowserTab, id: TuneId, choices: Str) {
+  entry = json.fill(`{"id":?,"choices":?,"is_won":false}`, id, choices)
+  tab.store(:unsent, "tunebook", `{"entries":[` + entry + "]}")
+}
+
 // Opens the first lesson with only the bass's last note left to choose.
 pub fn open_nearly_done() -> BrowserTab {
   tab = open_tab("/")
-  id = `{"level":"lesson","number":1}`
-  entry = `{"id":` + id + `,"choices":"3531264231514164315127257525131.","is_won":false}`
-  tab.store(:unsent, "tunebook", `{"entries":[` + entry + "]}")
+  store_choices(tab, TuneId { level: :lesson, number: 1 }, "3531264231514164315127257525131.")
   tab
 }

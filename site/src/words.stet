@@ -95,6 +95,18 @@ pub fn nudge(hint: Hint) -> Text {
   }
 }
 
+// A note has two readings, so even words that vary with the wrong one would give the answer away.
+// All that they may tell is the kind of hint, and the clue that settles a direct one.
+pub proof fn nudge_tells_no_pitch(hint: Hint, other: Hint) {
+  require match (hint, other) {
+    (:direct(step), :direct(other_step)) => step.clue == other_step.clue
+    (:mistake(_), :mistake(_)) | (:refuted(_), :refuted(_)) => true
+    else => false
+  }
+
+  claim nudge(hint) == nudge(other)
+}
+
 fn clue_title(clue: Clue) -> Text {
   if clue.demand is :rule(rule) { return "the rule “{rule.title}”" }
   if mark_label(clue) is some(label) { "its “{label}” mark" } else { "its printed pitch" }
