@@ -7,7 +7,7 @@ A puzzle in which you recover a four-part song from its note shapes, and then he
 
 ## Playing
 
-A triangle is 1 or 4, an oval is 2 or 5, a rectangle is 3 or 6, and a diamond is 7. Press the reading that fits, and press it again to rub it out. Coming back to a settled note with a finger first selects it, and shows its other reading. A beat's number plays its chord. **Hint** first says where to look, then why, and only then writes the pitch. **How to play** has an example and the keys.
+A triangle is 1 or 4, an oval is 2 or 5, a rectangle is 3 or 6, and a diamond is 7. Press the reading that fits, and press it again to rub it out. Coming back to a settled note with a finger first selects it, and shows its other reading. A beat's number plays its chord. **Hint** first says where to look, and names neither of the note's pitches. **Explain** says which it is and why, and only then can it be written in. If you have a wrong pitch, the hint points to that instead, and offers to rub it out. **How to play** has an example and the keys.
 
 A lesson has 8 beats and a hymn has 14, and in those a single clue always settles another note. An anthem has 28, and sometimes you have to suppose a pitch and see what it breaks. Each level has 9,999 numbered tunes, and the address names the open one, so you can send it to a friend. Your work is kept in the browser, even through a crash. Undo lasts until you reload or leave the tune, so **Start over** asks first. After a win you can walk about the square while the choir sings.
 
@@ -33,13 +33,14 @@ The setter adds marks wherever two readings survive. *Stay*, *step* and *leap* l
 - You win exactly when you have that song. A rule or a mark counts as broken just when the pitches on its notes break it, so never if none of yours is wrong.
 - You can't get stuck. Until you've won there's always a hint, whatever order you work in, and only an anthem's hint ever supposes. The search for one always ends, and never panics.
 - A hint's pitch is always the right one, and a pitch that it calls a mistake always is one. While you have a wrong pitch, the hint points to one.
+- The sentence that a hint opens with is the same whichever pitch is right. It depends only on the kind of hint, and on the clue if one settles the note. That the page shows no more until you press Explain is only tested.
 - A hint's reasons hold up. The clue that it cites is on the sheet, and settles the note by itself. In a supposition, each step that's told follows from those before it, and the last clue then can't be kept.
 - The choir's tones come only from the pitches that it's handed. That the page hands it your pitches, and never the answer, is only tested.
 - A game's saved text gives back the same choices, and a tune's name in a link gives back its level and number.
 - Recording one tune in the tunebook leaves the others' entries as they were.
 - Start over does nothing until you've said yes. That no other button takes more than one pitch is only tested, and Redo can repeat a Start over that you've undone.
 
-Apart from that last one, the proofs are about values. They stop short of the views, the wording, the handlers, the browser's storage and the sound. They say nothing of a call that panics or never ends, except for the search for a hint.
+Apart from that last one, the proofs are about values. They stop short of the views, the rest of the wording, the handlers, the browser's storage and the sound. They say nothing of a call that panics or never ends, except for the search for a hint.
 
 ## What's only tested
 

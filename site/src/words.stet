@@ -90,8 +90,7 @@ pub fn nudge(hint: Hint) -> Text {
   match hint {
     :mistake(_) => "This pitch can't be part of the finished song."
     :direct(step) => "You can settle this note with {clue_title(step.clue)}."
-    :refuted(found) =>
-      "No one clue settles a note now. Suppose that this is {found.supposed}, and see what follows."
+    :refuted(_) => "No one clue settles a note now. Suppose each reading of this one in turn, and see what follows."
   }
 }
 
