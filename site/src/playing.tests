@@ -38,3 +38,16 @@ pub fn open_nearly_done() -> BrowserTab {
   store_choices(tab, TuneId { level: :lesson, number: 1 }, "3531264231514164315127257525131.")
   tab
 }
+
+pub fn agree_to_start_over(tab: BrowserTab) {
+  tab.click("Start over")
+  tab.click("Rub them out")
+}
+
+// What the tunebook says: how many tunes are recovered, and then each one's badge.
+pub fn read_tunebook(tab: BrowserTab) -> List<Text> {
+  tab.click("Tunebook")
+  said = tab.texts(css("dialog p, dialog .badge"))
+  tab.click("Close")
+  said
+}

@@ -1,15 +1,10 @@
 import random
 import test_tabs { BrowserTab, css, open_tab, wait }
 import ./choir { Choir }
-import ./playing { morning_hollow, open_nearly_done, staves }
+import ./playing { agree_to_start_over, morning_hollow, open_nearly_done, staves }
 import ./silent_choir { SilentChoir }
 
 with test_tabs, Choir = SilentChoir {}
-
-fn agree_to_start_over(tab: BrowserTab) {
-  tab.click("Start over")
-  tab.click("Rub them out")
-}
 
 test "undo and redo go a change at a time, and pass over presses that changed nothing" {
   tab = open_tab("/")

@@ -1,7 +1,9 @@
 import json
-import test_tabs { TabStorageArea, css, open_tab, wait }
+import test_tabs { BrowserTab, TabStorageArea, css, open_tab, wait }
 import ./choir { Choir }
-import ./playing { open_nearly_done, staves }
+import ./playing {
+  agree_to_start_over, morning_hollow, open_nearly_done, read_tunebook, staves, write_in,
+}
 import ./setter { set_leaf }
 import ./silent_choir { SilentChoir }
 import ./words { mark_label }
@@ -144,4 +146,76 @@ test "work that's done in a tab of the first version isn't saved over" {
   tab.click("Bass, beat 1: 1")
   tab.reload()
   expect staves(tab) == ["3.....7.", ".6..17..", "3.......", "1......."]
+}
+
+const one_recovered = "You've recovered 1 tune."
+
+// The first lesson's song, with 4 for the bass's last note.
+const nearly_right: List<Text> = morning_hollow[..3] + ["12141554"]
+
+fn recover_and_start_over(tab: BrowserTab) {
+  write_in(tab, morning_hollow)
+  agree_to_start_over(tab)
+}
+
+test "a tune that's played again stays recovered, counts once, and is an ordinary puzzle" {
+  set_time_limit(120s)
+  tab = open_tab("/")
+  recover_and_start_over(tab)
+  tab.reload()
+  expect read_tunebook(tab) == [one_recovered, "Recovered · 27 to go"]
+  expect tab.is_visible("Hint") and not tab.is_visible("Hear it in the square")
+  write_in(tab, nearly_right)
+  expect read_tunebook(tab) == [one_recovered, "Recovered · Has a mistake"]
+  tab.click("Tunebook")
+  expect tab.count(css(".badge.success")) == 1
+  tab.click("Close")
+  tab.click("Bass, beat 8: 1")
+  wait(2s)
+  expect tab.is_visible("You've recovered Lesson No. 1")
+  tab.click("Close")
+  expect read_tunebook(tab) == [one_recovered, "Recovered"]
+  expect tab.is_visible("Hear it in the square")
+}
+
+test "a recovered tune stays so when starting it over is undone and redone" {
+  tab = open_tab("/")
+  recover_and_start_over(tab)
+  expect read_tunebook(tab) == [one_recovered, "Recovered · 27 to go"]
+  tab.click("Undo")
+  expect read_tunebook(tab) == [one_recovered, "Recovered"]
+  tab.click("Redo")
+  expect read_tunebook(tab) == [one_recovered, "Recovered · 27 to go"]
+}
+
+test "a tune that was full but never right isn't recovered" {
+  tab = open_tab("/")
+  write_in(tab, nearly_right)
+  agree_to_start_over(tab)
+  expect read_tunebook(tab) == ["You've recovered 0 tunes.", "27 to go"]
+  tab.click("Tunebook")
+  expect tab.count(css(".badge")) == 1 and tab.count(css(".badge.success")) == 0
+}
+
+test "a tune that's recovered in one tab stays so when it's played again in another" {
+  (first, second) = (open_tab("/"), open_tab("/"))
+  recover_and_start_over(first)
+  second.click("Bass, beat 8: 1")
+  for tab in [first, second] {
+    expect read_tunebook(tab) == [one_recovered, "Recovered · 26 to go"]
+  }
+}
+
+// This is just as it was saved by the versions that knew nothing of replays.
+const first_lesson_won = `{"entries":[{"id":{"level":"lesson","number":1},`
+  + `"choices":"35312642315141643151272575251311","is_won":true}],"is_echoing":true}`
+
+test "a tune that an earlier version saved as recovered stays so when it's started over" {
+  tab = open_tab("/")
+  tab.store(each(TabStorageArea.unsent, TabStorageArea.local), "tunebook", first_lesson_won)
+  tab.reload()
+  expect read_tunebook(tab) == [one_recovered, "Recovered"]
+  agree_to_start_over(tab)
+  tab.reload()
+  expect read_tunebook(tab) == [one_recovered, "Recovered · 27 to go"]
 }
