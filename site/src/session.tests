@@ -1,7 +1,7 @@
 import random
 import test_tabs { BrowserTab, css, open_tab, wait }
 import ./choir { Choir }
-import ./playing { agree_to_start_over, morning_hollow, open_nearly_done, staves }
+import ./playing { agree_to_start_over, morning_hollow, open_nearly_done, read_tunebook, staves }
 import ./silent_choir { SilentChoir }
 
 with test_tabs, Choir = SilentChoir {}
@@ -182,6 +182,13 @@ fn Sitting.play(edit self, move: Move, tab: BrowserTab, edit page: List<Text>) {
   }
 }
 
+fn badge_for(page: List<Text>, was_ever_whole: Bool) -> Text {
+  if page == morning_hollow { return "Recovered" }
+  left = page.join("").bytes.count(pitch => pitch == '.')
+  progress = if left == 0 { "Has a mistake" } else { "{left} to go" }
+  if was_ever_whole { "Recovered · {progress}" } else { progress }
+}
+
 // Opening a tab is slow, so this makes a few long runs in place of hundreds of generated ones.
 test "two tabs agree with a plain model of the page, through a run of random moves" {
   set_time_limit(240s)
@@ -189,6 +196,7 @@ test "two tabs agree with a plain model of the page, through a run of random mov
   tabs = [open_nearly_done(), open_tab("/")]
   var page: List<Text> = morning_hollow[..3] + ["1214155."]
   var sittings = [Sitting {}, Sitting {}]
+  var was_ever_whole = false
   for _ in 0..30 {
     move = moves[rng.below(moves.size)]
     (mine, theirs) = if rng.chance(0.2) { (1, 0) } else { (0, 1) }
@@ -200,6 +208,14 @@ test "two tabs agree with a plain model of the page, through a run of random mov
       expect (tab.count(css(".won")) == 1) == (page == morning_hollow)
       expect tab.is_disabled("Undo") == (sittings[at].past.is_empty() or page == morning_hollow)
       expect tab.is_disabled("Redo") == sittings[at].future.is_empty()
+    }
+
+    // A change puts the tune at the top of the tunebook.
+    was_ever_whole = was_ever_whole or page == morning_hollow
+    if page != before {
+      count = if was_ever_whole { "1 tune" } else { "0 tunes" }
+      expect read_tunebook(tabs[theirs])[..2]
+        == ["You've recovered {count}.", badge_for(page, was_ever_whole)]
     }
   }
 

@@ -15,8 +15,17 @@ pub fn Tunebook.choices_for(self, id: TuneId) -> Text {
   @entries.last_where(entry => entry.id == id)?.choices else ""
 }
 
+fn Tunebook.has_recovered(self, id: TuneId) -> Bool {
+  @entries.any(entry => entry.id == id and entry.is_won)
+}
+
 pub fn Tunebook.record(edit self, entry: Entry) {
   claim @choices_for(entry.id) == entry.choices
+
+  // A tune is recovered by winning it and in no other way, and then stays so.
+  claim every id: TuneId {
+    @has_recovered(id) == (old @has_recovered(id) or (id == entry.id and entry.is_won))
+  }
 
   // Work on one tune never costs the player their work on another.
   claim @entries == (old @entries).filter(other => other.id != entry.id) + [entry]
