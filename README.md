@@ -11,6 +11,8 @@ A triangle is 1 or 4, an oval is 2 or 5, a rectangle is 3 or 6, and a diamond is
 
 A lesson has 8 beats and a hymn has 14, and in those a single clue always settles another note. An anthem has 28, and sometimes you have to suppose a pitch and see what it breaks. Each level has 9,999 numbered tunes, and the address names the open one, so you can send it to a friend. Your work is kept in the browser, even through a crash. Undo lasts until you reload or leave the tune, so **Start over** asks first. After a win you can walk about the square while the choir sings.
 
+Once you've had a tune's whole song right, it stays recovered, and counts once however often you play it again. During a replay its badge in the **Tunebook** keeps its color, and reads "Recovered · 27 to go" or "Recovered · Has a mistake". Only the tunebook remembers: the replay is an ordinary puzzle, with hints, and the square opens when you win it again.
+
 ## The rules
 
 Every pitch matches its shape. The tunes are all in major keys, so the diamond is always the seventh note. Each voice keeps to seven neighboring notes, so a number names one pitch. From the bottom up, the treble's run from 6 to 5, the alto's from 3 to 2, and the tenor's and the bass's from 7 to 6. The tenor's 1 is the key note, the bass's is an octave lower, and the other two are an octave higher.
@@ -38,6 +40,7 @@ The setter adds marks wherever two readings survive. *Stay*, *step* and *leap* l
 - The choir's tones come only from the pitches that it's handed. That the page hands it your pitches, and never the answer, is only tested.
 - A game's saved text gives back the same choices, and a tune's name in a link gives back its level and number.
 - Recording one tune in the tunebook leaves the others' entries as they were.
+- Recording a game marks its tune as recovered exactly when the whole song is right or the tune was recovered already, and leaves it one entry. That the page records every change, and the count and badges that it shows, are only tested.
 - Start over does nothing until you've said yes. That no other button takes more than one pitch is only tested, and Redo can repeat a Start over that you've undone.
 
 Apart from that last one, the proofs are about values. They stop short of the views, the rest of the wording, the handlers, the browser's storage and the sound. They say nothing of a call that panics or never ends, except for the search for a hint.
@@ -71,6 +74,6 @@ It's in site/src.
 
 A link or a saved game holds only a tune's number. So a change to the composer or the setter changes what those mean, and `test/every_tune.sh` fails if it alters even one tune. Mend the change, and not the fingerprints.
 
-The tunebook is saved in storage's `:unsent` area, which outlasts a crash. One that the first version left in `:local` is read until the next save.
+The tunebook is saved in storage's `:unsent` area, which outlasts a crash. One that the first version left in `:local` is read until the next save. An earlier version that's still open in a tab keeps other tunes recovered when it saves, but not the one that it's playing.
 
 The page uses Stet's look, icons, dialogs, tooltips, shortcuts and undo. It leaves widgets/tabs, since a level opens another tune and has no panel of its own, and widgets/list_keys, which moves along one axis where the score has two.

@@ -11,7 +11,9 @@ pub view Contents(on.close) {
     if @entries.is_empty() {
       <p>"Each tune that you begin is kept here, in this browser."</p>
     } else {
-      <p>"You've recovered {@entries.count(entry => entry.is_won).with_noun("tune", "tunes")}."</p>
+      <p>
+        "You've recovered {@entries.count(entry => entry.is_recovered).with_noun("tune", "tunes")}."
+      </p>
     }
     <ul class="list">
       for entry in @entries {
@@ -28,7 +30,7 @@ pub view Contents(on.close) {
             </button>
             <small>"{entry.id.level.title} No. {entry.id.number}"</small>
           </div>
-          <span class="badge" class.success={entry.is_won}>{progress(entry)}</span>
+          <span class="badge" class.success={entry.is_recovered}>{progress(entry)}</span>
         </li>
       }
     </ul>
@@ -38,5 +40,7 @@ pub view Contents(on.close) {
 
 fn progress(entry: Entry) -> Text {
   left = entry.choices.bytes.count(digit => digit == '.')
-  if entry.is_won { "Recovered" } else if left == 0 { "Has a mistake" } else { "{left} to go" }
+  if entry.is_recovered and left == 0 and not entry.is_replay { return "Recovered" }
+  unfinished: Text = if left == 0 { "Has a mistake" } else { "{left} to go" }
+  if entry.is_recovered { "Recovered · {unfinished}" } else { unfinished }
 }

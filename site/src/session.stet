@@ -9,7 +9,7 @@ import ./playback
 import ./scale { Degree }
 import ./setter { set_leaf }
 import ./tune { TuneId }
-import ./tunebook { Entry, Tunebook }
+import ./tunebook { Tunebook }
 import ./voices { Note, beat_of }
 
 // The page's first version kept the tunebook here, and this stands in until the next save.
@@ -81,8 +81,8 @@ fn catch_up() {
 fn adopt(changed: Game) {
   @game = changed
   @hint = none
-  entry = Entry { id: @leaf.id, choices: @game.to_text(), is_won: @is_won }
-  @book.change(it => it.record(entry))
+  id = @leaf.id
+  @book.change(it => it.record(id, changed))
 }
 
 pub fn turn_page(pages: Int) {

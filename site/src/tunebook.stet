@@ -1,14 +1,17 @@
 // The record of every tune that the player has begun, as it's saved in the browser.
 import json { Json }
+import ./game { Game }
 import ./tune { Level, TuneId }
 
-// `choices` is a game's `to_text`.
-pub data Entry { key id: TuneId, choices: Text, is_won: Bool }
+// `choices` is a game's `to_text`. A tune is recovered once its whole song has been right. From
+// then on, it's a replay whenever the choices aren't that song.
+pub data Entry { key id: TuneId, choices: Text, is_recovered: Bool, is_replay: Bool = false }
 
 // The entries are in the order that they were last written in.
 pub data Tunebook { entries: List<Entry> = [], is_echoing: Bool = true }
 
-pub Entry is Json
+// An earlier version that saves the tunebook drops the fields that it doesn't know, but keeps this.
+pub Entry is Json { is_recovered as "is_won" }
 pub Tunebook is Json
 
 pub fn Tunebook.choices_for(self, id: TuneId) -> Text {
@@ -16,23 +19,33 @@ pub fn Tunebook.choices_for(self, id: TuneId) -> Text {
 }
 
 fn Tunebook.has_recovered(self, id: TuneId) -> Bool {
-  @entries.any(entry => entry.id == id and entry.is_won)
+  @entries.any(entry => entry.id == id and entry.is_recovered)
 }
 
-pub fn Tunebook.record(edit self, entry: Entry) {
-  claim @choices_for(entry.id) == entry.choices
+pub fn Tunebook.record(edit self, id: TuneId, game: Game) {
+  spec is_whole = every note, choice in game.chosen { choice == game.puzzle.song[note] }
+  claim @choices_for(id) == game.to_text()
 
-  // A tune is recovered by winning it and in no other way, and then stays so.
-  claim every id: TuneId {
-    @has_recovered(id) == (old @has_recovered(id) or (id == entry.id and entry.is_won))
+  // A tune is recovered by having its whole song right and in no other way, and then stays so.
+  claim every tune: TuneId {
+    @has_recovered(tune) == (old @has_recovered(tune) or (tune == id and is_whole))
   }
 
-  // Work on one tune never costs the player their work on another.
-  claim @entries == (old @entries).filter(other => other.id != entry.id) + [entry]
-  claim every id: TuneId { id == entry.id or @choices_for(id) == old @choices_for(id) }
+  // The tune has one entry, so it counts once.
+  claim @entries.last() is some(last)
+    and last.id == id
+    and last.is_replay == (last.is_recovered and not is_whole)
+    and @entries == (old @entries).filter(other => other.id != id) + [last]
 
-  @entries.retain(other => other.id != entry.id)
-  @entries.push(entry)
+  // Work on one tune never costs the player their work on another.
+  claim every other: TuneId {
+    other == id or @choices_for(other) == old @choices_for(other)
+  }
+
+  is_won = game.is_won()
+  is_replay = @has_recovered(id) and not is_won
+  @entries.retain(other => other.id != id)
+  @entries.push(Entry { id, choices: game.to_text(), is_recovered: is_won or is_replay, is_replay })
 }
 
 // Where the player left off at this level.

@@ -105,7 +105,7 @@ test "a link opens the very tune that has its fingerprint taken" {
   expect tab.texts(css(".tune-heading h2")) == [leaf.tune.name]
   expect tab.is_visible("{song.size / 4} beats in {leaf.tune.key.title} major")
   expect tab.texts(css(".mark")).sorted() == leaf.puzzle.sheet.marks.filter_map(mark_label).sorted()
-  entry = Entry { id: id, choices: song, is_won: true }
+  entry = Entry { id: id, choices: song, is_recovered: true }
   tab.store(:unsent, "tunebook", json.encode(Tunebook { entries: [entry] }))
   expect tab.texts(css(".won [aria-pressed=true]")).size == song.size
 }
@@ -139,7 +139,7 @@ test "work that's done in a tab of the first version isn't saved over" {
   entry = Entry {
     id: TuneId { level: :lesson, number: 1 },
     choices: "3" + ".".repeat(31),
-    is_won: false,
+    is_recovered: false,
   }
 
   tab.store(:local, "tunebook", json.encode(Tunebook { entries: [entry] }))
@@ -218,4 +218,41 @@ test "a tune that an earlier version saved as recovered stays so when it's start
   agree_to_start_over(tab)
   tab.reload()
   expect read_tunebook(tab) == [one_recovered, "Recovered · 27 to go"]
+}
+
+test "a tab that never heard of a win doesn't save over it" {
+  tab = open_tab("/")
+  tab.store(:unsent, "tunebook", first_lesson_won, is_heard: false)
+  tab.click("Bass, beat 8: 1")
+  expect read_tunebook(tab) == [one_recovered, "Recovered · 26 to go"]
+}
+
+test "a win that couldn't be saved is kept by the next save that works" {
+  tab = open_nearly_done()
+  tab.set_storage_full(true)
+  tab.click("Bass, beat 8: 1")
+  tab.set_storage_full(false)
+  agree_to_start_over(tab)
+  tab.reload()
+  expect read_tunebook(tab) == [one_recovered, "Recovered · 27 to go"]
+}
+
+test "a replayed tune stays recovered when an earlier version saves the tunebook again" {
+  tab = open_tab("/")
+  recover_and_start_over(tab)
+  saved = tab.stored(:unsent, "tunebook") else ""
+  expect saved.contains(`"is_won":true,"is_replay":true`)
+  tab.store(:unsent, "tunebook", saved.replace(`,"is_replay":true`, ""))
+  expect read_tunebook(tab) == [one_recovered, "Recovered · 27 to go"]
+}
+
+test "on a phone, the longest badge leaves room for its tune's name and number" {
+  tab = open_tab("/")
+  tab.resize(320, 640)
+  id = TuneId { level: :anthem, number: 9999 }
+  entry = Entry { id: id, choices: "1".repeat(112), is_recovered: true, is_replay: true }
+  tab.store(:unsent, "tunebook", json.encode(Tunebook { entries: [entry] }))
+  tab.click("Tunebook")
+  expect tab.texts(css(".badge")) == ["Recovered · Has a mistake"]
+  expect not tab.overflows_horizontally(css("dialog, dialog *"))
 }
