@@ -88,3 +88,17 @@ test "wherever a finger first lands on a settled note, it only selects it" {
   tab.tap("Bass, beat 3: 1")
   expect staves(tab)[3] == "..1....."
 }
+
+test "the score can't be scrolled up or down, and a long one scrolls sideways to its end" {
+  set_time_limit(120s)
+  tab = open_tab("/?tune=" + each("lesson-1", "hymn-7", "anthem-1"))
+  for (width, height) in [(1280, 720), (1366, 768), (1920, 1080)] {
+    tab.resize(width, height)
+    tab.scroll_by(css(".scroller"), 0.0, 50.0)
+    expect tab.bounding_box(css(".score")).y == tab.bounding_box(css(".scroller")).y
+    tab.scroll_by(css(".scroller"), 2000.0, 0.0)
+    frame = tab.bounding_box(css(".scroller"))
+    last = tab.bounding_box(css(".staff:last-child .cell:last-child"))
+    expect frame.x < last.x and last.x + last.width <= frame.x + frame.width
+  }
+}
