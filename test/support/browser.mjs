@@ -64,9 +64,10 @@ async function press(...labels) {
 // Calls `use` with a function that loads the page afresh, runs a function in it, and gives its
 // result. That function gets `press` as its first argument. Each run is a new visitor, unless
 // `isSameVisitor` is set. `use` also gets a function that kills the browser and starts it again.
-export async function withBuiltPage(use, { isSameVisitor = false } = {}) {
+// `viewport` is the width and height to show the page at, if those matter.
+export async function withBuiltPage(use, { isSameVisitor = false, viewport } = {}) {
   const chromium = findChromium();
-  if (chromium) await withPage(chromium, process.env.SITE, use, isSameVisitor);
+  if (chromium) await withPage(chromium, process.env.SITE, use, isSameVisitor, viewport);
   else writeFileSync(process.env.SKIP_FILE, "Chromium wasn't found.");
 }
 
@@ -80,7 +81,7 @@ function launch(chromium, profile) {
   return { group: -child.pid, exited: once(child, "exit"), send: connect(child) };
 }
 
-async function withPage(chromium, folder, use, isSameVisitor) {
+async function withPage(chromium, folder, use, isSameVisitor, viewport) {
   const server = await serve(folder);
   const profile = mkdtempSync(join(tmpdir(), "four-shapes-"));
   let browser = launch(chromium, profile);
@@ -90,6 +91,11 @@ async function withPage(chromium, folder, use, isSameVisitor) {
     const { browserContextId } = isSameVisitor ? {} : await send("Target.createBrowserContext");
     const { targetId } = await send("Target.createTarget", { url: "about:blank", browserContextId });
     const { sessionId } = await send("Target.attachToTarget", { targetId, flatten: true });
+    if (viewport) {
+      const metrics = { ...viewport, deviceScaleFactor: 1, mobile: false };
+      await send("Emulation.setDeviceMetricsOverride", metrics, sessionId);
+    }
+
     await send("Page.navigate", { url: `http://127.0.0.1:${server.address().port}/` }, sessionId);
     const expression = `(${script})(${press}, ...${JSON.stringify(values)})`;
     const options = { expression, awaitPromise: true, returnByValue: true };
