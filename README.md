@@ -51,7 +51,7 @@ Apart from that last one, the proofs are about values. They stop short of the vi
 - That an anthem does need supposing, and has no interval mark to spare, which is tried on a few.
 - That the printed rules are the ones that deductions use. The tests read each rule's figures off the page, and try it on every two notes of three beats.
 - That hints and complaints are worded truly. Each sentence is read back and checked, on generated tunes.
-- What's drawn. `test/shapes.mjs` traces each number's outline on the screen, and page tests measure where each reading and mark lies on the staves. `test/focus.mjs` checks that whatever Tab stops at can be seen.
+- What's drawn. `test/shapes.mjs` traces each number's outline on the screen, and page tests measure where each reading and mark lies on the staves. `test/focus.mjs` checks that whatever Tab stops at can be seen, and `test/scrolling.mjs` that the score never scrolls up or down, or cuts off a note or a mark.
 - The keys, touch, undo, links and saving, partly by playing two tabs against a plain model. After each event of a page test, it's checked that the game belongs to the open tune, and that a hint's note is still open, or still chosen if it's a mistake.
 - That work outlasts a crash. `test/crash.mjs` kills Chromium in mid-game.
 - The sound. Every note of every key is compared with A = 440. `test/sound.mjs` records the built page singing the first lesson. It checks each note's pitch, the loudness, that Stop stops it, that each voice comes from its own side, and that walking up to a side brings its part out.

@@ -1,6 +1,6 @@
 #!/usr/bin/env node
-// Checks that the score's frame holds all of it from top to bottom, so that there's nothing to scroll
-// to that way and nothing is cut off. A page test can't see what's merely hidden.
+// Checks that the score scrolls only sideways, and only as far as its beats go, and that no note or
+// mark is cut off. A page test can't see what's merely hidden.
 import assert from "node:assert/strict";
 import { withBuiltPage } from "./support/browser.mjs";
 
@@ -18,12 +18,13 @@ async function misfits(press, level) {
       const say = (problem) => found.push(`${state}, in ${fontSize} type: ${problem}`);
       const spill = frame.scrollHeight - frame.clientHeight;
       if (spill > 0) say(`${spill}px too tall`);
-      const wide = frame.scrollWidth - Math.round(frame.firstElementChild.getBoundingClientRect().width);
+      const score = frame.querySelector(".score").getBoundingClientRect();
+      const wide = frame.scrollWidth - Math.round(score.width);
       if (wide > 0) say(`${wide}px too wide`);
       const top = frame.getBoundingClientRect().top;
       const isCut = (part) => {
         const box = part.getBoundingClientRect();
-        return box.top < top || box.bottom > top + frame.clientHeight;
+        return box.top < top || box.bottom > top + frame.clientHeight || box.right > score.right;
       };
       if ([...frame.querySelectorAll(".head, .mark")].some(isCut)) say("a note or a mark is cut off");
     }

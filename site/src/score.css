@@ -1,5 +1,5 @@
 .scroller {
-  overflow-x: auto;
+  overflow: auto hidden;
   outline: none;
 
   /* The shadow stays at the right edge, and the patch of paper covers it once the end is in view. */
@@ -16,7 +16,12 @@
   --between: 34px;
   --margin: 3.6rem;
   min-width: calc(var(--margin) + var(--beats) * 3.75rem + 3px);
-  padding: 0 3px 1rem 0;
+
+  /* A voice's name reaches halfway to the next staff, and just as far below the last. */
+  padding: 0 3px max(1rem, var(--between) / 2) 0;
+
+  /* A reading's button is as wide as its beat, and would make the score scroll when it swells. */
+  overflow-x: clip;
 }
 
 .line {
