@@ -9,7 +9,7 @@ A puzzle in which you recover a four-part song from its note shapes, and then he
 
 A triangle is 1 or 4, an oval is 2 or 5, a rectangle is 3 or 6, and a diamond is 7. Press the reading that fits, and press it again to rub it out. Coming back to a settled note with a finger first selects it, and shows its other reading. A beat's number plays its chord. **Hint** first says where to look, and names neither of the note's pitches. **Explain** says which it is and why, and only then can it be written in. If you have a wrong pitch, the hint points to that instead, and offers to rub it out. **How to play** has an example and the keys.
 
-A lesson has 8 beats and a hymn has 14, and in those a single clue always settles another note. An anthem has 28, and sometimes you have to suppose a pitch and see what it breaks. Each level has 9,999 numbered tunes, and the address names the open one, so you can send it to a friend. Your work is kept in the browser, even through a crash. Undo lasts until you reload or leave the tune, so **Start over** asks first. After a win you can walk about the square while the choir sings.
+A lesson has 8 beats and a hymn has 14, and in those a single clue always settles another note. An anthem has 28, and sometimes you have to suppose a pitch and see what it breaks. Each level has 9,999 numbered tunes, and the address names the open one, so you can send it to a friend. Your work is kept in the browser, even through a crash. Undo lasts until you reload or leave the tune, so **Start over** asks first. Redo may repeat one that you agreed to, without asking again. After a win you can walk about the square while the choir sings.
 
 Once you've had a tune's whole song right, it stays recovered, and counts once however often you play it again. During a replay its badge in the **Tunebook** keeps its color, and reads "Recovered · 27 to go" or "Recovered · Has a mistake". Only the tunebook remembers: the replay is an ordinary puzzle, with hints, and the square opens when you win it again.
 
@@ -24,7 +24,9 @@ The page prints four rules of harmony, which are this puzzle's own and not a tex
 3. **Short leaps.** A voice moves at most four places at a time, counting lines and spaces.
 4. **Come home.** The bass ends the song on 1.
 
-The setter adds marks wherever two readings survive. *Stay*, *step* and *leap* lie between a voice's notes, and *same*, *3rd*, *4th*, *5th* and *6th* between two voices, leaving octaves aside. Lessons and hymns may have more marks than they strictly need, so that nothing has to be supposed.
+The setter adds marks wherever two readings survive. *Stay*, *step* and *leap* lie between a voice's notes, and *same*, *3rd*, *4th*, *5th* and *6th* between two voices, leaving octaves aside. Lessons and hymns may have more marks than they strictly need, so that nothing has to be supposed. Two lessons may share a song, and a lesson may have no interval marks.
+
+A level and a number name the same song and sheet for good. A new kind of tune would get a new name, so links and saves need no version.
 
 ## What's proved
 
@@ -72,7 +74,7 @@ It's in site/src.
 | State | session, tunebook, finale, keys |
 | Views | app and the rest, with their sentences in words |
 
-A link or a saved game holds only a tune's number. So a change to the composer or the setter changes what those mean, and `test/every_tune.sh` fails if it alters even one tune. Mend the change, and not the fingerprints.
+A link or a saved game holds only a tune's level and number. So a change to the composer or the setter mustn't alter even one tune, and `test/every_tune.sh` fails if it does. Mend the change, and not the fingerprints.
 
 The tunebook is saved in storage's `:unsent` area, which outlasts a crash. One that the first version left in `:local` is read until the next save. An earlier version that's still open in a tab keeps other tunes recovered when it saves, but not the one that it's playing.
 
