@@ -37,7 +37,7 @@ A level and a number name the same song and sheet for good. A new kind of tune w
 - You win exactly when you have that song. A rule or a mark counts as broken just when the pitches on its notes break it, so never if none of yours is wrong.
 - You can't get stuck. Until you've won there's always a hint, whatever order you work in, and only an anthem's hint ever supposes. The search for one always ends, and never panics.
 - A hint's pitch is always the right one, and a pitch that it calls a mistake always is one. While you have a wrong pitch, the hint points to one.
-- The sentence that a hint opens with is the same whichever pitch is right. It depends only on the kind of hint, and on the clue if one settles the note. That the page shows no more until you press Explain is only tested.
+- The sentence that a hint opens with depends only on the kind of hint, and on the clue if one settles the note. So one that supposes reads the same whichever pitch is right. That the card names no pitch until you press Explain is only tested.
 - A hint's reasons hold up. The clue that it cites is on the sheet, and settles the note by itself. In a supposition, each step that's told follows from those before it, and the last clue then can't be kept.
 - The choir's tones come only from the pitches that it's handed. That the page hands it your pitches, and never the answer, is only tested.
 - A game's saved text gives back the same choices, and a tune's name in a link gives back its level and number.
