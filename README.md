@@ -13,6 +13,17 @@ A lesson has 8 beats and a hymn has 14, and in those a single clue always settle
 
 Once you've had a tune's whole song right, it stays recovered, and counts once however often you play it again. During a replay its badge in the **Tunebook** keeps its color, and reads "Recovered · 27 to go" or "Recovered · Has a mistake". Only the tunebook remembers: the replay is an ordinary puzzle, with hints, and the square opens when you win it again.
 
+## The pencil
+
+The pitches that you choose, and those that are given, are *ink*. **Pencil**, or the P key, turns on a pencil for trying pitches out. It's off when a tune is opened.
+
+- **Writing.** While it's on, you write and rub out as usual, but in pencil, and inked notes are left alone. While it's off, choosing either reading of a penciled note inks that reading, and Backspace rubs it out. A finger that comes back to a penciled note, and lands where its other reading is hidden, only selects it.
+- **What follows.** Pencil is kept in the order written, and a note that's changed goes last. A penciled pitch *follows* if some one rule or mark rules out its other reading, given all the ink and only the earlier pencil. An open note could be either reading. Any other penciled pitch is *supposed*, and bears a "?". This is worked out afresh after every change.
+- **What it shows.** Red notes, marks, complaints, the wheel and the singing treat pencil like ink. When a rule or a mark is broken, but none by ink alone, the card says what that shows. With one pitch supposed, the note is its other reading, and **Ink that** rubs out all the pencil and inks that reading. With more, it doesn't show which is wrong. With none, the ink has a mistake.
+- **Finishing.** **Ink the pencil** inks all of it, right or wrong, and **Rub out the pencil** removes all of it. Neither asks first, since only Start over takes more than one pitch of ink. Each of the three buttons is one step of Undo, as is each stroke, and Undo restores the order too. As with any win, one that they bring can't be undone. Turning Pencil on or off isn't a step.
+- **Ink alone** counts for winning, "to go" and the badges, though a tune with only pencil is listed as begun. Hints see ink alone, and act on ink even while Pencil is on. Writing one in replaces that note's pencil. A hint closes at any change, in pencil too, and Ink that isn't offered while one has the card.
+- **Start over** rubs out pencil too. Pencil and its order are saved with the tune.
+
 ## The rules
 
 Every pitch matches its shape. The tunes are all in major keys, so the diamond is always the seventh note. Each voice keeps to seven neighboring notes, so a number names one pitch. From the bottom up, the treble's run from 6 to 5, the alto's from 3 to 2, and the tenor's and the bass's from 7 to 6. The tenor's 1 is the key note, the bass's is an octave lower, and the other two are an octave higher.
