@@ -56,6 +56,11 @@ pub fn Clue.holds_in(self, song: [Degree]) -> Bool {
   @first < song.size and @second < song.size and @allows(song[@first], song[@second])
 }
 
+// Whether the clue holds, or none until both of its notes have a pitch.
+pub fn Clue.is_kept_by(self, pitches: [Degree?]) -> Bool? {
+  @allows(try pitches[@first], try pitches[@second])
+}
+
 pub fn Clue.touches(self, note: Note) -> Bool { @first == note or @second == note }
 
 pub fn Clue.is_mark(self) -> Bool { @demand is not :rule(_) }

@@ -1,12 +1,18 @@
 // A puzzle, and the pitches that the player has chosen for it.
 import ./clues { Clue }
+import ./pencil { Stroke, lies_between, overlay }
 import ./puzzle { Puzzle }
 import ./scale { Degree, shape_of }
 import ./sheet { Sheet }
 import ./solver { Known, agrees }
 import ./voices { Note }
 
-pub type Game { pub readonly puzzle: Puzzle, pub readonly chosen: Known }
+// `chosen` is the ink. The pencil is in the order that it was written.
+pub type Game {
+  pub readonly puzzle: Puzzle,
+  pub readonly chosen: Known,
+  pub readonly pencil: List<Stroke> = [],
+}
   claim @chosen.size == @puzzle.song.size
   // Every pitch matches its shape.
   claim every note, choice in @chosen {
@@ -16,6 +22,9 @@ pub type Game { pub readonly puzzle: Puzzle, pub readonly chosen: Known }
   claim every note, choice in @chosen {
     if is_given(@puzzle.sheet, note) { choice == @puzzle.song[note] }
   }
+  // Pencil is only where there's no ink, and it matches its shapes too.
+  claim lies_between(@pencil, @chosen)
+  claim every stroke in @pencil { shape_of(stroke.degree) == @puzzle.sheet.shapes[stroke.note] }
 
 // Whether a note's pitch is on the page from the start.
 pub fn is_given(sheet: Sheet, note: Note) -> Bool {
@@ -30,7 +39,7 @@ pub fn is_given(sheet: Sheet, note: Note) -> Bool {
 }
 
 pub fn Game.new(puzzle: Puzzle) -> Game {
-  claim result.puzzle == puzzle
+  claim result.puzzle == puzzle and result.pencil.is_empty()
   claim every note, choice in result.chosen { (choice is not none) == is_given(puzzle.sheet, note) }
 
   chosen = List.filled_by(puzzle.song.size, note => if is_given(puzzle.sheet, note) {
@@ -42,7 +51,8 @@ pub fn Game.new(puzzle: Puzzle) -> Game {
   Game { puzzle, chosen }
 }
 
-// Writes a pitch, or rubs one out. Nothing happens if the note is given or has another shape.
+// Inks a pitch, or rubs one out, and either takes the place of the note's pencil. Nothing happens
+// if the note is given or has another shape.
 pub fn Game.choose(edit self, note: Note, choice: Degree?) {
   require note < @chosen.size
   spec is_allowed = not is_given(old @puzzle.sheet, note)
@@ -50,31 +60,60 @@ pub fn Game.choose(edit self, note: Note, choice: Degree?) {
   claim @puzzle == old @puzzle
   claim @chosen[note] == if is_allowed { choice } else { old @chosen[note] }
   claim every other in 0..@chosen.size { other == note or @chosen[other] == old @chosen[other] }
+  claim @pencil == if is_allowed { without(note, old @pencil) } else { old @pencil }
 
   if is_given(@puzzle.sheet, note) { return }
   if choice is some(degree) and shape_of(degree) != @puzzle.sheet.shapes[note] { return }
+  @pencil.retain(stroke => stroke.note != note)
   @chosen[note] = choice
 }
 
-// Whether a clue holds, or none until both of its notes have been chosen.
-pub fn Game.keeps(self, clue: Clue) -> Bool? {
-  clue.allows(try @chosen[clue.first], try @chosen[clue.second])
+spec fn without(note: Note, pencil: [Stroke]) -> [Stroke] {
+  pencil.filter(stroke => stroke.note != note)
 }
+
+// Pencils a pitch, or rubs one out. Nothing happens if the note is inked or has another shape.
+pub fn Game.sketch(edit self, note: Note, choice: Degree?) {
+  require note < @chosen.size
+  claim @puzzle == old @puzzle and @chosen == old @chosen
+
+  // A note that's changed goes last, and the rest keep their order.
+  claim match choice {
+    none => @pencil == without(note, old @pencil)
+    some(degree) => if @chosen[note] is none
+        and shape_of(degree) == @puzzle.sheet.shapes[note]
+        and not (old @pencil).has(Stroke { note, degree }) {
+      @pencil == without(note, old @pencil) + [Stroke { note, degree }]
+    } else {
+      @pencil == old @pencil
+    }
+  }
+
+  degree = choice else return @pencil.retain(stroke => stroke.note != note)
+  if @chosen[note] is not none or shape_of(degree) != @puzzle.sheet.shapes[note] { return }
+  if @pencil.has(Stroke { note, degree }) { return }
+  @pencil.retain(stroke => stroke.note != note)
+  @pencil.push(Stroke { note, degree })
+}
+
+// What's on the page, in ink or in pencil.
+pub fn Game.pitches(self) -> Known { overlay(@chosen, @pencil) }
 
 pub fn Game.broken_clues(self) -> List<Clue> {
   // A player who has made no mistake is never told of one.
-  claim if agrees(@chosen, @puzzle.song) { result.is_empty() }
+  claim if agrees(@pitches(), @puzzle.song) { result.is_empty() }
 
-  // A clue counts as broken just when both of its notes are chosen, and it doesn't allow them.
+  // A clue counts as broken just when both of its notes have a pitch, and it doesn't allow them.
   claim every clue: Clue {
     result.has(clue)
       == (@puzzle.sheet.clues.has(clue)
-        and @chosen[clue.first] is some(first)
-        and @chosen[clue.second] is some(second)
+        and @pitches()[clue.first] is some(first)
+        and @pitches()[clue.second] is some(second)
         and not clue.allows(first, second))
   }
 
-  @puzzle.sheet.clues.filter(clue => @keeps(clue) == false)
+  pitches = @pitches()
+  @puzzle.sheet.clues.filter(clue => clue.is_kept_by(pitches) == false)
 }
 
 pub fn Game.notes_left(self) -> Size { @chosen.count(choice => choice is none) }
@@ -93,7 +132,7 @@ pub fn Game.is_won(self) -> Bool {
 
 spec fn saved_byte(choice: Degree?) -> u8 { "1234567.".bytes[(choice else 8) - 1] }
 
-// The choices as they're saved, with a digit for each note and a dot for one that's open.
+// The ink as it's saved, with a digit for each note and a dot for one that's open.
 pub fn Game.to_text(self) -> Text {
   claim result.bytes == @chosen.map(saved_byte)
 

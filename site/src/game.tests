@@ -34,3 +34,41 @@ test "damaged text loses only what can't be right" {
   expect Game.resume(amen(), "2x9é611").to_text() == "27..3.11"
   expect Game.resume(amen(), "2725").to_text() == ".7..3..."
 }
+
+fn strokes(game: Game) -> List<(Int, Int)> {
+  game.pencil.map(stroke => (Int(stroke.note), Int(stroke.degree)))
+}
+
+test "pencil is kept in the order written, and only a note that's changed goes last" {
+  var game = Game(amen())
+  game.sketch(7, 1)
+  game.sketch(0, 2)
+  game.sketch(2, 5)
+  game.sketch(7, 1)
+  expect strokes(game) == [(7, 1), (0, 2), (2, 5)]
+  game.sketch(7, 4)
+  game.sketch(2, none)
+  expect strokes(game) == [(0, 2), (7, 4)]
+}
+
+test "pencil leaves ink alone, and ink takes the place of pencil unless its shape is wrong" {
+  var game = Game.resume(amen(), "27..3...")
+  for note in [0, 1, 4] { game.sketch(note, each<Degree?>(none, 5, 6)) }
+  game.sketch(2, 3)
+  expect game.to_text() == "27..3..." and game.pencil.is_empty()
+  game.sketch(2, 5)
+  game.sketch(3, 5)
+  game.choose(2, 3)
+  expect strokes(game) == [(2, 5), (3, 5)]
+  game.choose(2, 2)
+  game.choose(3, none)
+  expect game.to_text() == "272.3..." and game.pencil.is_empty()
+}
+
+test "pencil breaks a clue as ink does, but doesn't win" {
+  var game = Game.resume(amen(), ".7253511")
+  game.sketch(0, 5)
+  expect game.broken_clues() == [Clue { first: 0, second: 4, demand: :motion(:step) }]
+  game.sketch(0, 2)
+  expect game.broken_clues().is_empty() and game.notes_left() == 1 and not game.is_won()
+}

@@ -118,7 +118,7 @@ view Cell(note: Note) {
 
 view Mark(mark: Clue) {
   label = mark_label(mark) else return
-  is_kept = session.game.keeps(mark)
+  is_kept = mark.is_kept_by(session.game.chosen)
 
   <span
     class="mark {if mark.demand is :motion(_) { "motion" } else { "distance" }}"
