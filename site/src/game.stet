@@ -140,18 +140,22 @@ pub fn Game.to_text(self) -> Text {
 }
 
 // Saved text may have been edited by hand, so it's played in like any other choices.
-pub fn Game.resume(puzzle: Puzzle, saved: Str) -> Game {
+pub fn Game.resume(puzzle: Puzzle, saved: Str, pencil: [Stroke] = []) -> Game {
   claim result.puzzle == puzzle
 
-  // A game that was saved comes back with every choice as it was.
+  // A game that was saved comes back with every choice as it was, and its pencil in the same order.
   claim every earlier: Game {
     if earlier.puzzle == puzzle and saved.bytes == earlier.chosen.map(saved_byte) {
-      result.chosen == earlier.chosen
+      result.chosen == earlier.chosen and (pencil != earlier.pencil or result.pencil == pencil)
     }
   }
 
   var game = Game(puzzle)
   if saved.size != puzzle.song.size { return game }
   for note, digit in saved.bytes { game.choose(note, Degree.of(Int(digit) - Int('0'))) }
+  for stroke in pencil {
+    if stroke.note < saved.size { game.sketch(stroke.note, stroke.degree) }
+  }
+
   game
 }

@@ -72,3 +72,19 @@ test "pencil breaks a clue as ink does, but doesn't win" {
   game.sketch(0, 2)
   expect game.broken_clues().is_empty() and game.notes_left() == 1 and not game.is_won()
 }
+
+test "pencil comes back in its order" (moves: List<(Bool, u8, Degree?)>) {
+  var game = Game(amen())
+  for (is_pencil, note, choice) in moves {
+    if is_pencil { game.sketch(note % 8, choice) } else { game.choose(note % 8, choice) }
+  }
+
+  expect Game.resume(amen(), game.to_text(), pencil: game.pencil) == game
+}
+
+test "damaged pencil loses only the strokes that can't be right" {
+  saved: List<(Note, Degree)> = [(7, 1), (8, 1), (0, 5), (1, 7), (2, 3), (3, 2), (7, 4)]
+  pencil = saved.map(((note, degree)) => Stroke { note, degree })
+  game = Game.resume(amen(), "27..3...", pencil: pencil)
+  expect game.to_text() == "27..3..." and strokes(game) == [(3, 2), (7, 4)]
+}

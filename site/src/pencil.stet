@@ -1,9 +1,12 @@
 // Trial pitches. Nothing here is given the song, so all that it says comes from the printed page.
+import json { Json }
 import ./scale { Degree }
 import ./solver { Known }
 import ./voices { Note }
 
 pub data Stroke { note: Note, degree: Degree }
+
+pub Stroke is Json
 
 // Whether each stroke is on a note that has no ink, and no other stroke.
 pub spec fn lies_between(pencil: [Stroke], ink: [Degree?]) -> Bool {

@@ -256,3 +256,15 @@ test "on a phone, the longest badge leaves room for its tune's name and number" 
   expect tab.texts(css(".badge")) == ["Recovered · Has a mistake"]
   expect not tab.overflows_horizontally(css("dialog, dialog *"))
 }
+
+test "a tune's pencil is saved in its order, and takes no room when there's none" {
+  id = TuneId { level: :lesson, number: 1 }
+  var game = Game(set_leaf(id).puzzle), book = Tunebook {}
+  book.record(id, game)
+  expect not json.encode(book).contains("pencil")
+  game.sketch(31, 1)
+  game.sketch(0, 6)
+  book.record(id, game)
+  expect json.encode(book).contains(`"pencil":[{"note":31,"degree":1},{"note":0,"degree":6}]`)
+  expect json.decode<Tunebook>(json.encode(book)).pencil_for(id) == game.pencil
+}
