@@ -12,6 +12,7 @@
   --soft: light-dark(#6d5e4b, #b3a48c);
   --faint: light-dark(#d3c5a8, #4b4034);
   --wash: light-dark(#f2e6c6, #3a3022);
+  --graphite: light-dark(#d6d4d0, #55534f);
   --tag: light-dark(#f3d489, #6a5018);
   --tag-edge: light-dark(#c99a2e, #a8822f);
   --wrong: light-dark(#c4271c, #ff8272);

@@ -42,7 +42,7 @@ view Welcome() {
   <p>
     "Each hollow pair is one note, which could be either number. Press the one that fits the rules and the yellow marks. Notes in plain ink are given."
   </p>
-  if session.game.chosen.last() == some(none) { <p>"Try starting with the bass's last note."</p> }
+  if session.pitches.last() == some(none) { <p>"Try starting with the bass's last note."</p> }
 }
 
 view NoteAdvice(note: Note) {
@@ -63,7 +63,7 @@ view Complaint() {
   <h2 class="wrong">
     if clue.demand is :rule(rule) { {rule.title} } else { "Mind the mark" }
   </h2>
-  <p>{complaint(clue, near, session.game.puzzle.sheet, session.game.chosen)}</p>
+  <p>{complaint(clue, near, session.game.puzzle.sheet, session.pitches)}</p>
 }
 
 view HintAdvice(hint: Hint) {

@@ -4,10 +4,11 @@ import ./scale { Degree }
 import ./session
 import ./voices { Note, beat_of, voice_of, voices_in_choir }
 
-pub type Shortcut = erase | hear_chord | sing | hint | undo | redo
+pub type Shortcut = erase | pencil | hear_chord | sing | hint | undo | redo
 
 pub const commands: List<Command<Shortcut>> = [
   Command { id: :erase, label: "Rub out the selected note", keys: "backspace" },
+  Command { id: :pencil, label: "Turn Pencil on or off", keys: "p" },
   Command { id: :hear_chord, label: "Hear its chord", keys: "c" },
   Command { id: :sing, label: "Sing the tune so far, or stop", keys: "s" },
   Command { id: :hint, label: "Get a hint, or more of one", keys: "h" },
@@ -34,11 +35,14 @@ pub fn handle(event: KeyEvent) {
 fn run(shortcut: Shortcut) {
   match shortcut {
     :erase => session.write(session.selected else return, none)
+    :pencil => session.toggle_pencil()
     :hear_chord => session.hear_chord(beat_of(session.selected else return))
     :sing => session.toggle_singing()
     :hint => {
       session.advance_hint()
-      go_to(session.selected else 0)
+
+      // A hint sees ink alone, so pencil doesn't draw its focus.
+      go_to(session.selected else 0, session.game.chosen)
     }
     :undo => session.step_back()
     :redo => session.step_forward()
@@ -60,12 +64,12 @@ pub fn move(event: KeyEvent) {
   }
 
   event.prevent_default()
-  go_to(if 0 <= target < session.game.chosen.size { target } else { note })
+  go_to(if 0 <= target < session.game.chosen.size { target } else { note }, session.pitches)
 }
 
-fn go_to(note: Note) {
+fn go_to(note: Note, pitches: [Degree?]) {
   session.show(note)
-  degree = session.game.chosen[note] else session.game.puzzle.sheet.shapes[note].low()
+  degree = pitches[note] else session.game.puzzle.sheet.shapes[note].low()
   Window.focus("reading-{note}-{degree}")
 }
 

@@ -12,17 +12,21 @@ pub view Overview() {
         tabindex="-1"
         on.click={session.show(first_to_see(beat))}
       >
-        for voice in Voice.all { <i data-state={state_of(note_at(beat, voice)).name}></i> }
+        for voice in Voice.all {
+          note = note_at(beat, voice)
+          <i data-state={state_of(note).name} class.penciled={session.is_penciled(note)}></i>
+        }
       </button>
     }
   </nav>
 }
 
 // These are in the order that they need the player's attention.
-type State = broken | open | chosen
+type State = broken | open | penciled | chosen
 
 fn state_of(note: Note) -> State {
   if session.broken.any(clue => clue.touches(note)) { return :broken }
+  if session.is_penciled(note) { return :penciled }
   if session.game.chosen[note] is none { :open } else { :chosen }
 }
 

@@ -16,6 +16,18 @@ fn pitch_shown(tab: BrowserTab, note: Int) -> Text {
   tab.texts(css("#note-{note} [aria-pressed=true]")).first() else "."
 }
 
+// What a screen reader hears of each penciled pitch, staff by staff.
+pub fn pencil_heard(tab: BrowserTab) -> List<Text> {
+  labels = tab.screen().split('[').list().map(rest => "{rest.cut(']').0}")
+  labels.filter(label => label.contains("in pencil")).map(label => label.replace(", on", ""))
+}
+
+pub fn is_pencil_on(tab: BrowserTab) -> Bool { tab.attribute("Pencil", "aria-pressed") == "true" }
+
+pub fn click_all(tab: BrowserTab, labels: [Str]) {
+  for label in labels { tab.click(label) }
+}
+
 // Presses each pitch of `parts` that isn't there yet. A dot is passed over.
 pub fn write_in(tab: BrowserTab, parts: [Text]) {
   for row, shown in staves(tab) {

@@ -58,6 +58,7 @@
   pointer-events: none;
 }
 .thread line { stroke: var(--ink); stroke-opacity: 0.45; stroke-width: 2; vector-effect: non-scaling-stroke }
+.thread .penciled { stroke-dasharray: 3 4 }
 
 .cell {
   position: relative;
@@ -94,6 +95,15 @@
 .reading[aria-pressed="true"] { --head-fill: currentColor; --head-number: var(--paper) }
 .reading:hover, .sounding .reading[aria-pressed="true"] { scale: 1.15 }
 .given .reading { --head-fill: var(--ink); --head-edge: var(--ink) }
+
+/* Ink is solid and an open note is hollow. Pencil is shaded, and its edge is dashed. */
+.penciled .reading[aria-pressed="true"] {
+  --head-fill: var(--graphite);
+  --head-edge: var(--ink);
+  --head-number: var(--ink);
+  --head-line: 2;
+  --head-dashes: 4 3;
+}
 
 /* The reading that wasn't chosen steps back, but can still be reached. */
 .settled .reading[aria-pressed="false"] { opacity: 0; scale: 0.8 }

@@ -43,7 +43,7 @@ view BeatButton(beat: Size) {
     tabindex={if beat_of(session.selected else 0) == beat { 0 } else { -1 }}
     class.sounding={playback.sounding == beat}
     aria-label="Hear beat {beat + 1}"
-    disabled={Voice.all.all(voice => session.game.chosen[note_at(beat, voice)] is none)}
+    disabled={Voice.all.all(voice => session.pitches[note_at(beat, voice)] is none)}
     on.click={session.hear_chord(beat)}
   >
     <Icon name={icons.volume_1}/>
@@ -61,9 +61,10 @@ view Staff(voice: Voice) {
       aria-hidden="true"
     >
       for beat in 1..session.beats {
-        from = session.game.chosen[note_at(beat - 1, voice)] else continue
-        to = session.game.chosen[note_at(beat, voice)] else continue
+        from = session.pitches[note_at(beat - 1, voice)] else continue
+        to = session.pitches[note_at(beat, voice)] else continue
         <line
+          class.penciled={[beat - 1, beat].any(end => session.is_penciled(note_at(end, voice)))}
           x1={F64(beat) - 0.5}
           y1={depth(voice, from)}
           x2={F64(beat) + 0.5}
@@ -80,8 +81,12 @@ fn depth(voice: Voice, degree: Degree) -> F64 { F64(7 - voice.rung(degree)) * 12
 
 view Cell(note: Note) {
   live sheet = session.game.puzzle.sheet
-  live choice = session.game.chosen[note]
+  live choice = session.pitches[note]
   live is_fixed = is_given(@sheet, note)
+  live is_penciled = session.is_penciled(note)
+
+  // What a screen reader hears after the pitch that's showing.
+  live remark = if @is_fixed { ", given" } else if @is_penciled { ", in pencil" } else { "" }
 
   <div
     class="cell"
@@ -91,6 +96,7 @@ view Cell(note: Note) {
     class.sounding={playback.sounding == beat_of(note)}
     class.settled={@choice is not none}
     class.given={@is_fixed}
+    class.penciled={@is_penciled}
     class.broken={session.broken.any(clue => clue.touches(note))}
     class.hinted={session.hint?.note() == note}
     class.cited={session.hinted_clues.any(clue => clue.touches(note))}
@@ -102,7 +108,7 @@ view Cell(note: Note) {
         class="plain reading"
         id="reading-{note}-{degree}"
         tabindex={if (session.selected else 0) == note { 0 } else { -1 }}
-        aria-label="{note_title(note)}: {degree}{if @is_fixed { ", given" } else { "" }}"
+        aria-label="{note_title(note)}: {degree}{if @choice == degree { @remark } else { "" }}"
         aria-pressed={@choice == degree}
         style.top="{depth(voice_of(note), degree)}%"
         on.click={
@@ -118,7 +124,7 @@ view Cell(note: Note) {
 
 view Mark(mark: Clue) {
   label = mark_label(mark) else return
-  is_kept = mark.is_kept_by(session.game.chosen)
+  is_kept = mark.is_kept_by(session.pitches)
 
   <span
     class="mark {if mark.demand is :motion(_) { "motion" } else { "distance" }}"

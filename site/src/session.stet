@@ -5,6 +5,7 @@ import extra/undo
 import ./finale
 import ./game { Game }
 import ./hints { Hint, find_hint }
+import ./pencil { Stroke }
 import ./playback
 import ./scale { Degree }
 import ./setter { set_leaf }
@@ -22,7 +23,12 @@ pub live book =
 pub var leaf = set_leaf(TuneId.from_slug(router.query("tune") else "") else @book.value.latest())
 pub var game = saved_game()
 pub var selected: Note? = none
-var history = undo.History<Text>.new()
+pub var is_pencil_on = false
+
+// A game's ink and pencil, without its puzzle.
+data Snapshot { choices: Text, pencil: List<Stroke> }
+
+var history = undo.History<Snapshot>.new()
 
 // A hint first says where to look, and gives its reasons only when the player asks for them.
 pub var hint: Hint? = none
@@ -31,12 +37,13 @@ pub var is_hint_explained = false
 // Whether the choir answers each pitch that's pressed with its chord.
 pub live is_echoing = @book.value.is_echoing
 
+pub live pitches = @game.pitches()
 pub live broken = @game.broken_clues()
 pub live hinted_clues = @hint.map(hint => hint.clues()) else []
 pub live is_won = @game.is_won()
 pub live can_undo = @history.can_undo() and not @is_won
 pub live can_redo = @history.can_redo()
-pub live is_begun = @game.chosen != Game(@leaf.puzzle).chosen
+pub live is_begun = @pitches != Game(@leaf.puzzle).chosen
 pub live beats = @leaf.tune.lines.sum()
 
 // The tune that's named, sung and saved is the one that's being played.
@@ -52,6 +59,7 @@ pub fn open(id: TuneId) {
   if id == @leaf.id { return }
   @leaf = set_leaf(id)
   @selected = none
+  @is_pencil_on = false
   load()
 }
 
@@ -62,7 +70,18 @@ task keep_address {
   router.replace("?tune={@leaf.id.slug()}")
 }
 
-fn saved_game() -> Game { Game.resume(@leaf.puzzle, @book.value.choices_for(@leaf.id)) }
+fn saved_game() -> Game {
+  restored(Snapshot {
+    choices: @book.value.choices_for(@leaf.id),
+    pencil: @book.value.pencil_for(@leaf.id),
+  })
+}
+
+fn snapshot() -> Snapshot { Snapshot { choices: @game.to_text(), pencil: @game.pencil } }
+
+fn restored(saved: Snapshot) -> Game {
+  Game.resume(@leaf.puzzle, saved.choices, pencil: saved.pencil)
+}
 
 fn load() {
   finale.leave()
@@ -73,7 +92,7 @@ fn load() {
 
 // Takes up what another tab has done to the open tune, or what a crash had taken from it.
 fn catch_up() {
-  if saved_game().chosen != @game.chosen { load() }
+  if saved_game() != @game { load() }
 }
 
 // Every change that the player makes comes through here, so that it's saved and no hint outlives
@@ -98,58 +117,74 @@ pub fn show(note: Note) {
   Window.scroll_into_view("note-{note}")
 }
 
-// A first press on a chosen pitch only selects it, so that looking at a note never erases it.
+pub fn toggle_pencil() { @is_pencil_on = not @is_pencil_on }
+
+pub fn is_penciled(note: Note) -> Bool { @game.chosen[note] != @pitches[note] }
+
+// A first press on a chosen pitch only selects it, so that looking at a note never erases it. With
+// Pencil off, a penciled pitch isn't yet chosen, and any press inks it.
 pub fn press(note: Note, degree: Degree) {
-  is_second_press = @selected == note and @game.chosen[note] == degree
+  written = if @is_pencil_on { @pitches[note] } else { @game.chosen[note] }
+  is_second_press = @selected == note and written == degree
   write(note, if is_second_press { none } else { degree })
 }
 
 // A settled note hides its other reading until it's selected or hovered over. A finger can't hover,
-// so wherever its first touch lands, it counts as a press on the pitch that's showing.
+// so a first touch that lands on the hidden one only selects the note.
 pub fn touch(note: Note, degree: Degree) {
-  press(note, if @selected == note { degree } else { @game.chosen[note] else degree })
+  is_hidden = @selected != note and @pitches[note] is some(showing) and showing != degree
+  if is_hidden { attend_to(note) } else { press(note, degree) }
 }
 
 pub fn write(note: Note, choice: Degree?) {
+  if not @is_pencil_on { return write_in_ink(note, choice) }
+  take_step(it => it.sketch(note, choice))
+  attend_to(note)
+}
+
+fn write_in_ink(note: Note, choice: Degree?) {
+  take_step(it => it.choose(note, choice))
+  attend_to(note)
+}
+
+fn attend_to(note: Note) {
   select(note)
+  if @is_echoing and @pitches[note] is not none { hear_chord(beat_of(note)) }
+}
+
+// Makes a change as one step of Undo, unless it changes nothing.
+fn take_step(change: fn(edit Game)) {
   var changed = copy @game
-  changed.choose(note, choice)
+  change(edit changed)
 
   // A song that's been recovered can't be spoiled by a stray press.
-  if not @is_won and changed.chosen != @game.chosen {
-    @history.record(@game.to_text())
-    adopt(changed)
-    if @is_won { finale.enter_soon() }
-  }
-
-  if @is_echoing and @game.chosen[note] is not none { hear_chord(beat_of(note)) }
+  if @is_won or changed == @game { return }
+  @history.record(snapshot())
+  adopt(changed)
+  if @is_won { finale.enter_soon() }
 }
 
 pub fn start_over() {
   if not @is_begun { return }
   finale.leave()
-  @history.record(@game.to_text())
+  @history.record(snapshot())
   adopt(Game(@leaf.puzzle))
 }
 
 pub fn step_back() {
-  var choices = @game.to_text()
-  if @can_undo and @history.undo(edit choices) { adopt(Game.resume(@leaf.puzzle, choices)) }
+  var saved = snapshot()
+  if @can_undo and @history.undo(edit saved) { adopt(restored(saved)) }
 }
 
 pub fn step_forward() {
-  var choices = @game.to_text()
-  if @history.redo(edit choices) { adopt(Game.resume(@leaf.puzzle, choices)) }
+  var saved = snapshot()
+  if @history.redo(edit saved) { adopt(restored(saved)) }
 }
 
-pub fn hear_chord(beat: Size) { playback.sing_chord(@leaf.tune, @game.chosen, beat) }
+pub fn hear_chord(beat: Size) { playback.sing_chord(@leaf.tune, @pitches, beat) }
 
 pub fn toggle_singing() {
-  if playback.is_singing_tune {
-    playback.stop()
-  } else {
-    playback.sing_tune(@leaf.tune, @game.chosen)
-  }
+  if playback.is_singing_tune { playback.stop() } else { playback.sing_tune(@leaf.tune, @pitches) }
 }
 
 pub fn toggle_echo() { @book.change(it => it.is_echoing = not it.is_echoing) }
@@ -158,7 +193,7 @@ pub fn toggle_echo() { @book.change(it => it.is_echoing = not it.is_echoing) }
 pub fn advance_hint() {
   shown = @hint else return ask_for_hint()
   if @is_hint_explained or shown is :mistake(_) {
-    write(shown.note(), shown.choice())
+    write_in_ink(shown.note(), shown.choice())
   } else {
     @is_hint_explained = true
   }

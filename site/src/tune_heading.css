@@ -5,10 +5,16 @@
 .toolbar { display: flex; align-items: center; gap: 0.15rem }
 .tune-heading nav { display: flex; align-items: center; font-family: var(--font-heading); white-space: nowrap }
 .sing { min-width: 7.5rem }
+.pencil[aria-pressed="true"] { background: var(--ink); color: var(--paper) }
 
 @media (max-width: 40rem) {
   .tune-heading { justify-content: space-between; gap: 0.25rem 0; margin-bottom: 0.1rem }
-  .tune-heading hgroup { width: 100% }
+  .tune-heading hgroup { flex: 1 }
+  .toolbar { order: 1; width: 100% }
   .tune-heading h2 { font-size: 1.1rem }
   .tune-heading p { font-size: 0.85rem }
+}
+
+@media (max-width: 22rem) {
+  .pencil span { position: absolute; width: 1px; overflow: hidden; clip-path: inset(50%) }
 }

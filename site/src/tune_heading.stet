@@ -63,6 +63,13 @@ view Toolbar() {
     >
       <Icon name={if session.is_echoing { icons.volume_2 } else { icons.volume_off }}/>
     </Tool>
+    <button
+      class="ghost small pencil"
+      aria-pressed={session.is_pencil_on}
+      on.click={session.toggle_pencil()}
+    >
+      <Icon name={icons.pencil}/><span>"Pencil"</span>
+    </button>
     <Tool label="Undo" disabled={not session.can_undo} on.click={session.step_back()}>
       <Icon name={icons.undo_2}/>
     </Tool>

@@ -1,0 +1,120 @@
+// Writing in pencil on the page, and how that fits with everything else there.
+import test_tabs { css, open_blank_tab, open_tab }
+import ./choir { Choir }
+import ./playing { click_all, is_pencil_on, pencil_heard, read_tunebook, staves }
+import ./silent_choir { SilentChoir }
+
+with test_tabs, Choir = SilentChoir {}
+
+test "the button or P turns Pencil on and off at every level, which isn't a step" {
+  tab = open_tab("/?tune=" + each("lesson-1", "hymn-1", "anthem-1"))
+  expect not is_pencil_on(tab)
+  tab.click("Pencil")
+  expect is_pencil_on(tab)
+  tab.press("p")
+  expect not is_pencil_on(tab) and tab.is_disabled("Undo") and tab.is_disabled("Start over")
+}
+
+test "with Pencil on, presses and keys write and rub out in pencil, each as one step" {
+  tab = open_tab("/")
+  click_all(tab, ["Pencil", "Bass, beat 8: 1"])
+  expect pencil_heard(tab) == ["Bass, beat 8: 1, in pencil"] and tab.is_visible("27 to go")
+  tab.click("Bass, beat 8: 1, in pencil")
+  expect staves(tab)[3] == "........"
+  for key in ["1", "1", "2"] { tab.press(key) }
+  expect pencil_heard(tab) == ["Bass, beat 8: 1, in pencil"]
+  tab.press(each("backspace", "delete"))
+  for shown in ["........", ".......1", "........", ".......1"] {
+    expect staves(tab)[3] == shown and tab.is_visible("27 to go")
+    tab.click("Undo")
+  }
+
+  expect tab.is_disabled("Undo")
+}
+
+test "with Pencil off, either reading of a penciled note is inked, and Backspace rubs it out" {
+  tab = open_tab("/")
+  click_all(tab, ["Pencil", "Bass, beat 8: 1", "Pencil"])
+  tab.press("2")
+  expect pencil_heard(tab) == ["Bass, beat 8: 1, in pencil"]
+  (target, bass) = each(("Bass, beat 8: 1, in pencil", ".......1"), ("Bass, beat 8: 4", ".......4"))
+  tab.click(target)
+  expect staves(tab)[3] == bass and pencil_heard(tab) == [] and tab.is_visible("26 to go")
+  tab.click("Undo")
+  expect pencil_heard(tab) == ["Bass, beat 8: 1, in pencil"]
+  tab.press("backspace")
+  expect staves(tab)[3] == "........"
+}
+
+test "pencil stays with its tune, and Pencil is off on coming back" {
+  tab = open_tab("/")
+  click_all(tab, ["Pencil", "Bass, beat 8: 1", "Next tune"])
+  expect pencil_heard(tab) == [] and not is_pencil_on(tab)
+  click_all(tab, ["Pencil", "Previous tune"])
+  expect pencil_heard(tab) == ["Bass, beat 8: 1, in pencil"] and not is_pencil_on(tab)
+  expect read_tunebook(tab) == ["You've recovered 0 tunes.", "27 to go"]
+  tab.click("Bass, beat 8: 1, in pencil")
+  expect staves(tab)[3] == ".......1" and pencil_heard(tab) == [] and tab.is_visible("26 to go")
+}
+
+test "a second tab takes up the pencil, and keeps its own Pencil on" {
+  (first, second) = (open_tab("/"), open_tab("/"))
+  second.click("Pencil")
+  click_all(first, ["Pencil", "Bass, beat 8: 1"])
+  expect pencil_heard(second) == ["Bass, beat 8: 1, in pencil"] and is_pencil_on(second)
+}
+
+test "Start over is offered for pencil alone, and rubs it out" {
+  tab = open_tab("/")
+  click_all(tab, ["Pencil", "Bass, beat 8: 1", "Start over", "Rub them out"])
+  expect pencil_heard(tab) == [] and tab.is_disabled("Start over")
+}
+
+test "marks, red notes, complaints, the wheel, the strip and the singing all take in pencil" {
+  tab = open_tab("/")
+  tab.resize(800, 900)
+  click_all(tab, ["Pencil", "Treble, beat 3: 3"])
+  expect tab.count(css("i.penciled[data-state=penciled]")) == 1
+    and not tab.is_disabled("Hear beat 3")
+  tab.click("Treble, beat 4: 1")
+  expect tab.texts(css(".unkept")) == ["step"] and tab.count(css(".cell.broken.penciled")) == 2
+  expect tab.is_visible("Treble, beat 4: 1 isn't a step from the 3 on beat 3.")
+  expect tab.count(css("i.penciled[data-state=broken]")) == 2
+  expect tab.count(css(".thread line")) == 2 and tab.count(css(".thread line.penciled")) == 1
+  expect tab.texts(css("[data-degree='1'] .names")) == ["treble"]
+  expect Choir.sing.calls.map(call => call.args.tones.map(tone => Int(tone.degree))) == [[3], [1]]
+}
+
+test "an arrow goes to a penciled pitch, but H still goes to the lower number" {
+  tab = open_tab("/")
+  click_all(tab, ["Pencil", "Alto, beat 1: 5"])
+  for key in ["up", "down"] { tab.press(key) }
+  expect tab.is_focused("Alto, beat 1: 5, in pencil")
+  tab.press("h")
+  expect tab.is_focused("Alto, beat 1: 2")
+}
+
+test "a finger that comes back to pencil never chooses the reading that's hidden" {
+  tab = open_blank_tab()
+  tab.add_touch_screen()
+  tab.resize(390, 1000)
+  tab.visit("/")
+  for target in [
+    "Pencil",
+    "Alto, beat 1: 5",
+    "Tenor, beat 1: 3, given",
+    "Alto, beat 1: 5, in pencil",
+  ] {
+    tab.tap(target)
+  }
+
+  if each(true, false) { tab.tap("Pencil") }
+  for target in ["Tenor, beat 1: 3, given", "Alto, beat 1: 2"] { tab.tap(target) }
+  expect pencil_heard(tab) == ["Alto, beat 1: 5, in pencil"]
+  expect tab.attribute(css(".selected"), "id") == "note-1"
+
+  // The pitch that's showing is rubbed out with Pencil on, and inked with it off.
+  tab.tap("Alto, beat 1: 5, in pencil")
+  expect pencil_heard(tab) == []
+  expect staves(tab)[1] == if is_pencil_on(tab) { ".6..17.." } else { "56..17.." }
+}
