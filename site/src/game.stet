@@ -1,6 +1,6 @@
 // A puzzle, and the pitches that the player has chosen for it.
 import ./clues { Clue }
-import ./pencil { Stroke, lies_between, overlay }
+import ./pencil { Stroke, lies_between, overlay, suppositions }
 import ./puzzle { Puzzle }
 import ./scale { Degree, shape_of }
 import ./sheet { Sheet }
@@ -98,6 +98,8 @@ pub fn Game.sketch(edit self, note: Note, choice: Degree?) {
 
 // What's on the page, in ink or in pencil.
 pub fn Game.pitches(self) -> Known { overlay(@chosen, @pencil) }
+
+pub fn Game.supposed(self) -> List<Stroke> { suppositions(@puzzle.sheet, @chosen, @pencil) }
 
 pub fn Game.broken_clues(self) -> List<Clue> {
   // A player who has made no mistake is never told of one.

@@ -1,7 +1,9 @@
 // Trial pitches. Nothing here is given the song, so all that it says comes from the printed page.
 import json { Json }
-import ./scale { Degree }
-import ./solver { Known }
+import ./reasons { admits }
+import ./scale { Degree, other_reading, shape_of }
+import ./sheet { Sheet }
+import ./solver { Known, consult }
 import ./voices { Note }
 
 pub data Stroke { note: Note, degree: Degree }
@@ -29,4 +31,38 @@ pub fn overlay(ink: [Degree?], pencil: [Stroke]) -> Known {
   var pitches: Known = ink
   for stroke in pencil { pitches[stroke.note] = stroke.degree }
   pitches
+}
+
+pub spec fn is_on_sheet(pencil: [Stroke], sheet: Sheet, ink: [Degree?]) -> Bool {
+  ink.size == sheet.shapes.size
+    and lies_between(pencil, ink)
+    and pencil.all(stroke => shape_of(stroke.degree) == sheet.shapes[stroke.note])
+}
+
+// Whether some one clue rules out a stroke's other reading, given what's known.
+spec fn follows(stroke: Stroke, sheet: Sheet, known: [Degree?]) -> Bool {
+  any clue in sheet.clues {
+    clue.touches(stroke.note)
+      and not admits(clue, stroke.note, other_reading(stroke.degree), sheet, known)
+  }
+}
+
+// The strokes that don't follow from the ink and the pencil before them.
+pub fn suppositions(sheet: Sheet, ink: [Degree?], pencil: [Stroke]) -> List<Stroke> {
+  proved require is_on_sheet(pencil, sheet, ink)
+  claim every at, stroke in pencil {
+    result.has(stroke) == not follows(stroke, sheet, overlay(ink, pencil[..at]))
+  }
+
+  var known: Known = ink
+  var supposed = List<Stroke>()
+  for stroke in pencil {
+    known[stroke.note] = other_reading(stroke.degree)
+    is_ruled_out =
+      sheet.clues.any(clue => clue.touches(stroke.note) and consult(sheet, known, clue) is :broken)
+    if not is_ruled_out { supposed.push(stroke) }
+    known[stroke.note] = stroke.degree
+  }
+
+  supposed
 }

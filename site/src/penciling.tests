@@ -118,3 +118,22 @@ test "a finger that comes back to pencil never chooses the reading that's hidden
   expect pencil_heard(tab) == []
   expect staves(tab)[1] == if is_pencil_on(tab) { ".6..17.." } else { "56..17.." }
 }
+
+test "what follows is worked out afresh from the ink and the earlier pencil" {
+  tab = open_tab("/")
+  click_all(tab, ["Pencil", "Bass, beat 8: 1", "Tenor, beat 8: 1"])
+  expect pencil_heard(tab) == ["Tenor, beat 8: 1, in pencil", "Bass, beat 8: 1, in pencil"]
+  expect tab.count(css(".query")) == 0
+  tab.double_click("Bass, beat 8: 1, in pencil")
+  expect pencil_heard(tab) == ["Tenor, beat 8: 1, in pencil, supposed"]
+  expect tab.texts(css("#note-30 [aria-pressed=true] .query")) == ["?"]
+  expect tab.count(css(".query")) == 1
+
+  // Later pencil doesn't count, but later ink does.
+  tab.click("Bass, beat 8: 1")
+  expect pencil_heard(tab)
+    == ["Tenor, beat 8: 1, in pencil, supposed", "Bass, beat 8: 1, in pencil"]
+  click_all(tab, ["Undo", "Pencil", "Bass, beat 8: 1"])
+  expect pencil_heard(tab) == ["Tenor, beat 8: 1, in pencil"] and tab.count(css(".query")) == 0
+  expect tab.is_visible("26 to go")
+}

@@ -13,13 +13,16 @@ pub fn staves(tab: BrowserTab) -> List<Text> {
 }
 
 fn pitch_shown(tab: BrowserTab, note: Int) -> Text {
-  tab.texts(css("#note-{note} [aria-pressed=true]")).first() else "."
+  tab.texts(css("#note-{note} [aria-pressed=true] .head")).first() else "."
 }
 
-// What a screen reader hears of each penciled pitch, staff by staff.
+// What a screen reader hears of each penciled pitch, staff by staff. After a button's label, the
+// screen lists its state, and any text that shows and isn't in the label.
 pub fn pencil_heard(tab: BrowserTab) -> List<Text> {
   labels = tab.screen().split('[').list().map(rest => "{rest.cut(']').0}")
-  labels.filter(label => label.contains("in pencil")).map(label => label.replace(", on", ""))
+  labels
+    .filter(label => label.contains("in pencil"))
+    .map(label => label.replace(", on", "").split_text(": ").list()[..2].join(": "))
 }
 
 pub fn is_pencil_on(tab: BrowserTab) -> Bool { tab.attribute("Pencil", "aria-pressed") == "true" }

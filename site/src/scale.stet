@@ -48,6 +48,14 @@ claim every shape: Shape {
   }
 }
 
+// The other number that has this one's shape. A diamond has none, and stays 7.
+pub fn other_reading(degree: Degree) -> Degree {
+  claim shape_of(result) == shape_of(degree) and (result == degree) == (degree == 7)
+
+  shape = shape_of(degree)
+  if degree == shape.low() { shape.high() } else { shape.low() }
+}
+
 pub fn Shape.readings(self) -> List<Degree> {
   if self == :diamond { [@low()] } else { [@low(), @high()] }
 }

@@ -105,6 +105,19 @@
   --head-dashes: 4 3;
 }
 
+.query {
+  position: absolute;
+  top: calc(50% - var(--rung) * 0.9);
+  left: calc(50% + var(--head-width) * 0.4);
+  width: 14px;
+  border-radius: 50%;
+  background: var(--ink);
+  color: var(--paper);
+  font: 700 12px/14px var(--font-sans);
+  text-align: center;
+  translate: -50% -50%;
+}
+
 /* The reading that wasn't chosen steps back, but can still be reached. */
 .settled .reading[aria-pressed="false"] { opacity: 0; scale: 0.8 }
 .settled:is(:hover, :focus-within, .selected) .reading[aria-pressed="false"] { opacity: 0.55 }

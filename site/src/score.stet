@@ -79,14 +79,21 @@ view Staff(voice: Voice) {
 // How far down its staff a pitch is drawn, as a percentage. The bottom note is in the first space.
 fn depth(voice: Voice, degree: Degree) -> F64 { F64(7 - voice.rung(degree)) * 12.5 }
 
+// What a screen reader hears after the pitch that's showing.
+table remark_on(is_fixed: Bool, is_penciled: Bool, is_supposed: Bool) -> Str {
+  true | _    | _    => ", given"
+  _    | true | true => ", in pencil, supposed"
+  _    | true | _    => ", in pencil"
+  _    | _    | _    => ""
+}
+
 view Cell(note: Note) {
   live sheet = session.game.puzzle.sheet
   live choice = session.pitches[note]
   live is_fixed = is_given(@sheet, note)
   live is_penciled = session.is_penciled(note)
-
-  // What a screen reader hears after the pitch that's showing.
-  live remark = if @is_fixed { ", given" } else if @is_penciled { ", in pencil" } else { "" }
+  live is_supposed = session.supposed.any(stroke => stroke.note == note)
+  live remark = remark_on(@is_fixed, @is_penciled, @is_supposed)
 
   <div
     class="cell"
@@ -116,6 +123,7 @@ view Cell(note: Note) {
         }
       >
         <Head degree={degree}/>
+        if @is_supposed and @choice == degree { <span class="query">"?"</span> }
       </button>
     }
     for i, mark in @sheet.marks.filter(mark => mark.first == note) key i { <Mark mark={mark}/> }

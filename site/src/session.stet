@@ -38,6 +38,7 @@ pub var is_hint_explained = false
 pub live is_echoing = @book.value.is_echoing
 
 pub live pitches = @game.pitches()
+pub live supposed = @game.supposed()
 pub live broken = @game.broken_clues()
 pub live hinted_clues = @hint.map(hint => hint.clues()) else []
 pub live is_won = @game.is_won()

@@ -1,0 +1,87 @@
+import random
+import ./clues { Clue }
+import ./game { Game }
+import ./reading { distance_said, motion_said, places_between }
+import ./setter { set_leaf }
+import ./tune { TuneId }
+import ./words { mark_label }
+
+// A plain model of the ticket's words, which shares no code with the rules. An open note is 0.
+data Page { shapes: List<List<Int>>, marks: List<Clue>, pitches: List<Int> }
+
+fn page_of(game: Game) -> Page {
+  Page {
+    shapes: game.puzzle.song.map(sung => [(sung - 1) % 3 + 1, (sung - 1) % 3 + 4]),
+    marks: game.puzzle.sheet.marks,
+    pitches: game.chosen.map(choice => if choice is some(degree) { Int(degree) } else { 0 }),
+  }
+}
+
+// Whether each rule and mark between two notes is kept. The first is the earlier or the higher.
+fn Page.kept_between(self, first: Int, second: Int, a: Int, b: Int) -> List<Bool> {
+  var kept = List<Bool>()
+  if first / 4 == second / 4 { kept.push(distance_said(a, b) is not "2nd" | "7th") }
+  if first / 4 == second / 4 and second % 4 == 3 { kept.push(distance_said(a, b) != "4th") }
+  if second == first + 4 { kept.push(places_between(first, a, b) <= 4) }
+  for mark in @marks {
+    if mark.first != first or mark.second != second { continue }
+    said = if second == first + 4 { motion_said(first, a, b) } else { distance_said(a, b) }
+    kept.push(mark_label(mark) == said)
+  }
+
+  kept
+}
+
+// Whether some one rule or mark is broken by this pitch, whatever its other note could be.
+fn Page.rules_out(self, note: Int, degree: Int) -> Bool {
+  if note == @pitches.size - 1 and degree != 1 { return true }
+  for other, pitch in @pitches {
+    if other == note { continue }
+    readings: List<Int> = if pitch == 0 { @shapes[other] } else { [pitch] }
+    trials = readings.map(reading => if note < other {
+      @kept_between(note, other, degree, reading)
+    } else {
+      @kept_between(other, note, reading, degree)
+    })
+
+    if any rule in 0..trials[0].size { trials.all(kept => not kept[rule]) } { return true }
+  }
+
+  false
+}
+
+fn supposed_by_model(game: Game) -> List<Stroke> {
+  var page = page_of(game), supposed = List<Stroke>()
+  for stroke in game.pencil {
+    other = if stroke.degree > 3 { stroke.degree - 3 } else { stroke.degree + 3 }
+    if not page.rules_out(stroke.note, other) { supposed.push(stroke) }
+    page.pitches[stroke.note] = stroke.degree
+  }
+
+  supposed
+}
+
+// Writes ink and pencil on the last few beats, where they meet often. Most of it is right.
+fn scribble(edit game: Game, edit rng: random.Rng) {
+  note = game.chosen.size - 1 - rng.below(16)
+  sung = game.puzzle.song[note]
+  choice = if rng.chance(0.3) {
+    none
+  } else if rng.chance(0.15) {
+    some(other_reading(sung))
+  } else {
+    some(sung)
+  }
+
+  if rng.chance(0.3) { game.choose(note, choice) } else { game.sketch(note, choice) }
+}
+
+test "what's supposed agrees with a plain model, however ink and pencil are mixed" {
+  set_time_limit(120s)
+  id = TuneId { level: each(:lesson, :hymn, :anthem), number: each(1, 2, 9999) }
+  var game = Game(set_leaf(id).puzzle), rng = id.dice()
+  for _ in 0..300 {
+    scribble(edit game, edit rng)
+    expect game.supposed() == supposed_by_model(game)
+  }
+}
