@@ -20,7 +20,7 @@ import ./wheel { Wheel }
 
 with Choir = MeetingHouse {}
 
-// Undo is soon forgotten, so a tune's pitches are all rubbed out only once the player has agreed.
+// Undo is soon forgotten, so a tune's ink is all rubbed out only once the player has agreed.
 claim before session.start_over() { dialog.confirm returned true }
 
 view Page() {

@@ -7,8 +7,15 @@ import ./voices { Note }
 import ./words { complaint, note_title, nudge, reasoning, requirement, what_it_could_be }
 
 pub view Coach() {
-  <section class="coach" aria-label="Singing master">
+  // The card takes the focus when a button in it goes.
+  <section class="coach" aria-label="Singing master" tabindex="-1">
     <div class="advice" role="status"><Advice/></div>
+    if not session.game.pencil.is_empty() {
+      <div class="tools pencil-tools">
+        <button class="small" on.click={session.ink_pencil()}>"Ink the pencil"</button>
+        <button class="small" on.click={session.rub_out_pencil()}>"Rub out the pencil"</button>
+      </div>
+    }
     <div class="tools">
       if session.is_won {
         <button class="primary" on.click={finale.enter()}>

@@ -99,6 +99,22 @@ pub fn Game.sketch(edit self, note: Note, choice: Degree?) {
 // What's on the page, in ink or in pencil.
 pub fn Game.pitches(self) -> Known { overlay(@chosen, @pencil) }
 
+pub fn Game.ink_pencil(edit self) {
+  claim @puzzle == old @puzzle and @chosen == old @pitches() and @pencil.is_empty()
+
+  // It takes none of the player's ink.
+  claim every note, choice in old @chosen { choice is none or @chosen[note] == choice }
+
+  @chosen = @pitches()
+  @pencil.clear()
+}
+
+pub fn Game.rub_out_pencil(edit self) {
+  claim @puzzle == old @puzzle and @chosen == old @chosen and @pencil.is_empty()
+
+  @pencil.clear()
+}
+
 pub fn Game.supposed(self) -> List<Stroke> { suppositions(@puzzle.sheet, @chosen, @pencil) }
 
 pub fn Game.broken_clues(self) -> List<Clue> {

@@ -1,7 +1,10 @@
 // Writing in pencil on the page, and how that fits with everything else there.
-import test_tabs { css, open_blank_tab, open_tab }
+import test_tabs { css, open_blank_tab, open_tab, wait }
 import ./choir { Choir }
-import ./playing { click_all, is_pencil_on, pencil_heard, read_tunebook, staves }
+import ./playing {
+  agree_to_start_over, click_all, is_pencil_on, morning_hollow, pencil_heard, read_tunebook, staves,
+  write_in,
+}
 import ./silent_choir { SilentChoir }
 
 with test_tabs, Choir = SilentChoir {}
@@ -136,4 +139,47 @@ test "what follows is worked out afresh from the ink and the earlier pencil" {
   click_all(tab, ["Undo", "Pencil", "Bass, beat 8: 1"])
   expect pencil_heard(tab) == ["Tenor, beat 8: 1, in pencil"] and tab.count(css(".query")) == 0
   expect tab.is_visible("26 to go")
+}
+
+test "a whole song in pencil is sung, but wins only once it's inked" {
+  set_time_limit(120s)
+  tab = open_tab("/")
+  tab.click("Pencil")
+  write_in(tab, morning_hollow)
+  tab.click("Sing it so far")
+  expect Choir.sing.calls.last()?.args.tones.size == 32
+  wait(3s)
+  expect tab.count(css(".broken, .won, dialog")) == 0
+  expect read_tunebook(tab) == ["You've recovered 0 tunes.", "27 to go"]
+  tab.click("Ink the pencil")
+  wait(2s)
+  expect tab.is_visible("You've recovered Lesson No. 1")
+  tab.click("Close")
+  expect read_tunebook(tab) == ["You've recovered 1 tune.", "Recovered"]
+}
+
+test "Ink the pencil inks a wrong pitch too, as one step, and is there only with pencil" {
+  tab = open_tab("/")
+  click_all(tab, ["Pencil", "Tenor, beat 8: 1", "Bass, beat 8: 4"])
+  heard = pencil_heard(tab)
+  tab.click("Ink the pencil")
+  expect staves(tab)[2..] == ["3......1", ".......4"] and tab.is_visible("25 to go")
+  expect not tab.is_visible("Ink the pencil") and not tab.is_visible("Rub out the pencil")
+  tab.click("Undo")
+  expect pencil_heard(tab) == heard and tab.is_visible("27 to go")
+}
+
+test "Rub out the pencil asks nothing and spares the ink, and Start over asks and takes both" {
+  tab = open_tab("/")
+  click_all(tab, ["Bass, beat 8: 1", "Pencil", "Treble, beat 1: 3", "Treble, beat 2: 2"])
+  (blank, shown, heard) = (staves(open_tab("/", browser: "new")), staves(tab), pencil_heard(tab))
+  expect heard.size == 2
+  tab.click("Rub out the pencil")
+  expect staves(tab) == blank[..3] + [".......1"] and tab.count(css("dialog")) == 0
+  tab.click("Undo")
+  expect staves(tab) == shown and pencil_heard(tab) == heard
+  agree_to_start_over(tab)
+  expect staves(tab) == blank
+  tab.click("Undo")
+  expect staves(tab) == shown and pencil_heard(tab) == heard and tab.is_visible("26 to go")
 }

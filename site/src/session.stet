@@ -153,6 +153,10 @@ fn attend_to(note: Note) {
   if @is_echoing and @pitches[note] is not none { hear_chord(beat_of(note)) }
 }
 
+pub fn ink_pencil() { take_step(it => it.ink_pencil()) }
+
+pub fn rub_out_pencil() { take_step(it => it.rub_out_pencil()) }
+
 // Makes a change as one step of Undo, unless it changes nothing.
 fn take_step(change: fn(edit Game)) {
   var changed = copy @game
