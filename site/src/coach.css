@@ -10,6 +10,7 @@
 }
 .advice p { margin: 0.3rem 0 0; font-size: 0.875rem; line-height: 1.4 }
 .wrong { color: var(--wrong) }
+.conclusion { font-weight: 600 }
 .tools { display: flex; flex-wrap: wrap; align-items: center; gap: 0.25rem }
 .left { margin-left: auto; color: var(--soft); font-size: 0.8rem; white-space: nowrap }
 

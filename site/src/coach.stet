@@ -4,7 +4,9 @@ import ./finale
 import ./hints { Hint }
 import ./session
 import ./voices { Note }
-import ./words { complaint, note_title, nudge, reasoning, requirement, what_it_could_be }
+import ./words {
+  complaint, conclusion, note_title, nudge, reasoning, requirement, what_it_could_be,
+}
 
 pub view Coach() {
   // The card takes the focus when a button in it goes.
@@ -23,6 +25,11 @@ pub view Coach() {
         </button>
       } else {
         <HintButtons/>
+
+        // A hint takes the place of the sentence that this button is about.
+        if session.hint is none and session.finding is some(:disproved(_)) {
+          <button on.click={session.ink_finding()}>"Ink that"</button>
+        }
         <span class="left">"{session.game.notes_left()} to go"</span>
       }
     </div>
@@ -71,6 +78,7 @@ view Complaint() {
     if clue.demand is :rule(rule) { {rule.title} } else { "Mind the mark" }
   </h2>
   <p>{complaint(clue, near, session.game.puzzle.sheet, session.pitches)}</p>
+  if session.finding is some(finding) { <p class="conclusion">{conclusion(finding)}</p> }
 }
 
 view HintAdvice(hint: Hint) {

@@ -2,15 +2,13 @@ import test_tabs { BrowserTab, css, open_tab }
 import ./choir { Choir }
 import ./game { Game }
 import ./hints { find_hint }
-import ./playing { morning_hollow, staves, store_choices, write_in }
+import ./playing { advice, morning_hollow, staves, store_choices, write_in }
 import ./reading { distance_labels }
 import ./setter { set_leaf }
 import ./silent_choir { SilentChoir }
 import ./tune { TuneId }
 
 with test_tabs, Choir = SilentChoir {}
-
-fn advice(tab: BrowserTab) -> List<Text> { tab.texts(css(".advice > *")) }
 
 test "a selected note's marks are put into words" {
   tab = open_tab("/")

@@ -1,8 +1,8 @@
 // A puzzle, and the pitches that the player has chosen for it.
 import ./clues { Clue }
-import ./pencil { Stroke, lies_between, overlay, suppositions }
+import ./pencil { Finding, Stroke, lies_between, overlay, suppositions, weigh }
 import ./puzzle { Puzzle }
-import ./scale { Degree, shape_of }
+import ./scale { Degree, other_reading, shape_of }
 import ./sheet { Sheet }
 import ./solver { Known, agrees }
 import ./voices { Note }
@@ -116,6 +116,37 @@ pub fn Game.rub_out_pencil(edit self) {
 }
 
 pub fn Game.supposed(self) -> List<Stroke> { suppositions(@puzzle.sheet, @chosen, @pencil) }
+
+pub fn Game.finding(self) -> Finding? {
+  // A player whose ink is right is never told otherwise, and never led to a wrong pitch.
+  claim if agrees(@chosen, @puzzle.song) {
+    result is not some(:wrong_ink)
+      and if result is some(:disproved(stroke)) {
+        @puzzle.song[stroke.note] == other_reading(stroke.degree)
+      }
+  }
+
+  weigh(@puzzle.sheet, @chosen, @pencil)
+}
+
+// If the one supposed pitch has been shown wrong, inks its other reading in place of all the
+// pencil.
+pub fn Game.ink_finding(edit self) {
+  claim @puzzle == old @puzzle
+  claim if (old self).finding() is some(:disproved(stroke)) {
+    @pencil.is_empty()
+      and old @chosen[stroke.note] is none
+      and @chosen == (old @chosen).with_item_at(stroke.note, some(other_reading(stroke.degree)))
+  } else {
+    self == old self
+  }
+
+  claim if agrees(old @chosen, @puzzle.song) { agrees(@chosen, @puzzle.song) }
+
+  some(:disproved(stroke)) = @finding() else return
+  @rub_out_pencil()
+  @choose(stroke.note, other_reading(stroke.degree))
+}
 
 pub fn Game.broken_clues(self) -> List<Clue> {
   // A player who has made no mistake is never told of one.

@@ -66,3 +66,34 @@ pub fn suppositions(sheet: Sheet, ink: [Degree?], pencil: [Stroke]) -> List<Stro
 
   supposed
 }
+
+// What it shows when the pencil breaks a clue.
+pub type Finding = wrong_ink | disproved(Stroke) | undecided(supposed: Size)
+
+// Whether some clue has a pitch at both of its notes, and doesn't allow them.
+pub fn breaks_a_clue(sheet: Sheet, pitches: [Degree?]) -> Bool {
+  proved require pitches.size == sheet.shapes.size
+
+  sheet.clues.any(clue => clue.is_kept_by(pitches) == false)
+}
+
+pub fn weigh(sheet: Sheet, ink: [Degree?], pencil: [Stroke]) -> Finding? {
+  proved require is_on_sheet(pencil, sheet, ink)
+  spec guesses = suppositions(sheet, ink, pencil)
+  claim (result is none)
+    == (breaks_a_clue(sheet, ink) or not breaks_a_clue(sheet, overlay(ink, pencil)))
+  claim match result {
+    none => true
+    some(:wrong_ink) => guesses.is_empty()
+    some(:disproved(stroke)) => guesses == [stroke]
+    some(:undecided(count)) => count == guesses.size > 1
+  }
+
+  if breaks_a_clue(sheet, ink) or not breaks_a_clue(sheet, overlay(ink, pencil)) { return none }
+  supposed = suppositions(sheet, ink, pencil)
+  match supposed {
+    [] => :wrong_ink
+    [stroke] => :disproved(stroke)
+    else => :undecided(supposed.size)
+  }
+}

@@ -1,6 +1,7 @@
 import random
 import ./clues { Clue }
 import ./game { Game }
+import ./hints { find_hint }
 import ./reading { distance_said, motion_said, places_between }
 import ./setter { set_leaf }
 import ./tune { TuneId }
@@ -76,12 +77,72 @@ fn scribble(edit game: Game, edit rng: random.Rng) {
   if rng.chance(0.3) { game.choose(note, choice) } else { game.sketch(note, choice) }
 }
 
-test "what's supposed agrees with a plain model, however ink and pencil are mixed" {
+fn Page.is_broken(self) -> Bool {
+  for note, pitch in @pitches {
+    if pitch == 0 { continue }
+    if note == @pitches.size - 1 and pitch != 1 { return true }
+    for later in note + 1..min(note + 5, @pitches.size) {
+      if @pitches[later] == 0 { continue }
+      if @kept_between(note, later, pitch, @pitches[later]).has(false) { return true }
+    }
+  }
+
+  false
+}
+
+fn finding_by_model(game: Game) -> Finding? {
+  var page = page_of(game)
+  if page.is_broken() { return none }
+  for stroke in game.pencil { page.pitches[stroke.note] = stroke.degree }
+  if not page.is_broken() { return none }
+  supposed = supposed_by_model(game)
+  if supposed.size > 1 { return :undecided(supposed.size) }
+  if supposed.first() is some(stroke) { :disproved(stroke) } else { :wrong_ink }
+}
+
+test "what's supposed and found agrees with a plain model, however ink and pencil are mixed" {
   set_time_limit(120s)
   id = TuneId { level: each(:lesson, :hymn, :anthem), number: each(1, 2, 9999) }
   var game = Game(set_leaf(id).puzzle), rng = id.dice()
   for _ in 0..300 {
     scribble(edit game, edit rng)
     expect game.supposed() == supposed_by_model(game)
+    expect game.finding() == finding_by_model(game)
+    if rng.chance(0.1) { game.rub_out_pencil() }
+  }
+}
+
+// Pencils a pitch, and then whatever follows from it, until something is red or nothing follows.
+fn follow_through(game: Game, note: Note, degree: Degree) -> Game {
+  var trial = copy game
+  trial.sketch(note, degree)
+  while trial.broken_clues().is_empty() {
+    (sheet, pitches) = (game.puzzle.sheet, trial.pitches())
+    var next: Stroke? = none
+    for clue in sheet.clues {
+      if consult(sheet, pitches, clue) is :settles(step) {
+        next = Stroke { note: step.note, degree: step.degree }
+      }
+    }
+
+    stroke = next else break
+    trial.sketch(stroke.note, stroke.degree)
+  }
+
+  trial
+}
+
+test "wherever an anthem needs supposing, the pencil alone settles the note" {
+  set_time_limit(120s)
+  var game = Game(set_leaf(TuneId { level: :anthem, number: each(1..=20) }).puzzle)
+  while find_hint(game, 0) is some(hint) {
+    if hint is :refuted(found) {
+      expect follow_through(game, found.note, found.degree).finding() is none
+      game = follow_through(game, found.note, found.supposed)
+      game.ink_finding()
+      expect game.chosen[found.note] == game.puzzle.song[found.note] and game.pencil.is_empty()
+    } else {
+      game.choose(hint.note(), hint.choice())
+    }
   }
 }

@@ -25,6 +25,8 @@ pub fn pencil_heard(tab: BrowserTab) -> List<Text> {
     .map(label => label.replace(", on", "").split_text(": ").list()[..2].join(": "))
 }
 
+pub fn advice(tab: BrowserTab) -> List<Text> { tab.texts(css(".advice > *")) }
+
 pub fn is_pencil_on(tab: BrowserTab) -> Bool { tab.attribute("Pencil", "aria-pressed") == "true" }
 
 pub fn click_all(tab: BrowserTab, labels: [Str]) {

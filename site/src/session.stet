@@ -39,6 +39,7 @@ pub live is_echoing = @book.value.is_echoing
 
 pub live pitches = @game.pitches()
 pub live supposed = @game.supposed()
+pub live finding = @game.finding()
 pub live broken = @game.broken_clues()
 pub live hinted_clues = @hint.map(hint => hint.clues()) else []
 pub live is_won = @game.is_won()
@@ -154,6 +155,8 @@ fn attend_to(note: Note) {
 }
 
 pub fn ink_pencil() { take_step(it => it.ink_pencil()) }
+
+pub fn ink_finding() { take_step(it => it.ink_finding()) }
 
 pub fn rub_out_pencil() { take_step(it => it.rub_out_pencil()) }
 

@@ -1,6 +1,7 @@
 // How the page words its notes, marks, mistakes and hints.
 import ./clues { Clue }
 import ./hints { Hint, Refutation }
+import ./pencil { Finding }
 import ./scale { Degree, Distance, Shape }
 import ./sheet { Sheet }
 import ./solver { Known, Step }
@@ -69,6 +70,15 @@ pub fn complaint(clue: Clue, near: Note, sheet: Sheet, known: [Degree?]) -> Text
   ) else panic("a broken clue has a pitch at one end")
   degree = known[note] else panic("this note was picked for its pitch")
   "{note_title(note)}: {objection(clue, note, degree, sheet, known)}."
+}
+
+// What the card adds to a complaint that the pencil has brought about.
+pub fn conclusion(finding: Finding) -> Text {
+  match finding {
+    :wrong_ink => "Your pencil follows from your ink, so the ink has a mistake."
+    :disproved(stroke) => "You supposed {stroke.degree} at {note_title(stroke.note)}. So it's {scale.other_reading(stroke.degree)}."
+    :undecided(count) => "You've supposed {count} pitches, so this doesn't show which is wrong."
+  }
 }
 
 // Says what a mark asks of one of its notes.

@@ -1,0 +1,113 @@
+// What the card makes of the pencil.
+import test_tabs { BrowserTab, css, open_tab }
+import ./choir { Choir }
+import ./game { Game }
+import ./hints { find_hint }
+import ./playing { advice, click_all, is_pencil_on, pencil_heard, staves, store_choices }
+import ./setter { set_leaf }
+import ./silent_choir { SilentChoir }
+import ./tune { TuneId }
+
+with test_tabs, Choir = SilentChoir {}
+
+// Anthem No. 1 after 79 hints, where it first needs supposing.
+fn open_standstill() -> BrowserTab {
+  id = TuneId { level: :anthem, number: 1 }
+  var game = Game(set_leaf(id).puzzle)
+  for _ in 0..79 {
+    hint = find_hint(game, 0) else panic("the hints ran out")
+    game.choose(hint.note(), hint.choice())
+  }
+
+  tab = open_tab("/?tune=anthem-1")
+  store_choices(tab, id, game.to_text())
+  tab
+}
+
+fn expect_one_supposed(tab: BrowserTab) {
+  expect pencil_heard(tab)
+    == ["Treble, beat 16: 4, in pencil, supposed", "Treble, beat 17: 3, in pencil"]
+  expect tab.count(css(".query")) == 1 and tab.count(css("#note-60 .query")) == 1
+  expect tab.count(css("#note-60.broken, #note-64.broken")) == 2
+  expect advice(tab) == [
+    "Mind the mark",
+    "Treble, beat 17: 3 isn't a leap from the 4 on beat 16.",
+    "You supposed 4 at Treble, beat 16. So it's 1.",
+  ]
+  expect tab.is_visible("25 to go") and tab.is_visible("Ink that")
+}
+
+test "one supposed pitch that leads to a broken mark settles its note, in one step of Undo" {
+  set_time_limit(120s)
+  tab = open_standstill()
+  click_all(tab, ["Pencil", "Treble, beat 16: 4"])
+  expect tab.count(css("#note-60 .query")) == 1 and tab.count(css(".broken")) == 0
+  tab.click("Treble, beat 17: 3")
+  expect_one_supposed(tab)
+  tab.click("Ink that")
+  expect staves(tab)[0][15..17] == "1." and pencil_heard(tab) == [] and tab.is_visible("24 to go")
+  tab.click("Undo")
+  expect_one_supposed(tab)
+}
+
+fn expect_two_supposed(tab: BrowserTab) {
+  expect tab.count(css(".query")) == 2 and not tab.is_visible("Ink that")
+  expect advice(tab)[2..] == ["You've supposed 2 pitches, so this doesn't show which is wrong."]
+}
+
+test "the same pitches in the other order show nothing, and their order is saved" {
+  set_time_limit(120s)
+  tab = open_standstill()
+  click_all(tab, ["Pencil", "Treble, beat 17: 3", "Treble, beat 16: 4"])
+  expect_two_supposed(tab)
+  tab.reload()
+  expect_two_supposed(tab)
+  expect not is_pencil_on(tab)
+  second = open_tab("/?tune=anthem-1")
+  expect_two_supposed(second)
+
+  // Merely coming back to a note doesn't move it in the order.
+  click_all(tab, ["Pencil", "Treble, beat 17: 3, in pencil, supposed"])
+  expect_two_supposed(tab)
+  click_all(tab, ["Treble, beat 17: 3, in pencil, supposed", "Treble, beat 17: 3"])
+  expect_one_supposed(tab)
+  expect pencil_heard(second) == pencil_heard(tab)
+  click_all(tab, ["Undo", "Undo"])
+  expect_two_supposed(tab)
+}
+
+test "pencil that follows and still breaks a rule shows a mistake in the ink, which a hint finds" {
+  tab = open_tab("/")
+  click_all(tab, ["Tenor, beat 8: 4", "Pencil", "Tenor, beat 8: 1"])
+  tab.press("backspace")
+  expect staves(tab)[2] == "3......4" and pencil_heard(tab) == [] and tab.count(css(".broken")) == 0
+  tab.click("Bass, beat 8: 1")
+  expect pencil_heard(tab) == ["Bass, beat 8: 1, in pencil"]
+  expect tab.count(css("#note-30.broken, #note-31.broken")) == 2 and not tab.is_visible("Ink that")
+  expect advice(tab)[2..] == ["Your pencil follows from your ink, so the ink has a mistake."]
+  tab.click("Hint")
+  expect advice(tab)[0] == "Hint: Tenor, beat 8"
+  tab.click("Rub it out")
+  expect staves(tab)[2] == "3......." and pencil_heard(tab) == ["Bass, beat 8: 1, in pencil"]
+}
+
+test "a hint takes no notice of wrong pencil, and writes over it in ink" {
+  tab = open_tab("/")
+  click_all(tab, ["Pencil", "Alto, beat 1: 2"])
+  expect tab.count(css("#note-1.broken")) == 1 and tab.is_visible("Ink that")
+  expect advice(tab)[2..] == ["You supposed 2 at Alto, beat 1. So it's 5."]
+  tab.click("Hint")
+  expect advice(tab)
+    == ["Hint: Alto, beat 1", "You can settle this note with the rule “No clashes”."]
+  expect not tab.is_visible("Ink that")
+  click_all(tab, ["Explain", "Write it in"])
+  expect staves(tab)[1] == "56..17.." and pencil_heard(tab) == []
+  expect is_pencil_on(tab) and tab.is_visible("26 to go")
+}
+
+test "the card adds nothing while the ink breaks a rule by itself" {
+  tab = open_tab("/")
+  click_all(tab, ["Bass, beat 8: 4", "Pencil", "Alto, beat 1: 2"])
+  expect advice(tab) == ["No clashes", "Alto, beat 1: 2 clashes with the tenor's 3."]
+  expect not tab.is_visible("Ink that")
+}
