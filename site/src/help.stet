@@ -36,6 +36,16 @@ pub view Help(on.close) {
     <p>
       "In a lesson or a hymn, some one clue always settles another note. In an anthem, you'll sometimes have to suppose a pitch, and see what it breaks."
     </p>
+    <h3>"The pencil"</h3>
+    <p>
+      "Turn on Pencil to try pitches without touching your ink. A penciled pitch bears a “?” if you've only supposed it. It has none if it follows from your ink and your earlier pencil, by some one rule or mark."
+    </p>
+    <p>
+      "Say that the tenor has an oval, and the alto a rectangle on the same beat. Pencil the tenor's 2, which gets a “?”. The alto's 3 would clash with it, so pencil 6, which follows. If the 6 turns red, your 2 was wrong, and “Ink that” writes the tenor's 5."
+    </p>
+    <p>
+      "Only ink wins. “Ink the pencil” keeps all that you've penciled, and “Rub out the pencil” removes it."
+    </p>
     <h3>"Keys"</h3>
     <p>"In the score, the arrows move between notes, and 1 to 6 write a pitch."</p>
     <shortcuts.Sheet commands={keys.commands}/>

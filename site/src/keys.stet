@@ -4,12 +4,12 @@ import ./scale { Degree }
 import ./session
 import ./voices { Note, beat_of, voice_of, voices_in_choir }
 
-pub type Shortcut = erase | pencil | hear_chord | sing | hint | undo | redo
+pub type Shortcut = erase | hear_chord | pencil | sing | hint | undo | redo
 
 pub const commands: List<Command<Shortcut>> = [
   Command { id: :erase, label: "Rub out the selected note", keys: "backspace" },
-  Command { id: :pencil, label: "Turn Pencil on or off", keys: "p" },
   Command { id: :hear_chord, label: "Hear its chord", keys: "c" },
+  Command { id: :pencil, label: "Turn Pencil on or off", keys: "p" },
   Command { id: :sing, label: "Sing the tune so far, or stop", keys: "s" },
   Command { id: :hint, label: "Get a hint, or more of one", keys: "h" },
   Command { id: :undo, label: "Undo", keys: "mod+z" },
@@ -35,8 +35,8 @@ pub fn handle(event: KeyEvent) {
 fn run(shortcut: Shortcut) {
   match shortcut {
     :erase => session.write(session.selected else return, none)
-    :pencil => session.toggle_pencil()
     :hear_chord => session.hear_chord(beat_of(session.selected else return))
+    :pencil => session.toggle_pencil()
     :sing => session.toggle_singing()
     :hint => {
       session.advance_hint()

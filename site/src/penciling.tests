@@ -183,3 +183,10 @@ test "Rub out the pencil asks nothing and spares the ink, and Start over asks an
   tab.click("Undo")
   expect staves(tab) == shown and pencil_heard(tab) == heard and tab.is_visible("26 to go")
 }
+
+test "How to play teaches the pencil, and lists its key" {
+  tab = open_tab("/")
+  tab.click("How to play")
+  expect tab.texts(css(".help h3")) == ["The pencil", "Keys"]
+  expect tab.is_visible("Turn Pencil on or off")
+}
