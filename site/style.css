@@ -25,6 +25,10 @@
 }
 
 html, body { background: var(--desk); color: var(--ink) }
+
+/* A card that grows can make the page scroll, and the scrollbar mustn't then shift the score. */
+html { scrollbar-gutter: stable }
+
 h2 { font-family: var(--font-heading) }
 dialog { background: var(--paper); color: var(--ink) }
 
@@ -45,7 +49,7 @@ dialog { background: var(--paper); color: var(--ink) }
 }
 
 @media (max-width: 60rem) {
-  .book { padding: 0.5rem 0.5rem 11rem }
+  .book { padding: 0.5rem 0.5rem 13rem }
   .book > main { grid-template-columns: minmax(0, 1fr) }
   .leaf { padding-inline: 0.6rem }
 }

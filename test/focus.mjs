@@ -34,6 +34,8 @@ const screens = {
   "a 3, on coming back": [["Treble, beat 1: 3", ...comeBack], "body"],
   "a 6, on coming back": [["Treble, beat 1: 6", ...comeBack], "body"],
   "a hint": [["Treble, beat 1: 6", "Hint"], "body"],
+  "pencil that breaks a rule": [["Pencil", "Alto, beat 1: 2"], "body"],
+  "pencil, on coming back": [["Pencil", "Treble, beat 1: 6", ...comeBack], "body"],
   "an anthem": [["Anthem"], "body"],
   "a win, on coming back": [[...wholeLesson, ...comeBack], "body"],
   "the square": [[...wholeLesson, "Hear it in the square"], "dialog"],

@@ -34,7 +34,7 @@
 .margin {
   position: sticky;
   left: 0;
-  z-index: 3;
+  z-index: 4;
   display: flex;
   align-items: center;
   background: var(--paper);
@@ -99,16 +99,17 @@
 /* Ink is solid and an open note is hollow. Pencil is shaded, and its edge is dashed. */
 .penciled .reading[aria-pressed="true"] {
   --head-fill: var(--graphite);
-  --head-edge: var(--ink);
   --head-number: var(--ink);
   --head-line: 2;
   --head-dashes: 4 3;
 }
 
+/* A "?" is drawn over any mark that it meets. */
+.reading:has(.query) { z-index: 3 }
 .query {
   position: absolute;
   top: calc(50% - var(--rung) * 0.9);
-  left: calc(50% + var(--head-width) * 0.4);
+  left: calc(50% + var(--head-width) * 0.36);
   width: 14px;
   border-radius: 50%;
   background: var(--ink);
@@ -170,4 +171,5 @@
 
   /* This keeps a hinted note clear of the card at the bottom of the screen. */
   .cell { scroll-margin-bottom: 10rem }
+  .score:has(.penciled) .cell { scroll-margin-bottom: 13rem }
 }
