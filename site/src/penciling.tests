@@ -211,3 +211,25 @@ test "on a phone the pencil's buttons fit, leave the score where it was, and cle
     tab.click("Write it in")
   }
 }
+
+test "a tab that never heard of some ink doesn't save over it by writing in pencil" {
+  tab = open_tab("/")
+  tab.click("Bass, beat 1: 1")
+  saved = (tab.stored(:unsent, "tunebook") else "").replace(`"..31`, `"3.31`)
+  tab.store(:unsent, "tunebook", saved, is_heard: false)
+  click_all(tab, ["Pencil", "Bass, beat 8: 1"])
+  tab.reload()
+  expect staves(tab)[0] == "3.....7." and pencil_heard(tab) == ["Bass, beat 8: 1, in pencil"]
+}
+
+test "writing in pencil keeps ink that couldn't be saved" {
+  tab = open_tab("/")
+  tab.click("Bass, beat 1: 1")
+  tab.set_storage_full(true)
+  click_all(tab, ["Bass, beat 2: 2", "Pencil", "Bass, beat 8: 1"])
+  expect staves(tab)[3] == "12.....1"
+  tab.set_storage_full(false)
+  tab.click("Rub out the pencil")
+  tab.reload()
+  expect staves(tab)[3] == "12......"
+}

@@ -140,7 +140,7 @@ pub fn touch(note: Note, degree: Degree) {
 
 pub fn write(note: Note, choice: Degree?) {
   if not @is_pencil_on { return write_in_ink(note, choice) }
-  take_step(it => it.sketch(note, choice))
+  change_pencil(it => it.sketch(note, choice))
   attend_to(note)
 }
 
@@ -158,7 +158,14 @@ pub fn ink_pencil() { take_step(it => it.ink_pencil()) }
 
 pub fn ink_finding() { take_step(it => it.ink_finding()) }
 
-pub fn rub_out_pencil() { take_step(it => it.rub_out_pencil()) }
+pub fn rub_out_pencil() { change_pencil(it => it.rub_out_pencil()) }
+
+// The whole game is saved, so this first takes up any ink that another tab has only just saved.
+fn change_pencil(change: fn(edit Game)) {
+  @book.read_again()
+  catch_up()
+  take_step(change)
+}
 
 // Makes a change as one step of Undo, unless it changes nothing.
 fn take_step(change: fn(edit Game)) {
