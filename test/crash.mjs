@@ -15,17 +15,21 @@ async function play(press, bursts) {
 }
 
 // This runs in the page. What a crash took comes back a moment after the page opens.
-async function notesLeft(press, awaited) {
+async function work(press, awaited) {
   const shown = () => document.querySelector(".left")?.textContent;
   for (let tries = 0; tries < 200 && shown() !== awaited; tries++) {
     await new Promise((resolve) => setTimeout(resolve, 100));
   }
 
-  return shown();
+  const pencil = [...document.querySelectorAll(".penciled [aria-pressed=true]")];
+  return [shown(), ...pencil.map((reading) => reading.ariaLabel)];
 }
 
+const trial = ["Pencil", "Bass, beat 8: 4", "Bass, beat 7: 5"];
+const penciled = ["Bass, beat 7: 5, in pencil", "Bass, beat 8: 4, in pencil, supposed"];
+
 await withBuiltPage(async (run, crash) => {
-  await run(play, [wholeLesson.slice(0, 2), wholeLesson.slice(2, 20)]);
+  await run(play, [wholeLesson.slice(0, 2), [...wholeLesson.slice(2, 20), ...trial]]);
   await crash();
-  assert.equal(await run(notesLeft, "7 to go"), "7 to go");
+  assert.deepEqual(await run(work, "7 to go"), ["7 to go", ...penciled]);
 }, { isSameVisitor: true });
