@@ -1,6 +1,6 @@
 // A puzzle, and the pitches that the player has chosen for it.
 import ./clues { Clue }
-import ./pencil { Finding, Stroke, lies_between, overlay, suppositions, weigh }
+import ./pencil { Finding, Stroke, is_on_sheet, lies_between, overlay, suppositions, weigh }
 import ./puzzle { Puzzle }
 import ./scale { Degree, other_reading, shape_of }
 import ./sheet { Sheet }
@@ -126,6 +126,7 @@ pub fn Game.finding(self) -> Finding? {
       }
   }
 
+  prove @puzzle.sheet.fits(@puzzle.song)
   weigh(@puzzle.sheet, @chosen, @pencil)
 }
 
@@ -202,7 +203,11 @@ pub fn Game.resume(puzzle: Puzzle, saved: Str, pencil: [Stroke] = []) -> Game {
   var game = Game(puzzle)
   if saved.size != puzzle.song.size { return game }
   for note, digit in saved.bytes { game.choose(note, Degree.of(Int(digit) - Int('0'))) }
-  for stroke in pencil {
+  spec inked = game
+  for at, stroke in pencil {
+    invariant game.puzzle == puzzle and game.chosen == inked.chosen
+    invariant if is_on_sheet(pencil, puzzle.sheet, inked.chosen) { game.pencil == pencil[..at] }
+
     if stroke.note < saved.size { game.sketch(stroke.note, stroke.degree) }
   }
 

@@ -98,6 +98,12 @@ pub fn find_hint(game: Game, near: Note) -> Hint? {
   :refuted(try find_refutation(sheet, game.chosen))
 }
 
+// Pencil makes no difference to a hint.
+pub proof fn hints_see_ink_alone(game: Game, other: Game, near: Note) {
+  require identical(game.puzzle, other.puzzle) and game.chosen == other.chosen
+  claim find_hint(game, near) == find_hint(other, near)
+}
+
 fn find_mistake(game: Game) -> Note? {
   claim (result is none) == agrees(game.chosen, game.puzzle.song)
   claim if result is some(note) {

@@ -3,7 +3,7 @@ import json { Json }
 import ./reasons { admits }
 import ./scale { Degree, other_reading, shape_of }
 import ./sheet { Sheet }
-import ./solver { Known, consult }
+import ./solver { Known, agrees, consult, survives }
 import ./voices { Note }
 
 pub data Stroke { note: Note, degree: Degree }
@@ -54,12 +54,35 @@ pub fn suppositions(sheet: Sheet, ink: [Degree?], pencil: [Stroke]) -> List<Stro
     result.has(stroke) == not follows(stroke, sheet, overlay(ink, pencil[..at]))
   }
 
+  claim lies_between(result, ink) and result.all(stroke => pencil.has(stroke))
+
+  // If the ink and all that's supposed are right, then so is the rest of the pencil.
+  claim every song: List<Degree> {
+    if survives(song, sheet, ink) and result.all(stroke => song[stroke.note] == stroke.degree) {
+      agrees(overlay(ink, pencil), song)
+    }
+  }
+
   var known: Known = ink
   var supposed = List<Stroke>()
-  for stroke in pencil {
+  for at, stroke in pencil {
+    invariant known == overlay(ink, pencil[..at])
+    invariant lies_between(supposed, ink) and supposed.all(guess => pencil[..at].has(guess))
+    invariant every done in 0..at {
+      supposed.has(pencil[done]) == not follows(pencil[done], sheet, overlay(ink, pencil[..done]))
+    }
+
+    invariant every song: List<Degree> {
+      if survives(song, sheet, ink) and supposed.all(guess => song[guess.note] == guess.degree) {
+        agrees(known, song)
+      }
+    }
+
+    spec before = known
     known[stroke.note] = other_reading(stroke.degree)
     is_ruled_out =
       sheet.clues.any(clue => clue.touches(stroke.note) and consult(sheet, known, clue) is :broken)
+    prove is_ruled_out == follows(stroke, sheet, before)
     if not is_ruled_out { supposed.push(stroke) }
     known[stroke.note] = stroke.degree
   }
@@ -71,8 +94,13 @@ pub fn suppositions(sheet: Sheet, ink: [Degree?], pencil: [Stroke]) -> List<Stro
 pub type Finding = wrong_ink | disproved(Stroke) | undecided(supposed: Size)
 
 // Whether some clue has a pitch at both of its notes, and doesn't allow them.
-pub fn breaks_a_clue(sheet: Sheet, pitches: [Degree?]) -> Bool {
+fn breaks_a_clue(sheet: Sheet, pitches: [Degree?]) -> Bool {
   proved require pitches.size == sheet.shapes.size
+  claim result == any clue in sheet.clues {
+    pitches[clue.first] is some(first)
+      and pitches[clue.second] is some(second)
+      and not clue.allows(first, second)
+  }
 
   sheet.clues.any(clue => clue.is_kept_by(pitches) == false)
 }
@@ -87,6 +115,14 @@ pub fn weigh(sheet: Sheet, ink: [Degree?], pencil: [Stroke]) -> Finding? {
     some(:wrong_ink) => guesses.is_empty()
     some(:disproved(stroke)) => guesses == [stroke]
     some(:undecided(count)) => count == guesses.size > 1
+  }
+
+  // It's true of any song that the sheet and the ink could mean.
+  claim every song: List<Degree> {
+    if survives(song, sheet, ink) {
+      result is not some(:wrong_ink)
+        and if result is some(:disproved(stroke)) { song[stroke.note] != stroke.degree }
+    }
   }
 
   if breaks_a_clue(sheet, ink) or not breaks_a_clue(sheet, overlay(ink, pencil)) { return none }

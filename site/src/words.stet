@@ -1,10 +1,11 @@
 // How the page words its notes, marks, mistakes and hints.
 import ./clues { Clue }
+import ./game
 import ./hints { Hint, Refutation }
 import ./pencil { Finding }
 import ./scale { Degree, Distance, Shape }
 import ./sheet { Sheet }
-import ./solver { Known, Step }
+import ./solver { Known, Step, agrees }
 import ./voices { Note, beat_of, voice_of }
 
 pub fn note_title(note: Note) -> Text { "{voice_of(note).title}, beat {beat_of(note) + 1}" }
@@ -78,6 +79,17 @@ pub fn conclusion(finding: Finding) -> Text {
     :wrong_ink => "Your pencil follows from your ink, so the ink has a mistake."
     :disproved(stroke) => "You supposed {stroke.degree} at {note_title(stroke.note)}. So it's {scale.other_reading(stroke.degree)}."
     :undecided(count) => "You've supposed {count} pitches, so this doesn't show which is wrong."
+  }
+}
+
+// While the ink is right, the card names the song's own pitch, and never blames the ink.
+pub proof fn conclusion_is_true(played: game.Game) {
+  require agrees(played.chosen, played.puzzle.song)
+  claim if played.finding() is some(finding) {
+    conclusion(finding) != "Your pencil follows from your ink, so the ink has a mistake."
+      and if finding is :disproved(stroke) {
+        conclusion(finding).ends_with("So it's {played.puzzle.song[stroke.note]}.")
+      }
   }
 }
 
