@@ -72,6 +72,7 @@ pub fn suppositions(sheet: Sheet, ink: [Degree?], pencil: [Stroke]) -> List<Stro
       supposed.has(pencil[done]) == not follows(pencil[done], sheet, overlay(ink, pencil[..done]))
     }
 
+    // A stroke that follows from right pitches is right, since its other reading can't be.
     invariant every song: List<Degree> {
       if survives(song, sheet, ink) and supposed.all(guess => song[guess.note] == guess.degree) {
         agrees(known, song)
