@@ -13,7 +13,7 @@ pub view Coach() {
   <section class="coach" aria-label="Singing master" tabindex="-1">
     <div class="advice" role="status"><Advice/></div>
     if not session.game.pencil.is_empty() {
-      <div class="tools pencil-tools">
+      <div class="tools">
         <button class="small" on.click={session.ink_pencil()}>"Ink the pencil"</button>
         <button class="small" on.click={session.rub_out_pencil()}>"Rub out the pencil"</button>
       </div>
