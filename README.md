@@ -7,7 +7,7 @@ A puzzle in which you recover a four-part song from its note shapes, and then he
 
 ## Playing
 
-A triangle is 1 or 4, an oval is 2 or 5, a rectangle is 3 or 6, and a diamond is 7. Press the reading that fits, and press it again to rub it out. Coming back to a settled note with a finger first selects it, and shows its other reading. A beat's number plays its chord. **Hint** first says where to look, and names neither of the note's pitches. **Explain** says which it is and why, and only then can it be written in. If you have a wrong pitch, the hint points to that instead, and offers to rub it out. **How to play** has an example and the keys.
+A triangle is 1 or 4, an oval is 2 or 5, a rectangle is 3 or 6, and a diamond is 7. Press the reading that fits, and press it again to rub it out. Coming back to a settled note with a finger first selects it, and shows its other reading. A beat's number plays its chord. **Hint** first says where to look, and names neither of the note's pitches. **Explain** says which it is and why, and only then can it be written in. If you have a wrong pitch in ink, the hint points to that instead, and offers to rub it out. **How to play** has an example and the keys.
 
 A lesson has 8 beats and a hymn has 14, and in those a single clue always settles another note. An anthem has 28, and sometimes you have to suppose a pitch and see what it breaks. Each level has 9,999 numbered tunes, and the address names the open one, so you can send it to a friend. Your work is kept in the browser, even through a crash. Undo lasts until you reload or leave the tune, so **Start over** asks first. Redo may repeat one that you agreed to, without asking again. After a win you can walk about the square while the choir sings.
 
@@ -45,16 +45,19 @@ A level and a number name the same song and sheet for good. A new kind of tune w
 - The clues that deductions use are exactly the four rules and the sheet's marks. What each rule and mark means, and each voice's range, is stated apart from the code.
 - A puzzle's song keeps every shape, rule and mark, and no other song does. This is checked as each puzzle is set, by a solver that's proved never to rule out a song that fits. A draft that fails is thrown away.
 - Every pitch that you choose or load matches its shape. Only diamonds and printed pitches are given, and they never change.
-- You win exactly when you have that song. A rule or a mark counts as broken just when the pitches on its notes break it, so never if none of yours is wrong.
+- You win exactly when you have that song in ink. A rule or a mark counts as broken just when the pitches on its notes, in ink or pencil, break it, so never if none of yours is wrong.
 - You can't get stuck. Until you've won there's always a hint, whatever order you work in, and only an anthem's hint ever supposes. The search for one always ends, and never panics.
-- A hint's pitch is always the right one, and a pitch that it calls a mistake always is one. While you have a wrong pitch, the hint points to one.
+- A hint's pitch is always the right one, and a pitch that it calls a mistake always is one. While you have a wrong pitch in ink, the hint points to one. Pencil makes no difference to a hint.
 - The sentence that a hint opens with depends only on the kind of hint, and on the clue if one settles the note. So one that supposes reads the same whichever pitch is right. That the card names no pitch until you press Explain is only tested.
 - A hint's reasons hold up. The clue that it cites is on the sheet, and settles the note by itself. In a supposition, each step that's told follows from those before it, and the last clue then can't be kept.
+- Writing or rubbing out pencil leaves a game's ink as it was, so it never wins. Pencil is only on notes that have no ink, and keeps its order, with a changed note last. Inking it all, or inking a finding, takes no ink away. That the page writes in pencil just while Pencil is on is only tested.
+- A penciled pitch is supposed exactly when no one rule or mark rules out its other reading, given the ink and the earlier pencil. There's a finding exactly when a rule or a mark is broken, but none by ink alone, and it goes by how many are supposed. The code that works these out is handed the sheet, the ink and the pencil, and not the song.
+- While your ink is right, the sentence "So it's…" names the song's pitch, inking that keeps your ink right, and the sentence that blames your ink is never chosen. That the card shows that sentence is only tested.
 - The choir's tones come only from the pitches that it's handed. That the page hands it your pitches, and never the answer, is only tested.
-- A game's saved text gives back the same choices, and a tune's name in a link gives back its level and number.
+- A game's saved text and strokes give back the same ink and the same pencil in order, and a tune's name in a link gives back its level and number.
 - Recording one tune in the tunebook leaves the others' entries as they were.
 - Recording a game marks its tune as recovered exactly when the whole song is right or the tune was recovered already, and leaves it one entry. That the page records every change, and the count and badges that it shows, are only tested.
-- Start over does nothing until you've said yes. That no other button takes more than one pitch is only tested, and Redo can repeat a Start over that you've undone.
+- Start over does nothing until you've said yes. That no other button takes more than one pitch of ink is only tested, and Redo can repeat a Start over that you've undone. Undo takes back all that Ink the pencil inked.
 
 Apart from that last one, the proofs are about values. They stop short of the views, the rest of the wording, the handlers, the browser's storage and the sound. They say nothing of a call that panics or never ends, except for the search for a hint.
 
@@ -65,7 +68,8 @@ Apart from that last one, the proofs are about values. They stop short of the vi
 - That the printed rules are the ones that deductions use. The tests read each rule's figures off the page, and try it on every two notes of three beats.
 - That hints and complaints are worded truly. Each sentence is read back and checked, on generated tunes.
 - What's drawn. `test/shapes.mjs` traces each number's outline on the screen, and page tests measure where each reading and mark lies on the staves. `test/focus.mjs` checks that whatever Tab stops at can be seen, and `test/scrolling.mjs` that the score never scrolls up or down, or cuts off a note or a mark.
-- The keys, touch, undo, links and saving, partly by playing two tabs against a plain model. After each event of a page test, it's checked that the game belongs to the open tune, and that a hint's note is still open, or still chosen if it's a mistake.
+- The pencil's "?" and findings are also compared with a plain model, and tried wherever Anthems 1 to 20 need supposing. `test/pencil.mjs` checks that pencil is dashed on the score and the strip, that no "?" is hidden, and that the score stays put when the pencil's buttons appear.
+- The keys, touch, undo, links and saving, in ink and in pencil, partly by playing two tabs against a plain model. After each event of a page test, it's checked that the game belongs to the open tune, and that a hint's note is still open, or still chosen if it's a mistake.
 - That work outlasts a crash. `test/crash.mjs` kills Chromium in mid-game.
 - The sound. Every note of every key is compared with A = 440. `test/sound.mjs` records the built page singing the first lesson. It checks each note's pitch, the loudness, that Stop stops it, that each voice comes from its own side, and that walking up to a side brings its part out.
 
@@ -79,7 +83,7 @@ It's in site/src.
 
 | | |
 |-|-|
-| The rules | scale, voices, clues, marks, harmony, sheet, reasons, standstill, solver, puzzle, game, hints |
+| The rules | scale, voices, clues, marks, harmony, sheet, reasons, standstill, solver, puzzle, pencil, game, hints |
 | Composing and setting | melody, arranger, tune, setter |
 | Sound | performance, square, choir, singers, meeting_house, playback |
 | State | session, tunebook, finale, keys |
@@ -87,6 +91,6 @@ It's in site/src.
 
 A link or a saved game holds only a tune's level and number. So a change to the composer or the setter mustn't alter even one tune, and `test/every_tune.sh` fails if it does. Mend the change, and not the fingerprints.
 
-The tunebook is saved in storage's `:unsent` area, which outlasts a crash. One that the first version left in `:local` is read until the next save. An earlier version that's still open in a tab keeps other tunes recovered when it saves, but not the one that it's playing.
+The tunebook is saved in storage's `:unsent` area, which outlasts a crash. One that the first version left in `:local` is read until the next save. An earlier version that's still open in a tab keeps other tunes recovered when it saves, but not the one that it's playing. One from before the pencil keeps the ink when it saves, and drops every tune's pencil.
 
 The page uses Stet's look, icons, dialogs, tooltips, shortcuts and undo. It leaves widgets/tabs, since a level opens another tune and has no panel of its own, and widgets/list_keys, which moves along one axis where the score has two.
