@@ -6,13 +6,14 @@ import ./tune { Level, TuneId }
 
 // `choices` is a game's `to_text`. A tune is recovered once its whole song has been right. From
 // then on, it's a replay whenever the choices aren't that song. `pencil` is none if there isn't
-// any, which takes no room in the save.
+// any, which takes no room in the save. It's frozen so that entries stay cheap to copy, as every
+// save copies them all.
 pub data Entry {
   key id: TuneId,
   choices: Text,
   is_recovered: Bool,
   is_replay: Bool = false,
-  pencil: List<Stroke>? = none,
+  pencil: Frozen<List<Stroke>>? = none,
 }
 
 // The entries are in the order that they were last written in.
@@ -64,7 +65,7 @@ pub fn Tunebook.record(edit self, id: TuneId, game: Game) {
     choices: game.to_text(),
     is_recovered: is_won or is_replay,
     is_replay,
-    pencil: if game.pencil.is_empty() { none } else { game.pencil },
+    pencil: if game.pencil.is_empty() { none } else { Frozen.of(game.pencil) },
   })
 }
 
