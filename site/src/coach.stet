@@ -54,7 +54,7 @@ view Advice() {
 view Welcome() {
   <h2>"Which note is it?"</h2>
   <p>
-    "Each hollow pair is one note, which could be either number. Press the one that fits the rules and the yellow marks. Notes in plain ink are given."
+    "Each hollow pair is one note, which could be either number. Press the one that fits the rules and the yellow marks. Solid notes without color are given."
   </p>
   if session.pitches.last() == some(none) { <p>"Try starting with the bass's last note."</p> }
 }

@@ -10,6 +10,10 @@ import ./tune { TuneId }
 
 with test_tabs, Choir = SilentChoir {}
 
+test "the welcome says which notes are given, without calling them ink" {
+  expect advice(open_tab("/"))[1].ends_with(" Solid notes without color are given.")
+}
+
 test "a selected note's marks are put into words" {
   tab = open_tab("/")
   expect advice(tab)[0] == "Which note is it?" and tab.is_visible("27 to go")
