@@ -14,8 +14,16 @@ pub view Coach() {
     <div class="advice" role="status"><Advice/></div>
     if not session.game.pencil.is_empty() {
       <div class="tools">
-        <button class="small" on.click={session.ink_pencil()}>"Ink the pencil"</button>
-        <button class="small" on.click={session.rub_out_pencil()}>"Rub out the pencil"</button>
+        // A hint takes the place of the sentence that this button is about.
+        if session.hint is none and session.finding is some(:disproved(_)) {
+          <button on.click={session.ink_finding()}>"Ink that"</button>
+        }
+
+        // Where the row is too narrow for three, these two go below together.
+        <div class="tools">
+          <button class="small" on.click={session.ink_pencil()}>"Ink the pencil"</button>
+          <button class="small" on.click={session.rub_out_pencil()}>"Rub out the pencil"</button>
+        </div>
       </div>
     }
     <div class="tools">
@@ -25,11 +33,6 @@ pub view Coach() {
         </button>
       } else {
         <HintButtons/>
-
-        // A hint takes the place of the sentence that this button is about.
-        if session.hint is none and session.finding is some(:disproved(_)) {
-          <button on.click={session.ink_finding()}>"Ink that"</button>
-        }
         <span class="left">"{session.game.notes_left()} to go"</span>
       }
     </div>
