@@ -130,12 +130,13 @@ pub fn Game.finding(self) -> Finding? {
   weigh(@puzzle.sheet, @chosen, @pencil)
 }
 
-// If the one supposed pitch has been shown wrong, inks its other reading in place of all the
-// pencil.
+// If a supposed pitch has been shown wrong, inks its other reading in place of its trial.
 pub fn Game.ink_finding(edit self) {
   claim @puzzle == old @puzzle
   claim if (old self).finding() is some(:disproved(stroke)) {
-    @pencil.is_empty()
+    // The pencil that stays is just what was written before that stroke.
+    (old @pencil).get(@pencil.size) == stroke
+      and @pencil == (old @pencil)[..@pencil.size]
       and old @chosen[stroke.note] is none
       and @chosen == (old @chosen).with_item_at(stroke.note, some(other_reading(stroke.degree)))
   } else {
@@ -145,7 +146,7 @@ pub fn Game.ink_finding(edit self) {
   claim if agrees(old @chosen, @puzzle.song) { agrees(@chosen, @puzzle.song) }
 
   some(:disproved(stroke)) = @finding() else return
-  @rub_out_pencil()
+  @pencil.truncate(@pencil.find(stroke) else panic("a finding is about the pencil"))
   @choose(stroke.note, other_reading(stroke.degree))
 }
 

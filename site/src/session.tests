@@ -261,7 +261,9 @@ fn Sitting.play(edit self, move: Move, tab: BrowserTab, edit page: Paper) {
       said = blanks(advice(tab)[2], "You supposed _ at Bass, beat _. So it's _.")
         else panic("what did it say?")
       tab.click("Ink that")
-      @change(edit page, Paper { ink: page.ink }.inked(number_in(said[1]) - 1, said[2]))
+      beat = number_in(said[1]) - 1
+      at = page.pencil.find((beat, said[0])) else panic("that wasn't penciled")
+      @change(edit page, Paper { ink: page.ink, pencil: page.pencil[..at] }.inked(beat, said[2]))
     }
   }
 }

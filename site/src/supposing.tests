@@ -131,3 +131,12 @@ test "Ink that comes before the pencil's buttons, to the eye and to Tab" {
     expect box.x + box.width <= F64(width) and box.y + box.height <= F64(height)
   }
 }
+
+test "Ink that leaves the pencil that was written before the supposed pitch" {
+  tab = open_tab("/")
+  click_all(tab, ["Pencil", "Bass, beat 8: 1", "Alto, beat 1: 2"])
+  expect advice(tab)[2..] == ["You supposed 2 at Alto, beat 1. So it's 5."]
+  tab.click("Ink that")
+  expect staves(tab)[1] == "56..17.." and tab.is_visible("26 to go")
+  expect pencil_heard(tab) == ["Bass, beat 8: 1, in pencil"]
+}
