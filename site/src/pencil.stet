@@ -47,6 +47,22 @@ spec fn follows(stroke: Stroke, sheet: Sheet, known: [Degree?]) -> Bool {
   }
 }
 
+// The same question as `follows`, put to the solver.
+fn is_settled(stroke: Stroke, sheet: Sheet, known: [Degree?]) -> Bool {
+  proved require stroke.note < known.size == sheet.shapes.size
+  proved require known[stroke.note] is none and shape_of(stroke.degree) == sheet.shapes[stroke.note]
+  claim result == follows(stroke, sheet, known)
+
+  // A stroke that follows from right pitches is right, since its other reading can't be.
+  claim every song: List<Degree> {
+    if result and survives(song, sheet, known) { song[stroke.note] == stroke.degree }
+  }
+
+  var otherwise: Known = known
+  otherwise[stroke.note] = other_reading(stroke.degree)
+  sheet.clues.any(clue => clue.touches(stroke.note) and consult(sheet, otherwise, clue) is :broken)
+}
+
 // The strokes that don't follow from the ink and the pencil before them.
 pub fn suppositions(sheet: Sheet, ink: [Degree?], pencil: [Stroke]) -> List<Stroke> {
   proved require is_on_sheet(pencil, sheet, ink)
@@ -72,23 +88,44 @@ pub fn suppositions(sheet: Sheet, ink: [Degree?], pencil: [Stroke]) -> List<Stro
       supposed.has(pencil[done]) == not follows(pencil[done], sheet, overlay(ink, pencil[..done]))
     }
 
-    // A stroke that follows from right pitches is right, since its other reading can't be.
     invariant every song: List<Degree> {
       if survives(song, sheet, ink) and supposed.all(guess => song[guess.note] == guess.degree) {
         agrees(known, song)
       }
     }
 
-    spec before = known
-    known[stroke.note] = other_reading(stroke.degree)
-    is_ruled_out =
-      sheet.clues.any(clue => clue.touches(stroke.note) and consult(sheet, known, clue) is :broken)
-    prove is_ruled_out == follows(stroke, sheet, before)
-    if not is_ruled_out { supposed.push(stroke) }
+    if not is_settled(stroke, sheet, known) { supposed.push(stroke) }
     known[stroke.note] = stroke.degree
   }
 
   supposed
+}
+
+// The ink, one guess, and the pencil that follows from those in any order. No other guess is taken
+// on trust.
+fn consequences(guess: Stroke, sheet: Sheet, ink: [Degree?], pencil: [Stroke]) -> Known {
+  proved require is_on_sheet(pencil, sheet, ink) and pencil.has(guess)
+
+  var known: Known = ink
+  known[guess.note] = guess.degree
+  while pencil.first_where(
+    stroke => known[stroke.note] is none and is_settled(stroke, sheet, known)
+  ) is some(next) {
+    known[next.note] = next.degree
+  }
+
+  known
+}
+
+// Whether a guess, or any pencil that was written after it, is on a broken clue.
+fn is_trial_red(guess: Stroke, sheet: Sheet, ink: [Degree?], pencil: [Stroke]) -> Bool {
+  proved require is_on_sheet(pencil, sheet, ink) and pencil.has(guess)
+
+  trial = pencil[(pencil.find(guess) else panic("a guess is in pencil"))..]
+  pitches = overlay(ink, pencil)
+  sheet.clues.any(
+    clue => clue.is_kept_by(pitches) == false and trial.any(stroke => clue.touches(stroke.note))
+  )
 }
 
 // What it shows when the pencil breaks a clue.
@@ -111,11 +148,15 @@ pub fn weigh(sheet: Sheet, ink: [Degree?], pencil: [Stroke]) -> Finding? {
   spec guesses = suppositions(sheet, ink, pencil)
   claim (result is none)
     == (breaks_a_clue(sheet, ink) or not breaks_a_clue(sheet, overlay(ink, pencil)))
+  spec is_last_disproved = guesses.last() is some(last)
+    and (guesses.size == 1
+      or (is_trial_red(last, sheet, ink, pencil)
+        and breaks_a_clue(sheet, consequences(last, sheet, ink, pencil))))
   claim match result {
     none => true
     some(:wrong_ink) => guesses.is_empty()
-    some(:disproved(stroke)) => guesses == [stroke]
-    some(:undecided(count)) => count == guesses.size > 1
+    some(:disproved(stroke)) => is_last_disproved and guesses.last() == stroke
+    some(:undecided(count)) => not is_last_disproved and count == guesses.size > 1
   }
 
   // It's true of any song that the sheet and the ink could mean.
@@ -128,9 +169,11 @@ pub fn weigh(sheet: Sheet, ink: [Degree?], pencil: [Stroke]) -> Finding? {
 
   if breaks_a_clue(sheet, ink) or not breaks_a_clue(sheet, overlay(ink, pencil)) { return none }
   supposed = suppositions(sheet, ink, pencil)
-  match supposed {
-    [] => :wrong_ink
-    [stroke] => :disproved(stroke)
-    else => :undecided(supposed.size)
-  }
+  latest = supposed.last() else return :wrong_ink
+  if supposed.size == 1 { return :disproved(latest) }
+
+  // Red alone isn't enough, since an earlier guess may be the one that's wrong.
+  is_disproved = is_trial_red(latest, sheet, ink, pencil)
+    and breaks_a_clue(sheet, consequences(latest, sheet, ink, pencil))
+  if is_disproved { :disproved(latest) } else { :undecided(supposed.size) }
 }

@@ -77,17 +77,34 @@ fn scribble(edit game: Game, edit rng: random.Rng) {
   if rng.chance(0.3) { game.choose(note, choice) } else { game.sketch(note, choice) }
 }
 
-fn Page.is_broken(self) -> Bool {
+fn Page.red_notes(self) -> List<Int> {
+  var red = List<Int>()
   for note, pitch in @pitches {
     if pitch == 0 { continue }
-    if note == @pitches.size - 1 and pitch != 1 { return true }
+    if note == @pitches.size - 1 and pitch != 1 { red.push(note) }
     for later in note + 1..min(note + 5, @pitches.size) {
       if @pitches[later] == 0 { continue }
-      if @kept_between(note, later, pitch, @pitches[later]).has(false) { return true }
+      if @kept_between(note, later, pitch, @pitches[later]).has(false) { red.extend([note, later]) }
     }
   }
 
-  false
+  red
+}
+
+fn Page.is_broken(self) -> Bool { not @red_notes().is_empty() }
+
+// Goes over the pencil once for each stroke, which is enough for any order.
+fn fails_by_itself(game: Game, guess: Stroke) -> Bool {
+  var page = page_of(game)
+  page.pitches[guess.note] = guess.degree
+  for _ in game.pencil {
+    for stroke in game.pencil {
+      other = if stroke.degree > 3 { stroke.degree - 3 } else { stroke.degree + 3 }
+      if page.rules_out(stroke.note, other) { page.pitches[stroke.note] = stroke.degree }
+    }
+  }
+
+  page.is_broken()
 }
 
 fn finding_by_model(game: Game) -> Finding? {
@@ -96,8 +113,16 @@ fn finding_by_model(game: Game) -> Finding? {
   for stroke in game.pencil { page.pitches[stroke.note] = stroke.degree }
   if not page.is_broken() { return none }
   supposed = supposed_by_model(game)
-  if supposed.size > 1 { return :undecided(supposed.size) }
-  if supposed.first() is some(stroke) { :disproved(stroke) } else { :wrong_ink }
+  var trial = List<Stroke>()
+  for stroke in game.pencil {
+    if supposed.has(stroke) { trial.clear() }
+    trial.push(stroke)
+  }
+
+  if supposed.is_empty() { return :wrong_ink }
+  is_red = trial.any(stroke => page.red_notes().has(stroke.note))
+  if is_red and fails_by_itself(game, trial[0]) { return :disproved(trial[0]) }
+  if supposed.size > 1 { :undecided(supposed.size) } else { :disproved(supposed[0]) }
 }
 
 test "what's supposed and found agrees with a plain model, however ink and pencil are mixed" {
@@ -145,4 +170,74 @@ test "wherever an anthem needs supposing, the pencil alone settles the note" {
       game.choose(hint.note(), hint.choice())
     }
   }
+}
+
+// Anthems need supposing at a few points. This gives the game at the first.
+fn standstill(number: Size) -> Game {
+  var game = Game(set_leaf(TuneId { level: :anthem, number }).puzzle)
+  while find_hint(game, 0) is some(hint) and hint is :direct(_) {
+    game.choose(hint.note(), hint.choice())
+  }
+
+  game
+}
+
+// Both readings of each note that has neither ink nor pencil.
+fn open_strokes(game: Game) -> List<Stroke> {
+  var strokes = List<Stroke>()
+  for note, pitch in game.pitches() {
+    if pitch is not none { continue }
+    for degree in game.puzzle.sheet.shapes[note].readings() {
+      strokes.push(Stroke { note, degree })
+    }
+  }
+
+  strokes
+}
+
+test "with right ink, no two guesses lead the card to a wrong pitch" {
+  set_time_limit(120s)
+  start = standstill(each(1, 2))
+  var withheld = 0
+  for first in open_strokes(start) {
+    var game = copy start
+    game.sketch(first.note, first.degree)
+    for second in open_strokes(game) {
+      if (second.note - first.note).abs() > 4 { continue }
+      game.sketch(second.note, second.degree)
+      finding = game.finding()
+      expect finding == finding_by_model(game)
+      if finding is some(:disproved(stroke)) {
+        expect stroke.degree != game.puzzle.song[stroke.note]
+      }
+
+      if finding is some(:undecided(_)) { withheld += 1 }
+      game.sketch(second.note, none)
+    }
+  }
+
+  expect withheld > 0
+}
+
+test "after a trial that was followed to its end and left standing, any red one is spoken of" {
+  set_time_limit(120s)
+  var spoken = 0
+  for number in 1..=10 {
+    start = standstill(number)
+    for first in open_strokes(start) {
+      standing = follow_through(start, first.note, first.degree)
+      if not standing.broken_clues().is_empty() { continue }
+      for second in open_strokes(standing) {
+        var game = follow_through(standing, second.note, second.degree)
+        if game.broken_clues().is_empty() { continue }
+        expect game.finding() == some(:disproved(second))
+        game.ink_finding()
+        expect game.pencil == standing.pencil and game.notes_left() == start.notes_left() - 1
+        expect game.chosen[second.note] == game.puzzle.song[second.note]
+        spoken += 1
+      }
+    }
+  }
+
+  expect spoken > 100
 }
