@@ -156,7 +156,11 @@ fn attend_to(note: Note) {
 
 pub fn ink_pencil() { take_step(it => it.ink_pencil()) }
 
-pub fn ink_finding() { take_step(it => it.ink_finding()) }
+// Catching up with another tab may bring a finding that the player hasn't seen.
+pub fn ink_finding() {
+  shown = @finding
+  change_pencil(it => if it.finding() == shown { it.ink_finding() })
+}
 
 pub fn rub_out_pencil() { change_pencil(it => it.rub_out_pencil()) }
 
