@@ -44,6 +44,9 @@ pub view Help(on.close) {
       "Say that the tenor has an oval, and the alto a rectangle on the same beat. Pencil the tenor's 2, which gets a “?”. The alto's 3 would clash with it, so pencil 6, which follows. If the 6 turns red, your 2 was wrong, and “Ink that” writes the tenor's 5."
     </p>
     <p>
+      "You can leave a trial standing and start another. Your latest trial is the last “?” that you wrote, with all the pencil after it. If it turns red, the card tells you that note's pitch, unless the red depends on an earlier “?”, which may be the wrong one. “Ink that” rubs out only the latest trial."
+    </p>
+    <p>
       "Only ink wins. “Ink the pencil” keeps all that you've penciled, and “Rub out the pencil” removes it."
     </p>
     <h3>"Keys"</h3>

@@ -188,6 +188,7 @@ test "How to play teaches the pencil, and lists its key" {
   tab = open_tab("/")
   tab.click("How to play")
   expect tab.texts(css(".help h3")) == ["The pencil", "Keys"]
+  expect tab.has_text(css(".help"), "“Ink that” rubs out only the latest trial.")
   expect tab.is_visible("Turn Pencil on or off")
 }
 
