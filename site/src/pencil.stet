@@ -1,9 +1,10 @@
 // Trial pitches. Nothing here is given the song, so all that it says comes from the printed page.
 import json { Json }
-import ./reasons { admits }
+import ./reasons { admits, could_be }
 import ./scale { Degree, other_reading, shape_of }
 import ./sheet { Sheet }
 import ./solver { Known, agrees, consult, survives }
+import ./standstill { extends }
 import ./voices { Note }
 
 pub data Stroke { note: Note, degree: Degree }
@@ -72,6 +73,9 @@ pub fn suppositions(sheet: Sheet, ink: [Degree?], pencil: [Stroke]) -> List<Stro
 
   claim lies_between(result, ink) and result.all(stroke => pencil.has(stroke))
 
+  // The last of them is the last that was written.
+  claim result.last() == pencil.last_where(stroke => result.has(stroke))
+
   // If the ink and all that's supposed are right, then so is the rest of the pencil.
   claim every song: List<Degree> {
     if survives(song, sheet, ink) and result.all(stroke => song[stroke.note] == stroke.degree) {
@@ -101,31 +105,88 @@ pub fn suppositions(sheet: Sheet, ink: [Degree?], pencil: [Stroke]) -> List<Stro
   supposed
 }
 
+// Whether `known` has each stroke that follows from it.
+spec fn is_followed_through(pencil: [Stroke], sheet: Sheet, known: [Degree?]) -> Bool {
+  every stroke in pencil {
+    known[stroke.note] is not none or not follows(stroke, sheet, known)
+  }
+}
+
+// Knowing more never stops a stroke from following.
+proof fn still_follows(stroke: Stroke, sheet: Sheet, less: [Degree?], more: [Degree?]) {
+  claim if follows(stroke, sheet, less)
+      and less.size == sheet.shapes.size
+      and extends(more, less)
+      and (every note, pitch in more {
+        pitch is none or could_be(note, pitch else 1, sheet, less)
+      }) {
+    follows(stroke, sheet, more)
+  }
+}
+
 // The ink, one guess, and the pencil that follows from those in any order. No other guess is taken
 // on trust.
 fn consequences(guess: Stroke, sheet: Sheet, ink: [Degree?], pencil: [Stroke]) -> Known {
   proved require is_on_sheet(pencil, sheet, ink) and pencil.has(guess)
+  spec start = ink.with_item_at(guess.note, some(guess.degree))
+  claim extends(result, start) and extends(overlay(ink, pencil), result)
+  claim is_followed_through(pencil, sheet, result)
+  claim terminates
+
+  // It has no more of the pencil than it must.
+  claim every other: List<Degree?> {
+    if extends(other, start)
+        and extends(overlay(ink, pencil), other)
+        and is_followed_through(pencil, sheet, other) {
+      extends(other, result)
+    }
+  }
+
+  claim every song: List<Degree> {
+    if survives(song, sheet, ink) and song[guess.note] == guess.degree { agrees(result, song) }
+  }
 
   var known: Known = ink
   known[guess.note] = guess.degree
-  while pencil.first_where(
-    stroke => known[stroke.note] is none and is_settled(stroke, sheet, known)
-  ) is some(next) {
+  loop {
+    decreases known.count(pitch => pitch is none)
+    invariant extends(known, start) and extends(overlay(ink, pencil), known)
+    invariant every other: List<Degree?> {
+      if extends(other, start)
+          and extends(overlay(ink, pencil), other)
+          and is_followed_through(pencil, sheet, other) {
+        extends(other, known)
+      }
+    }
+
+    next = pencil.first_where(
+      stroke => known[stroke.note] is none and is_settled(stroke, sheet, known)
+    ) else return known
+    prove every other: List<Degree?> {
+      if extends(other, known) and extends(overlay(ink, pencil), other) {
+        follows(next, sheet, other)
+      }
+    } by {
+      still_follows(next, sheet, known, other)
+    }
+
     known[next.note] = next.degree
   }
-
-  known
 }
 
 // Whether a guess, or any pencil that was written after it, is on a broken clue.
 fn is_trial_red(guess: Stroke, sheet: Sheet, ink: [Degree?], pencil: [Stroke]) -> Bool {
   proved require is_on_sheet(pencil, sheet, ink) and pencil.has(guess)
+  claim result == any at, stroke in pencil {
+    pencil[..at + 1].has(guess) and any clue in sheet.clues {
+      clue.touches(stroke.note) and clue.is_kept_by(overlay(ink, pencil)) == false
+    }
+  }
 
-  trial = pencil[(pencil.find(guess) else panic("a guess is in pencil"))..]
+  start = pencil.find(guess) else panic("a guess is in pencil")
   pitches = overlay(ink, pencil)
-  sheet.clues.any(
-    clue => clue.is_kept_by(pitches) == false and trial.any(stroke => clue.touches(stroke.note))
-  )
+  broken = sheet.clues.filter(clue => clue.is_kept_by(pitches) == false)
+  pencil[start..].any(stroke => broken.any(clue => clue.touches(stroke.note)))
 }
 
 // What it shows when the pencil breaks a clue.
