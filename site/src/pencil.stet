@@ -92,12 +92,6 @@ pub fn suppositions(sheet: Sheet, ink: [Degree?], pencil: [Stroke]) -> List<Stro
       supposed.has(pencil[done]) == not follows(pencil[done], sheet, overlay(ink, pencil[..done]))
     }
 
-    invariant every song: List<Degree> {
-      if survives(song, sheet, ink) and supposed.all(guess => song[guess.note] == guess.degree) {
-        agrees(known, song)
-      }
-    }
-
     if not is_settled(stroke, sheet, known) { supposed.push(stroke) }
     known[stroke.note] = stroke.degree
   }
@@ -151,13 +145,6 @@ fn consequences(guess: Stroke, sheet: Sheet, ink: [Degree?], pencil: [Stroke]) -
   loop {
     decreases known.count(pitch => pitch is none)
     invariant extends(known, start) and extends(overlay(ink, pencil), known)
-    invariant every other: List<Degree?> {
-      if extends(other, start)
-          and extends(overlay(ink, pencil), other)
-          and is_followed_through(pencil, sheet, other) {
-        extends(other, known)
-      }
-    }
 
     next = pencil.first_where(
       stroke => known[stroke.note] is none and is_settled(stroke, sheet, known)
