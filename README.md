@@ -57,15 +57,16 @@ A level and a number name the same song and sheet for good. A new kind of tune w
 - The sentence that a hint opens with depends only on the kind of hint, and on the clue if one settles the note. So one that supposes reads the same whichever pitch is right. That the card names no pitch until you press Explain is only tested.
 - A hint's reasons hold up. The clue that it cites is on the sheet, and settles the note by itself. In a supposition, each step that's told follows from those before it, and the last clue then can't be kept.
 - Writing or rubbing out pencil leaves a game's ink as it was, so it never wins. Pencil is only on notes that have no ink, and keeps its order, with a changed note last. Inking it all, or inking a finding, takes no ink away. That the page writes in pencil just while Pencil is on is only tested.
-- A penciled pitch is supposed exactly when no one rule or mark rules out its other reading, given the ink and the earlier pencil. There's a finding exactly when a rule or a mark is broken, but none by ink alone, and it goes by how many are supposed. The code that works these out is handed the sheet, the ink and the pencil, and not the song.
-- While your ink is right, the sentence "So it's…" names the song's pitch, inking that keeps your ink right, and the sentence that blames your ink is never chosen. That the card shows that sentence is only tested.
+- A penciled pitch is supposed exactly when no one rule or mark rules out its other reading, given the ink and the earlier pencil. There's a finding exactly when a rule or a mark is broken, but none by ink alone. It names a pitch exactly when only one is supposed, or the latest trial is red and fails by itself, and that pitch is the last supposed. The code that works these out is handed the sheet, the ink and the pencil, and not the song.
+- While your ink is right, the sentence "So it's…" names the song's pitch, inking that keeps your ink right, and the sentence that blames your ink is never chosen. That holds however many pitches are supposed. That the card shows that sentence is only tested.
+- Inking a finding inks the other reading of the note that it names, changes no other ink, and leaves just the pencil that was written before that note's, in its order. That Ink that acts on the finding that the card shows, and that one Undo takes it all back, are only tested.
 - The choir's tones come only from the pitches that it's handed. That the page hands it your pitches, and never the answer, is only tested.
 - A game's saved text and strokes give back the same ink and the same pencil in order, and a tune's name in a link gives back its level and number.
 - Recording one tune in the tunebook leaves the others' entries as they were.
 - Recording a game marks its tune as recovered exactly when the whole song is right or the tune was recovered already, and leaves it one entry. That the page records every change, and the count and badges that it shows, are only tested.
 - Start over does nothing until you've said yes. That no other button takes more than one pitch of ink is only tested, and Redo can repeat a Start over that you've undone. Undo takes back all that Ink the pencil inked.
 
-Apart from that last one, the proofs are about values. They stop short of the views, the rest of the wording, the handlers, the browser's storage and the sound. They say nothing of a call that panics or never ends, except for the search for a hint.
+Apart from that last one, the proofs are about values. They stop short of the views, the rest of the wording, the handlers, the browser's storage and the sound. They say nothing of a call that panics or never ends, except for the search for a hint, and that working out what follows from a guess always ends.
 
 ## What's only tested
 
@@ -74,7 +75,7 @@ Apart from that last one, the proofs are about values. They stop short of the vi
 - That the printed rules are the ones that deductions use. The tests read each rule's figures off the page, and try it on every two notes of three beats.
 - That hints and complaints are worded truly. Each sentence is read back and checked, on generated tunes.
 - What's drawn. `test/shapes.mjs` traces each number's outline on the screen, and page tests measure where each reading and mark lies on the staves. `test/focus.mjs` checks that whatever Tab stops at can be seen, and `test/scrolling.mjs` that the score never scrolls up or down, or cuts off a note or a mark.
-- The pencil's "?" and findings are also compared with a plain model, and tried wherever Anthems 1 to 20 need supposing. `test/pencil.mjs` checks that pencil is dashed on the score and the strip, that no "?" is hidden, and that the score stays put when the pencil's buttons appear.
+- The pencil's "?" and findings are also compared with a plain model, and tried wherever Anthems 1 to 20 need supposing. At the first standstill of Anthems 1 to 10, each trial that breaks nothing when it's followed to its end is left standing, and the card has to speak of every red one after it. `test/pencil.mjs` checks that pencil is dashed on the score and the strip, that no "?" is hidden, and that the score stays put when the pencil's buttons appear.
 - The keys, touch, undo, links and saving, in ink and in pencil, partly by playing two tabs against a plain model. After each event of a page test, it's checked that the game belongs to the open tune, and that a hint's note is still open, or still chosen if it's a mistake.
 - That work outlasts a crash. `test/crash.mjs` kills Chromium in mid-game.
 - The sound. Every note of every key is compared with A = 440. `test/sound.mjs` records the built page singing the first lesson. It checks each note's pitch, the loudness, that Stop stops it, that each voice comes from its own side, and that walking up to a side brings its part out.
