@@ -47,26 +47,38 @@ A level and a number name the same song and sheet for good. A new kind of tune w
 
 ## What's proved
 
+These are proved of the code that works things out. That the page hands that code the right things, and shows, words, saves and sings its answers, is only tested. The proofs don't rule out a panic or a call that never ends, except where they say so.
+
+**The puzzle**
+
 - The diamond is 7 and nothing else is. A triangle is just 1 or 4, an oval 2 or 5, and a rectangle 3 or 6.
-- The clues that deductions use are exactly the four rules and the sheet's marks. What each rule and mark means, and each voice's range, is stated apart from the code.
+- Deductions use exactly the four rules and the tune's marks, with the meanings and the voices' ranges that are given above.
 - A puzzle's song keeps every shape, rule and mark, and no other song does. This is checked as each puzzle is set, by a solver that's proved never to rule out a song that fits. A draft that fails is thrown away.
 - Every pitch that you choose or load matches its shape. Only diamonds and printed pitches are given, and they never change.
-- You win exactly when you have that song in ink. A rule or a mark counts as broken just when the pitches on its notes, in ink or pencil, break it, so never if none of yours is wrong.
+- You win exactly when you have the whole song in ink.
+- A rule or a mark counts as broken just when the pitches on its notes, in ink or pencil, break it. So nothing is broken while all your pitches are right.
+
+**Hints**
+
 - You can't get stuck. Until you've won there's always a hint, whatever order you work in, and only an anthem's hint ever supposes. The search for one always ends, and never panics.
 - A hint's pitch is always the right one, and a pitch that it calls a mistake always is one. While you have a wrong pitch in ink, the hint points to one. Pencil makes no difference to a hint.
-- The sentence that a hint opens with depends only on the kind of hint, and on the clue if one settles the note. So one that supposes reads the same whichever pitch is right. That the card names no pitch until you press Explain is only tested.
-- A hint's reasons hold up. The clue that it cites is on the sheet, and settles the note by itself. In a supposition, each step that's told follows from those before it, and the last clue then can't be kept.
-- Writing or rubbing out pencil leaves a game's ink as it was, so it never wins. Pencil is only on notes that have no ink, and keeps its order, with a changed note last. Inking it all, or inking a finding, takes no ink away. That the page writes in pencil just while Pencil is on is only tested.
-- A penciled pitch is supposed exactly when no one rule or mark rules out its other reading, given the ink and the earlier pencil. There's a finding exactly when a rule or a mark is broken, but none by ink alone. It names a pitch exactly when only one is supposed, or the latest trial is red and fails by itself, and that pitch is the last supposed. The code that works these out is handed the sheet, the ink and the pencil, and not the song.
-- While your ink is right, the sentence "So it's…" names the song's pitch, inking that keeps your ink right, and the sentence that blames your ink is never chosen. That holds however many pitches are supposed. That the card shows that sentence is only tested.
-- Inking a finding inks the other reading of the note that it names, changes no other ink, and leaves just the pencil that was written before that note's, in its order. That Ink that acts on the finding that the card shows, and that one Undo takes it all back, are only tested.
-- The choir's tones come only from the pitches that it's handed. That the page hands it your pitches, and never the answer, is only tested.
-- A game's saved text and strokes give back the same ink and the same pencil in order, and a tune's name in a link gives back its level and number.
-- Recording one tune in the tunebook leaves the others' entries as they were.
-- Recording a game marks its tune as recovered exactly when the whole song is right or the tune was recovered already, and leaves it one entry. That the page records every change, and the count and badges that it shows, are only tested.
-- Start over does nothing until you've said yes. That no other button takes more than one pitch of ink is only tested, and Redo can repeat a Start over that you've undone. Undo takes back all that Ink the pencil inked.
+- A hint's reasons hold up. The rule or mark that it cites settles the note by itself. If it supposes a pitch, each step follows from those before it, and they end at a rule or a mark that can't be kept.
+- A hint's opening sentence is the same whichever pitch is right, apart from the rule or mark that it names. That the card names no pitch until you press Explain is only tested. A hint that supposes also highlights the notes and rules that its wrong reading leads to, and nothing is proved about what those give away.
 
-Apart from that last one, the proofs are about values. They stop short of the views, the rest of the wording, the handlers, the browser's storage and the sound. They say nothing of a call that panics or never ends, except for the search for a hint, and that working out what follows from a guess always ends.
+**The pencil**
+
+- Writing or rubbing out pencil leaves your ink as it was, so it never wins. Pencil is only on notes that have no ink, and keeps its order, with a changed note last.
+- A penciled pitch is supposed exactly when no one rule or mark rules out its other reading, given the ink and the earlier pencil.
+- The pencil leads to a conclusion exactly when a rule or a mark is broken, but none by ink alone. That conclusion is "So it's…" exactly when only one pitch is supposed, or your latest trial is red and fails by itself. It's always about the last supposed pitch.
+- While your ink is right, "So it's…" gives the song's pitch, however many are supposed, and your ink is never blamed. If you have a wrong pitch in ink, even one that isn't red, "So it's…" can be wrong too.
+- **Ink that** inks the other reading of the last supposed pitch, and changes no other ink. It leaves just the pencil that was written before that pitch, in its order. **Ink the pencil** takes no ink away.
+
+**Sound and saving**
+
+- Each voice sings only pitches that the choir was handed for it. It's only tested that those are your pitches and never the answer, and that each is sung on its beat and in tune.
+- What's saved of a game gives back the same ink, and the same pencil in order. A tune's name in a link gives back its level and number.
+- Saving one tune leaves the others in the tunebook as they were, and lists this one just once. It's marked as recovered exactly when its whole song is right, or it was recovered already.
+- The page starts a tune over only after you've said yes, though Redo can repeat a Start over that you've undone without asking again. Nothing else is proved about Undo or Redo, or about how much ink another button can take.
 
 ## What's only tested
 
@@ -77,6 +89,7 @@ Apart from that last one, the proofs are about values. They stop short of the vi
 - What's drawn. `test/shapes.mjs` traces each number's outline on the screen, and page tests measure where each reading and mark lies on the staves. `test/focus.mjs` checks that whatever Tab stops at can be seen, and `test/scrolling.mjs` that the score never scrolls up or down, or cuts off a note or a mark.
 - The pencil's "?" and findings are also compared with a plain model, and tried wherever Anthems 1 to 20 need supposing. At the first standstill of Anthems 1 to 10, each trial that breaks nothing when it's followed to its end is left standing, and the card has to speak of every red one after it. `test/pencil.mjs` checks that pencil is dashed on the score and the strip, that no "?" is hidden, and that the score stays put when the pencil's buttons appear.
 - The keys, touch, undo, links and saving, in ink and in pencil, partly by playing two tabs against a plain model. After each event of a page test, it's checked that the game belongs to the open tune, and that a hint's note is still open, or still chosen if it's a mistake.
+- That one Undo takes back all that Ink that or Ink the pencil did, unless it won the tune. Apart from Undo, Redo and Start over, no button takes more than one pitch of ink.
 - That work outlasts a crash. `test/crash.mjs` kills Chromium in mid-game.
 - The sound. Every note of every key is compared with A = 440. `test/sound.mjs` records the built page singing the first lesson. It checks each note's pitch, the loudness, that Stop stops it, that each voice comes from its own side, and that walking up to a side brings its part out.
 
