@@ -1,6 +1,6 @@
 import test_tabs { css, open_tab }
 import ./choir { Choir }
-import ./playing { staves }
+import ./playing { advice, click_all, is_pencil_on, staves }
 import ./silent_choir { SilentChoir }
 
 with test_tabs, Choir = SilentChoir {}
@@ -83,4 +83,51 @@ test "a held arrow goes on moving, and a held undo goes on undoing" {
   tab.key_down("z")
   tab.key_repeat("z")
   expect staves(tab)[3] == "1......."
+}
+
+test "after a click on a beat's number, with no note selected, the keys change and play nothing" {
+  set_time_limit(120s)
+  tab = open_tab("/?tune=anthem-1")
+  tab.resize(1400, 900)
+  tab.click("Treble, beat 1: 3")
+  tab.reload()
+  tab.click("Hear beat 27")
+  (shown, sung) = (staves(tab), Choir.sing.calls.size)
+  for key in ["backspace", "delete", "6", "c", "p", "6", "3"] {
+    tab.press(key)
+    expect tab.texts(css("#note-0 [aria-pressed=true]")) == ["3"]
+    expect tab.count(css(".selected, .penciled")) == 0 and advice(tab)[0] == "Which note is it?"
+    expect tab.is_visible("103 to go") and tab.is_disabled("Undo")
+  }
+
+  expect staves(tab) == shown and Choir.sing.calls.size == sung and is_pencil_on(tab)
+}
+
+test "the keys act on the note that has the focus, though another is selected" {
+  tab = open_tab("/")
+  tab.click("Treble, beat 1: 3")
+  tab.focus("Bass, beat 8: 1")
+  tab.press("backspace")
+  expect staves(tab) == ["3.....7.", ".6..17..", "3.......", "........"]
+  tab.press("1")
+  expect staves(tab) == ["3.....7.", ".6..17..", "3.......", ".......1"]
+  expect tab.is_visible("25 to go")
+}
+
+test "a beat's number leaves the selected note to the keys" {
+  tab = open_tab("/")
+  click_all(tab, ["Treble, beat 1: 3", "Bass, beat 8: 1", "Treble, beat 1: 3"])
+  expect staves(tab)[0] == "3.....7." and tab.attribute(css(".selected"), "id") == "note-0"
+  tab.click("Hear beat 7")
+  tab.press("backspace")
+  expect staves(tab)[0] == "......7." and tab.is_visible("26 to go")
+}
+
+test "someone who tabs to the score's first note can write there" {
+  tab = open_tab("/")
+  tab.focus("Next tune")
+  for _ in 0..2 { tab.press("tab") }
+  expect tab.is_focused("Treble, beat 1: 3")
+  tab.press("3")
+  expect staves(tab)[0] == "3.....7." and tab.is_visible("26 to go")
 }
