@@ -1,3 +1,4 @@
+import random
 import test_tabs { css, open_tab }
 import ./choir { Choir }
 import ./playing { advice, click_all, is_pencil_on, staves }
@@ -130,4 +131,79 @@ test "someone who tabs to the score's first note can write there" {
   expect tab.is_focused("Treble, beat 1: 3")
   tab.press("3")
   expect staves(tab)[0] == "3.....7." and tab.is_visible("26 to go")
+}
+
+// Some open notes of the first lesson, with the lower of their two readings.
+const open_notes: List<(Int, Int)> = [(0, 3), (1, 2), (6, 1), (31, 1)]
+
+// What takes the focus and isn't a note, both inside the score and out.
+const other_controls: List<Text> = ["#beat-0", "#beat-6", ".scroller", ".sing", ".coach"]
+
+const note_keys: List<Text> = ["backspace", "delete", "c", "1", "2", "3", "4", "5", "6"]
+const other_keys: List<Text> = ["p", "x", "shift", "escape", "alt+3"]
+
+// The player's own idea of where they are is kept apart from the page's, so that a note which the
+// page has selected by itself doesn't count.
+test "wherever the focus wanders, a key acts on the note that has it, or else on the selected one" {
+  set_time_limit(240s)
+  var rng = random.new(each(0..12))
+  tab = open_tab("/")
+  tab.click("Sound as I choose")
+  var focused: (Int, Int)? = none
+  var selected: (Int, Int)? = none
+  var pitches = Map.of(open_notes, ((note, _)) => (note, List<Text>()))
+  var penciled = Set<Int>()
+  for _ in 0..40 {
+    (note, low) = open_notes[rng.below(open_notes.size)]
+    match rng.below(12) {
+      0 => {
+        tab.reload()
+        (focused, selected) = (none, none)
+      }
+
+      // A screen reader may click without moving the focus.
+      1 => {
+        tab.fire_event(css("#note-{note}"), "click")
+        selected = (note, low)
+      }
+      2..=4 => {
+        tab.focus(css("#reading-{note}-{low + 3 * rng.below(2)}"))
+        focused = (note, low)
+      }
+      5..=8 => {
+        tab.focus(css(other_controls[rng.below(other_controls.size)]))
+        focused = none
+      }
+      else => {}
+    }
+
+    keys = if rng.chance(0.75) { note_keys } else { other_keys }
+    key = keys[rng.below(keys.size)]
+    sung = Choir.sing.calls.size
+    tab.press(key)
+    aim = if focused is none { selected } else { focused }
+    if aim is some((at, lower)) and key != "c" and note_keys.has(key) {
+      selected = aim
+      is_erased = key is "backspace" | "delete"
+      is_writable = not is_pencil_on(tab) or pitches.get(at) == some([]) or penciled.has(at)
+      if is_writable and (is_erased or key == "{lower}" or key == "{lower + 3}") {
+        pitches[at] = if is_erased { [] } else { [key] }
+        _ = if is_pencil_on(tab) { penciled.add(at) } else { penciled.swap_remove(at) }
+      }
+    }
+
+    for at, pitch in pitches {
+      expect tab.texts(css("#note-{at} [aria-pressed=true] .head")) == pitch
+    }
+
+    expect tab.count(css(".settled:not(.given)"))
+      == pitches.count((_, pitch) => not pitch.is_empty())
+    expect tab.count(css(".selected")) == if selected is none { 0 } else { 1 }
+    if selected is some((at, _)) { expect tab.attribute(css(".selected"), "id") == "note-{at}" }
+    if key == "c" and aim is some((at, _)) {
+      expect tab.texts(css(".beats .sounding")) == ["{at / 4 + 1}"]
+    } else {
+      expect Choir.sing.calls.size == sung
+    }
+  }
 }
