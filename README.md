@@ -15,6 +15,8 @@ A triangle is 1 or 4, an oval is 2 or 5, a rectangle is 3 or 6, and a diamond is
 
 A lesson has 8 beats and a hymn has 14, and in those a single clue always settles another note. An anthem has 28, and sometimes you have to suppose a pitch and see what it breaks. Each level has 9,999 numbered tunes, and the address names the open one, so you can send it to a friend. Your work is kept in the browser, even through a crash. Undo lasts until you reload or leave the tune, so **Start over** asks first. Redo may repeat one that you agreed to, without asking again. After a win you can walk about the square while the choir sings.
 
+Backspace, Delete, the digits and C act on the note that has the focus. When no note has it, they act on the selected note, and do nothing if there's none. The focus alone doesn't select a note, and neither does a beat's number.
+
 Once you've had a tune's whole song right, it stays recovered, and counts once however often you play it again. During a replay its badge in the **Tunebook** keeps its color, and reads "Recovered · 27 to go" or "Recovered · Has a mistake". Only the tunebook remembers: the replay is an ordinary puzzle, with hints, and the square opens when you win it again.
 
 ## The pencil

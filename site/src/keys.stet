@@ -29,20 +29,28 @@ pub fn handle(event: KeyEvent) {
   if has_modifier(event) or event.repeat { return }
   if event.key == "Delete" { return run(:erase) }
   degree = Degree.of(event.key.to_int() else return) else return
-  session.write(session.selected else return, degree)
+  session.write(note_in_hand() else return, degree)
+}
+
+// The note that has the focus, or else the selected one. The focus doesn't select, since a click
+// brings it first, and would then count as the second press that rubs a pitch out.
+fn note_in_hand() -> Note? {
+  focused = Window.find(".reading", "data-note").first_where(((_, has_focus)) => has_focus)
+  (note, _) = focused else return session.selected
+  Note.of(try note.to_int())
 }
 
 fn run(shortcut: Shortcut) {
   match shortcut {
-    :erase => session.write(session.selected else return, none)
-    :hear_chord => session.hear_chord(beat_of(session.selected else return))
+    :erase => session.write(note_in_hand() else return, none)
+    :hear_chord => session.hear_chord(beat_of(note_in_hand() else return))
     :pencil => session.toggle_pencil()
     :sing => session.toggle_singing()
     :hint => {
       session.advance_hint()
 
       // A hint sees ink alone, so pencil doesn't draw its focus.
-      go_to(session.selected else 0, session.game.chosen)
+      go_to(session.selected else return, session.game.chosen)
     }
     :undo => session.step_back()
     :redo => session.step_forward()
@@ -51,10 +59,10 @@ fn run(shortcut: Shortcut) {
 
 // The arrows work only within the score, so that elsewhere they still scroll the page.
 pub fn move(event: KeyEvent) {
+  if has_modifier(event) { return }
+
   // Someone who has tabbed into the score is at its first note.
   note = session.selected else 0
-  if session.selected is none and event.key != "Tab" { session.select(note) }
-  if has_modifier(event) { return }
   target = match event.key {
     "ArrowLeft" => note - voices_in_choir
     "ArrowRight" => note + voices_in_choir

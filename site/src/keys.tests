@@ -1,7 +1,7 @@
 import random
 import test_tabs { css, open_tab }
 import ./choir { Choir }
-import ./playing { advice, click_all, is_pencil_on, staves }
+import ./playing { advice, agree_to_start_over, click_all, is_pencil_on, open_nearly_done, staves }
 import ./silent_choir { SilentChoir }
 
 with test_tabs, Choir = SilentChoir {}
@@ -131,6 +131,16 @@ test "someone who tabs to the score's first note can write there" {
   expect tab.is_focused("Treble, beat 1: 3")
   tab.press("3")
   expect staves(tab)[0] == "3.....7." and tab.is_visible("26 to go")
+}
+
+test "H leads to no note when there's no hint to give" {
+  tab = open_nearly_done()
+  tab.click("Bass, beat 8: 1")
+  tab.reload()
+  tab.press("h")
+  agree_to_start_over(tab)
+  tab.press("3")
+  expect tab.is_visible("27 to go") and tab.count(css(".selected")) == 0
 }
 
 // Some open notes of the first lesson, with the lower of their two readings.

@@ -114,6 +114,7 @@ view Cell(note: Note) {
       <button
         class="plain reading"
         id="reading-{note}-{degree}"
+        data-note={note}
         tabindex={if (session.selected else 0) == note { 0 } else { -1 }}
         aria-label="{note_title(note)}: {degree}{if @choice == degree { @remark } else { "" }}"
         aria-pressed={@choice == degree}
