@@ -1,6 +1,9 @@
 // Helpers for the page tests. Most use Lesson No. 1, which is the first tune that a visitor sees.
 import json
 import test_tabs { BrowserTab, css, open_tab }
+import ./game { Game }
+import ./hints { find_hint }
+import ./setter { set_leaf }
 import ./tune { TuneId }
 
 pub const voice_titles: List<Text> = ["Treble", "Alto", "Tenor", "Bass"]
@@ -54,6 +57,24 @@ pub fn open_nearly_done() -> BrowserTab {
   tab = open_tab("/")
   store_choices(tab, TuneId { level: :lesson, number: 1 }, "3531264231514164315127257525131.")
   tab
+}
+
+// Anthem No. 1 after 79 hints, where it first needs supposing.
+pub fn open_standstill() -> BrowserTab {
+  tab = open_tab("/?tune=anthem-1")
+  store_standstill(tab)
+  tab
+}
+
+pub fn store_standstill(tab: BrowserTab) {
+  id = TuneId { level: :anthem, number: 1 }
+  var game = Game(set_leaf(id).puzzle)
+  for _ in 0..79 {
+    hint = find_hint(game, 0) else panic("the hints ran out")
+    game.choose(hint.note(), hint.choice())
+  }
+
+  store_choices(tab, id, game.to_text())
 }
 
 pub fn agree_to_start_over(tab: BrowserTab) {

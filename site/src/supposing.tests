@@ -1,28 +1,10 @@
 // What the card makes of the pencil.
 import test_tabs { BrowserTab, css, open_tab }
 import ./choir { Choir }
-import ./game { Game }
-import ./hints { find_hint }
-import ./playing { advice, click_all, is_pencil_on, pencil_heard, staves, store_choices }
-import ./setter { set_leaf }
+import ./playing { advice, click_all, is_pencil_on, open_standstill, pencil_heard, staves }
 import ./silent_choir { SilentChoir }
-import ./tune { TuneId }
 
 with test_tabs, Choir = SilentChoir {}
-
-// Anthem No. 1 after 79 hints, where it first needs supposing.
-fn open_standstill() -> BrowserTab {
-  id = TuneId { level: :anthem, number: 1 }
-  var game = Game(set_leaf(id).puzzle)
-  for _ in 0..79 {
-    hint = find_hint(game, 0) else panic("the hints ran out")
-    game.choose(hint.note(), hint.choice())
-  }
-
-  tab = open_tab("/?tune=anthem-1")
-  store_choices(tab, id, game.to_text())
-  tab
-}
 
 fn expect_one_supposed(tab: BrowserTab) {
   expect pencil_heard(tab)
