@@ -63,7 +63,8 @@ async function press(...labels) {
 
 // Calls `use` with a function that loads the page afresh, runs a function in it, and gives its
 // result. That function gets `press` as its first argument. Each run is a new visitor, unless
-// `isSameVisitor` is set. `use` also gets a function that kills the browser and starts it again.
+// `isSameVisitor` is set. `use` also gets a function that kills the browser and starts it again,
+// and one that opens a tab to take several steps in.
 // `viewport` is the width and height to show the page at, if those matter.
 export async function withBuiltPage(use, { isSameVisitor = false, viewport } = {}) {
   const chromium = findChromium();
@@ -86,25 +87,34 @@ async function withPage(chromium, folder, use, isSameVisitor, viewport) {
   const profile = mkdtempSync(join(tmpdir(), "four-shapes-"));
   let browser = launch(chromium, profile);
 
-  async function run(script, ...values) {
-    const { send } = browser;
-    const { browserContextId } = isSameVisitor ? {} : await send("Target.createBrowserContext");
-    const { targetId } = await send("Target.createTarget", { url: "about:blank", browserContextId });
-    const { sessionId } = await send("Target.attachToTarget", { targetId, flatten: true });
-    if (viewport) {
-      const metrics = { ...viewport, deviceScaleFactor: 1, mobile: false };
-      await send("Emulation.setDeviceMetricsOverride", metrics, sessionId);
+  // A phone has a touch screen, and zooms out to show a page that's too wide for it.
+  async function open({ address = "/", size = viewport, isPhone = false } = {}) {
+    const { browserContextId } = isSameVisitor ? {} : await browser.send("Target.createBrowserContext");
+    const { targetId } = await browser.send("Target.createTarget", { url: "about:blank", browserContextId });
+    const { sessionId } = await browser.send("Target.attachToTarget", { targetId, flatten: true });
+    const send = (method, params) => browser.send(method, params, sessionId);
+    if (size) await send("Emulation.setDeviceMetricsOverride", { ...size, deviceScaleFactor: 1, mobile: isPhone });
+    if (isPhone) await send("Emulation.setTouchEmulationEnabled", { enabled: true });
+    await send("Page.navigate", { url: `http://127.0.0.1:${server.address().port}${address}` });
+
+    async function run(script, ...values) {
+      const expression = `(${script})(${press}, ...${JSON.stringify(values)})`;
+      const options = { expression, awaitPromise: true, returnByValue: true };
+      const { result, exceptionDetails } = await send("Runtime.evaluate", options);
+      if (exceptionDetails) throw new Error(result.description);
+      return result.value;
     }
 
-    await send("Page.navigate", { url: `http://127.0.0.1:${server.address().port}/` }, sessionId);
-    const expression = `(${script})(${press}, ...${JSON.stringify(values)})`;
-    const options = { expression, awaitPromise: true, returnByValue: true };
-    const { result, exceptionDetails } = await send("Runtime.evaluate", options, sessionId);
-    if (exceptionDetails) throw new Error(result.description);
+    return { run, send, close: () => browser.send("Target.closeTarget", { targetId }) };
+  }
+
+  async function run(script, ...values) {
+    const tab = await open();
+    const result = await tab.run(script, ...values);
 
     // Closing a tab saves its storage, which would hide what a crash does.
-    if (!isSameVisitor) await send("Target.closeTarget", { targetId });
-    return result.value;
+    if (!isSameVisitor) await tab.close();
+    return result;
   }
 
   async function crash() {
@@ -114,7 +124,7 @@ async function withPage(chromium, folder, use, isSameVisitor, viewport) {
   }
 
   try {
-    await use(run, crash);
+    await use(run, crash, open);
   } finally {
     browser.send("Browser.close").catch(() => {});
     await browser.exited;
