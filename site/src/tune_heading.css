@@ -15,6 +15,12 @@
   .tune-heading p { font-size: 0.85rem }
 }
 
-@media (max-width: 22rem) {
+/* Buttons are larger for a finger. They narrow to fit the row, and wrap if that isn't enough. */
+@media (max-width: 40rem) and (pointer: coarse) {
+  .toolbar { flex-wrap: wrap }
+  .toolbar .icon { flex: 1 1 1.5rem; min-width: 0; max-width: var(--control-height) }
+}
+
+@media (max-width: 22rem), (max-width: 24rem) and (pointer: coarse) {
   .pencil span { position: absolute; width: 1px; overflow: hidden; clip-path: inset(50%) }
 }
