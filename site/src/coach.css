@@ -29,4 +29,19 @@
   }
   .advice { overflow-y: auto }
   .advice p { margin-top: 0.1rem; font-size: 0.8rem }
+
+  /* Ink that acts on this sentence, so the other words scroll behind it. */
+  .conclusion { position: sticky; bottom: 0; background: var(--paper) }
+}
+
+/* A phone held sideways has the height for only one row of buttons. The pencil's get a fixed share
+   of it, so that Hint stays under the finger when Ink that goes. */
+@media (35rem <= width <= 60rem) and (max-height: 30rem) and (pointer: coarse) {
+  .coach { grid-template-columns: auto 1fr; column-gap: 0 }
+  .advice { grid-column: 1 / -1 }
+  .coach > .tools:last-child { grid-column: 2 }
+  .coach > .tools:not(:last-child) { width: min(23rem, 100vw - 20rem); padding-right: 0.25rem }
+  .tools { flex-wrap: nowrap }
+  .tools button { flex-shrink: 1; padding-inline: 0.5rem }
+  .tools .tools button { line-height: 1.1; white-space: normal }
 }
