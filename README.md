@@ -19,6 +19,13 @@ Backspace, Delete, the digits and C act on the note that has the focus. When no 
 
 Once you've had a tune's whole song right, it stays recovered, and counts once however often you play it again. During a replay its badge in the **Tunebook** keeps its color, and reads "Recovered · 27 to go" or "Recovered · Has a mistake". Only the tunebook remembers: the replay is an ordinary puzzle, with hints, and the square opens when you win it again.
 
+## Screens
+
+A *small phone* is a touch screen of 320 × 568, 360 × 640, 375 × 667, 640 × 360, 667 × 375 or 844 × 340. On one, the page fits the screen's width, and no button is out of reach.
+
+- **The card** takes at most 45% of the height, and all of its buttons are in sight. Its words may scroll, but whenever Ink that is offered, the sentence that it acts on shows whole.
+- **The square** opens with its whole drawing and its buttons in sight. Only its words and its line of music scroll.
+
 ## The pencil
 
 The pitches that you choose, and those that are given, are *ink*. **Pencil**, or the P key, turns on a pencil for trying pitches out. It's off when a tune is opened.

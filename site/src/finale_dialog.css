@@ -15,6 +15,7 @@
 .finale > * { margin: 0 }
 
 .program { display: grid; gap: 0.6rem }
+.words { display: contents }
 .program p { margin: 0; font-size: 0.875rem }
 .program hgroup p { color: var(--soft); font: italic 1rem var(--font-heading) }
 .program h2 { margin: 0; font-size: 1.7rem; letter-spacing: 0.05em; text-transform: uppercase }
@@ -28,4 +29,26 @@
   .finale { grid-template-columns: minmax(0, 24rem); gap: 0.5rem; padding: 0.9rem }
   .program h2 { font-size: 1.3rem }
   .sung-line { order: 1 }
+}
+
+/* A swipe on the drawing walks, and doesn't scroll. So on a phone the drawing and the buttons always
+   fit, and only the words scroll. */
+@media (pointer: coarse) and ((max-width: 44rem) or (max-height: 30rem)) {
+  .finale {
+    grid-template: auto minmax(0, 1fr) / minmax(0, 24rem);
+    gap: 0.5rem;
+    padding: 0.9rem;
+  }
+  .room { justify-self: center; width: min(100%, 100dvh - 15rem) }
+  .program { grid-template-rows: minmax(0, 1fr) auto; align-self: stretch; min-height: 0 }
+  .program h2 { font-size: 1.3rem }
+  .program .row { gap: 0.25rem }
+  .program button { padding-inline: 0.5rem }
+  .words { display: grid; align-content: start; gap: inherit; overflow-y: auto }
+  .sung-line { order: 1 }
+}
+
+@media (pointer: coarse) and (max-height: 30rem) and (orientation: landscape) {
+  .finale { grid-template: minmax(0, 1fr) / minmax(0, calc(100dvh - 3.5rem)) 17rem }
+  .room { width: 100% }
 }

@@ -12,13 +12,15 @@ pub view FinaleDialog() {
   <dialog.Dialog class="finale dark" aria-label="The hollow square" on.close={finale.leave()}>
     <div class="room"><Square/></div>
     <div class="program">
-      <hgroup>
-        <p>"You've recovered {session.leaf.id.level.title} No. {session.leaf.id.number}"</p>
-        <h2>{session.leaf.tune.name}</h2>
-      </hgroup>
-      <SungLine/>
-      <p class="whereabouts" role="status">{whereabouts()}</p>
-      <p class="muted">"Drag yourself toward a side to hear its part. Headphones help."</p>
+      <div class="words">
+        <hgroup>
+          <p>"You've recovered {session.leaf.id.level.title} No. {session.leaf.id.number}"</p>
+          <h2>{session.leaf.tune.name}</h2>
+        </hgroup>
+        <SungLine/>
+        <p class="whereabouts" role="status">{whereabouts()}</p>
+        <p class="muted">"Drag yourself toward a side to hear its part. Headphones help."</p>
+      </div>
       <Buttons/>
     </div>
   </dialog.Dialog>
