@@ -1,5 +1,5 @@
 // What's in sight on a small phone.
-import test_tabs { BoundingBox, BrowserTab, css, open_blank_tab, wait }
+import test_tabs { BoundingBox, BrowserTab, becomes_true, css, open_blank_tab, wait }
 import ./choir { Choir }
 import ./playing { click_all, store_choices, store_standstill }
 import ./silent_choir { SilentChoir }
@@ -86,4 +86,22 @@ test "on a small phone the square opens with its drawing and its buttons in sigh
   expect tab.is_visible("You're standing by the altos.")
   tab.tap("Close")
   expect tab.count(css("dialog")) == 0
+}
+
+test "the singing leaves the page at the bass, and the score follows it sideways" {
+  set_time_limit(120s)
+  (tab, _) = open_phone(each((390, 664), (844, 390)), "/?tune=anthem-1")
+  store_standstill(tab)
+  tab.click("Sing it so far")
+  top = tab.bounding_box(css(".scroller")).y
+  tab.scroll_by(css(".tune-heading"), 0.0, 400.0)
+  frame = tab.bounding_box(css(".scroller"))
+  expect frame.y == top - 400.0
+  for beat in 2..=28 {
+    expect becomes_true(3s, () => tab.texts(css(".beats .sounding")) == ["{beat}"])
+    expect tab.bounding_box(css(".scroller")) == frame
+    names = tab.bounding_box(css(".beats .margin"))
+    sung = tab.bounding_box(css(".beats .sounding"))
+    expect names.x + names.width <= sung.x and sung.x + sung.width <= frame.x + frame.width
+  }
 }
