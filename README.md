@@ -26,6 +26,8 @@ A *small phone* is a touch screen of 320 × 568, 360 × 640, 375 × 667, 640 × 
 - **The card** takes at most 45% of the height, and all of its buttons are in sight. Its words may scroll, but whenever Ink that is offered, the sentence that it acts on shows whole.
 - **The square** opens with its whole drawing and its buttons in sight. Only its words and its line of music scroll.
 
+On any screen, the score follows **Sing it so far** sideways, and the singing never moves the page up or down.
+
 ## The pencil
 
 The pitches that you choose, and those that are given, are *ink*. **Pencil**, or the P key, turns on a pencil for trying pitches out. It's off when a tune is opened.

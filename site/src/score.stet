@@ -1,4 +1,5 @@
 // The puzzle itself: four staves, with each note's readings and the marks between them.
+import browser
 import icons { Icon }
 import ./clues { Clue }
 import ./finale
@@ -16,11 +17,12 @@ pub view Score() {
     run while playback.is_singing_tune and not finale.is_open
     restart on playback.sounding
 
-    if playback.sounding is some(beat) { Window.scroll_into_view("beat-{beat}") }
+    if playback.sounding is some(beat) { slide_to(beat) }
   }
 
   <div
     class="scroller"
+    id="scroller"
     role="application"
     aria-label="The score. The arrow keys move between notes."
     tabindex="-1"
@@ -34,6 +36,22 @@ pub view Score() {
       for voice in Voice.all { <Staff voice={voice}/> }
     </div>
   </div>
+}
+
+// Scrolls the score sideways, just far enough to show a beat clear of its scroll padding.
+// `scroll_into_view` would also pull the page up to the beats' numbers.
+fn slide_to(beat: Size) {
+  scroller = document.get_element_by_id("scroller") else return
+  number = (document.get_element_by_id("beat-{beat}") else return).get_bounding_client_rect()
+  frame = scroller.get_bounding_client_rect()
+  at_least = number.right - frame.right + pixels(scroller, "scroll-padding-right")
+  at_most = number.left - frame.left - pixels(scroller, "scroll-padding-left")
+  scroller.scroll_by(left: min(max(0.0, at_least), at_most))
+}
+
+fn pixels(element: HTMLElement, property: Str) -> F64 {
+  length = window.get_computed_style(element).get_property_value(property)
+  length.strip_suffix("px")?.to_float() else panic("score.css gives this as a length")
 }
 
 view BeatButton(beat: Size) {

@@ -4,7 +4,9 @@
 .tune-heading p { margin: 0; color: var(--soft); font: italic 1rem var(--font-heading) }
 .toolbar { display: flex; align-items: center; gap: 0.15rem }
 .tune-heading nav { display: flex; align-items: center; font-family: var(--font-heading); white-space: nowrap }
-.sing { min-width: 7.5rem }
+
+/* If its width changed with its words, the heading could wrap anew and move the score. */
+.sing { flex: none; width: 7.5rem; padding-inline: 0 }
 .pencil[aria-pressed="true"] { background: var(--ink); color: var(--paper) }
 
 @media (max-width: 40rem) {
