@@ -3,6 +3,7 @@
 // drops backgrounds, which no style that can be read back tells of.
 import assert from "node:assert/strict";
 import { withBuiltPage } from "./support/browser.mjs";
+import { wholeLesson } from "./support/first_lesson.mjs";
 
 // This runs in the page. It gives an element's place, with a little room around it.
 async function place(_press, selector, room) {
@@ -12,21 +13,21 @@ async function place(_press, selector, room) {
   return { x: left, y: top, width: Math.round(width) + 2 * room, height: Math.round(height) + 2 * room, scale: 1 };
 }
 
-// This runs in the page. It gives a picture's rows, with each pixel's lightness from 0 to 255.
+// This runs in the page. It gives a picture's rows, with each pixel's red, green and blue.
 async function decode(_press, png) {
   const bitmap = await createImageBitmap(new Blob([Uint8Array.from(atob(png), (byte) => byte.charCodeAt(0))]));
   const pen = new OffscreenCanvas(bitmap.width, bitmap.height).getContext("2d");
   pen.drawImage(bitmap, 0, 0);
   const { data, width, height } = pen.getImageData(0, 0, bitmap.width, bitmap.height);
-  const lightness = (at) => Math.round(0.3 * data[at] + 0.59 * data[at + 1] + 0.11 * data[at + 2]);
-  return Array.from({ length: height }, (_, y) => Array.from({ length: width }, (_, x) => lightness(4 * (y * width + x))));
+  const color = (at) => [...data.slice(at, at + 3)];
+  return Array.from({ length: height }, (_, y) => Array.from({ length: width }, (_, x) => color(4 * (y * width + x))));
 }
 
 async function picture(tab, clip) {
   return tab.run(decode, (await tab.send("Page.captureScreenshot", { clip })).data);
 }
 
-const standsOut = (one, other) => Math.abs(one - other) >= 100;
+const standsOut = (one, other) => one.some((amount, at) => Math.abs(amount - other[at]) >= 100);
 const shareOf = (items, test) => items.filter(test).length / items.length;
 
 // A line is a row that stands out from the page for most of the staff's width.
@@ -35,33 +36,40 @@ function linesIn(rows) {
   return isLine.filter((is, y) => is && !isLine[y - 1]).length;
 }
 
-// Says whether an element would look plainly different with each of these classes in place of the
-// others. It's left as it was.
-async function alikePairs(tab, selector, classes) {
+// Puts an element in each state in turn, and names those that look alike. A state is a value of
+// `attribute`, beside any others that it has. The element is left as it was.
+async function alikePairs(tab, selector, states, attribute = "class") {
   const clip = await tab.run(place, selector, 4);
-  const before = await tab.run((_, it) => document.querySelector(it).getAttribute("class") ?? "", selector);
-  const kept = before.split(" ").filter((name) => !classes.includes(name));
-  const dress = (names) => tab.run((_, it, text) => document.querySelector(it).setAttribute("class", text), selector, names);
+  const before = await tab.run((_, it, name) => document.querySelector(it).getAttribute(name) ?? "", selector, attribute);
+  const others = before.split(" ").filter((value) => !states.includes(value));
+  const set = (text) => tab.run((_, it, ...pair) => document.querySelector(it).setAttribute(...pair), selector, attribute, text);
   const pictures = [];
-  for (const name of classes) {
-    await dress([...kept, name].join(" "));
+  for (const state of states) {
+    await set([...others, state].join(" "));
     await tab.run(place, selector, 0);
     pictures.push((await picture(tab, clip)).flat());
   }
 
-  await dress(before);
-  const isAlike = (one, other) => shareOf(one, (pixel, at) => standsOut(pixel, other[at])) < 0.04;
-  return classes.flatMap((name, at) =>
-    classes.slice(0, at).filter((_, earlier) => isAlike(pictures[at], pictures[earlier])).map((other) => `${other} and ${name}`),
+  await set(before);
+  const isAlike = (one, other) => shareOf(one, (pixel, at) => standsOut(pixel, other[at])) < 0.03;
+  return states.flatMap((state, at) =>
+    states.slice(0, at).filter((_, earlier) => isAlike(pictures[at], pictures[earlier])).map((other) => `${other} and ${state}`),
   );
 }
 
-const states = [
-  ["#note-13", ["usual", "selected"]],
+// Each part of the page that shows its state by a color or a shade.
+const parts = [
+  ["#note-13", ["usual", "selected", "hinted", "cited"]],
   ["#note-8 .mark", ["usual", "kept", "unkept"]],
   ["#note-12 .mark", ["usual", "kept", "unkept"]],
+  ["#beat-0", ["usual", "sounding"]],
+  [".rules li", ["usual", "broken", "cited"]],
+  [".overview button", ["usual", "here"]],
+  [".overview i", ["open", "chosen", "broken"], "data-state"],
+  [".overview button:nth-child(4) i:nth-child(2)", ["usual", "penciled"]],
 ];
 
+const voices = ["Treble", "Alto", "Tenor", "Bass"];
 const problems = [];
 await withBuiltPage(async (_run, _crash, open) => {
   for (const scheme of ["light", "dark"]) {
@@ -71,18 +79,28 @@ await withBuiltPage(async (_run, _crash, open) => {
     await tab.send("Emulation.setEmulatedMedia", { features });
     const shown = await tab.run(async (press) => {
       await press("Sound as I choose", "Treble, beat 3: 6", "Treble, beat 4: 4", "Alto, beat 4: 1");
-      const parts = ["#note-13.selected", "#note-8 .unkept", "#note-12 .kept", "#note-25 .motion:not(.kept, .unkept)"];
-      return parts.map((part) => document.querySelector(part)?.textContent);
+      const marked = ["#note-13.selected", "#note-8 .unkept", "#note-12 .kept", "#note-25 .motion:not(.kept, .unkept)"];
+      return marked.map((part) => document.querySelector(part)?.textContent);
     });
     assert.deepEqual(shown, ["14", "step", "4th", "leap"]);
 
-    for (const voice of ["Treble", "Alto", "Tenor", "Bass"]) {
-      const lines = linesIn(await picture(tab, await tab.run(place, `.staff[aria-label=${voice}]`, 4)));
-      if (lines !== 5) say(`the ${voice} staff has ${lines} lines`);
+    const look = async (selector) => picture(tab, await tab.run(place, selector, 4));
+    async function countLines(staff) {
+      const lines = linesIn(await look(staff));
+      if (lines !== 5) say(`${staff} has ${lines} lines`);
     }
 
-    for (const [selector, classes] of states) {
-      for (const pair of await alikePairs(tab, selector, classes)) say(`${selector} looks alike when ${pair}`);
+    for (const voice of voices) await countLines(`.staff[aria-label=${voice}]`);
+    for (const [selector, ...states] of parts) {
+      for (const pair of await alikePairs(tab, selector, ...states)) say(`${selector} looks alike when ${pair}`);
+    }
+
+    await tab.run((press, labels) => press("Start over", "Rub them out", ...labels), wholeLesson);
+    await tab.run((press) => press("Hear it in the square", "Hush"));
+    for (const voice of voices) {
+      await countLines(`.sung-line [data-voice=${voice} i] .staff`);
+      const name = (await look(`.side[data-voice=${voice} i] .name`)).flat();
+      if (shareOf(name, (pixel) => standsOut(pixel, name[0])) < 0.03) say(`the square doesn't name the ${voice}`);
     }
 
     await tab.close();
