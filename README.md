@@ -28,6 +28,8 @@ A *small phone* is a touch screen of 320 × 568, 360 × 640, 375 × 667, 640 × 
 
 On any screen, the score follows **Sing it so far** sideways, and the singing never moves the page up or down.
 
+In light and dark high contrast (forced colors), each staff has its five lines, and the selected note is shaded and framed. An untried mark is boxed, a kept one is bare, and a broken one is solid. The sung beat, the strip, and the rules that are broken or cited show there too.
+
 ## The pencil
 
 The pitches that you choose, and those that are given, are *ink*. **Pencil**, or the P key, turns on a pencil for trying pitches out. It's off when a tune is opened.

@@ -90,7 +90,12 @@ await withBuiltPage(async (_run, _crash, open) => {
       if (lines !== 5) say(`${staff} has ${lines} lines`);
     }
 
-    for (const voice of voices) await countLines(`.staff[aria-label=${voice}]`);
+    // The window's height sets how far apart the lines are.
+    for (const height of [720, 760, 768, 815, 900]) {
+      await tab.send("Emulation.setDeviceMetricsOverride", { width: 1200, height, deviceScaleFactor: 1, mobile: false });
+      for (const voice of voices) await countLines(`.staff[aria-label=${voice}]`);
+    }
+
     for (const [selector, ...states] of parts) {
       for (const pair of await alikePairs(tab, selector, ...states)) say(`${selector} looks alike when ${pair}`);
     }

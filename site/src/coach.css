@@ -45,3 +45,8 @@
   .tools button { flex-shrink: 1; padding-inline: 0.5rem }
   .tools .tools button { line-height: 1.1; white-space: normal }
 }
+
+/* High contrast drops the shadow that parts the card from the score behind it. */
+@media (forced-colors: active) {
+  .coach { outline: 1px solid }
+}

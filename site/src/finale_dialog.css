@@ -52,3 +52,8 @@
   .finale { grid-template: minmax(0, 1fr) / minmax(0, calc(100dvh - 3.5rem)) 17rem }
   .room { width: 100% }
 }
+
+@media (forced-colors: active) {
+  .finale { background: Canvas }
+  .staff { stroke: CanvasText }
+}

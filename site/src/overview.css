@@ -9,3 +9,8 @@ i[data-state="chosen"] { color: var(--soft) }
 i[data-state="penciled"] { color: var(--ink) }
 i[data-state="broken"] { color: var(--wrong) }
 i.penciled { border-radius: 0; background: repeating-linear-gradient(to right, currentColor 0 2px, transparent 2px 4px) }
+
+@media (forced-colors: active) {
+  i { --soft: CanvasText; --ink: CanvasText; forced-color-adjust: none }
+  .here { outline: 3px solid Highlight }
+}

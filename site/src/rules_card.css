@@ -9,3 +9,8 @@
 .marks-key div { display: flex; align-items: baseline; gap: 0.35rem }
 .marks-key dt { padding: 0 4px; border-radius: 5px; background: var(--tag); color: var(--ink); font-size: 0.75rem; font-weight: 600 }
 .marks-key dd { margin: 0; color: var(--soft) }
+
+@media (forced-colors: active) {
+  .rules .cited { outline: 2px dashed }
+  .rules .broken { outline: 3px solid }
+}

@@ -173,3 +173,21 @@
   .cell { scroll-margin-bottom: 10rem }
   .score:has(.penciled) .cell { scroll-margin-bottom: 13rem }
 }
+
+/* High contrast drops backgrounds, so a note draws its own, in the player's colors. */
+@media (forced-colors: active) {
+  .cell { --faint: CanvasText; --soft: CanvasText; --tag-edge: CanvasText; forced-color-adjust: none }
+  .cell.selected { background-color: color-mix(in srgb, Highlight 20%, Canvas); box-shadow: 0 0 0 4px Highlight }
+
+  /* A thinner line can be lost when a rung isn't a whole number of pixels. */
+  .cell { background-image: linear-gradient(CanvasText 2px, transparent 2px) }
+  .staff { height: calc(var(--rung) * 8 + 2px) }
+
+  /* A button's border would be mistaken for a line of the staff. */
+  .reading { border: none; outline-color: CanvasText }
+
+  .mark { background: Canvas; color: CanvasText; outline: 2px solid CanvasText }
+  .mark.kept { outline: none; background: Canvas }
+  .mark.unkept { background: CanvasText; color: Canvas }
+  .beats .sounding { forced-color-adjust: none; background: Highlight; color: HighlightText }
+}

@@ -33,3 +33,7 @@
 .listener circle { fill: #8a5d3b }
 .listener .halo { fill: rgb(255 230 170 / 0.14); stroke: none }
 .listener text { font: italic 9px var(--font-heading); translate: 0 6px }
+
+@media (forced-colors: active) {
+  .name { fill: CanvasText }
+}
