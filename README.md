@@ -5,10 +5,6 @@ A puzzle in which you recover a four-part song from its note shapes, and then he
     stet run --watch    # serves it at http://127.0.0.1:8080
     stet release        # writes the site to site/dist
 
-## A question for the owner
-
-Should the card say anything more when the latest trial is red only because of an earlier guess? It was asked to say "So it's…" whenever that trial is red, but that sentence must always be true while the ink is right, and must never come from the hidden song. In Anthem No. 1, at its first standstill, pencil 2 at Tenor, beat 22, and then 6 at Tenor, beat 23. Both are red, and "So it's 3" would be false, since the 2 is the wrong one. So in such a case the card still says "You've supposed 2 pitches, so this doesn't show which is wrong." It does so whichever guess is really wrong, or it would give the answer away.
-
 ## Playing
 
 A triangle is 1 or 4, an oval is 2 or 5, a rectangle is 3 or 6, and a diamond is 7. Press the reading that fits, and press it again to rub it out. Coming back to a settled note with a finger first selects it, and shows its other reading. A beat's number plays its chord. **Hint** first says where to look, and names neither of the note's pitches. **Explain** says which it is and why, and only then can it be written in. If you have a wrong pitch in ink, the hint points to that instead, and offers to rub it out. **How to play** has an example and the keys.
@@ -37,7 +33,7 @@ The pitches that you choose, and those that are given, are *ink*. **Pencil**, or
 - **Writing.** While it's on, you write and rub out as usual, but in pencil, and inked notes are left alone. While it's off, choosing either reading of a penciled note inks that reading, and Backspace rubs it out. A finger that comes back to a penciled note, and lands where its other reading is hidden, only selects it.
 - **What follows.** Pencil is kept in the order written, and a note that's changed goes last. A penciled pitch *follows* if some one rule or mark rules out its other reading, given all the ink and only the earlier pencil. An open note could be either reading. Any other penciled pitch is *supposed*, and bears a "?". This is worked out afresh after every change.
 - **What it shows.** Red notes, marks, complaints, the wheel and the singing treat pencil like ink. When a rule or a mark is broken, but none by ink alone, the card says what that shows. With no pitch supposed, the ink has a mistake. With one, the note is its other reading. With more, it speaks of your latest trial if it can, and otherwise says that this doesn't show which is wrong.
-- **Your latest trial** is the last supposed pitch, with all the pencil written after it. When a pitch of it is red, the card says that the supposed note is its other reading, however many were supposed before, so long as the trial *fails by itself*. That means that a rule or a mark is broken by just the ink, that supposed pitch, and the pencil that follows from those, taken in any order. A trial that's red only on the strength of an earlier guess shows nothing, since that guess may be the wrong one.
+- **Your latest trial** is the last supposed pitch, with all the pencil written after it. When a pitch of it is red, the card says that the supposed note is its other reading, however many were supposed before, so long as the trial *fails by itself*. That means that a rule or a mark is broken by just the ink, that supposed pitch, and the pencil that follows from those, taken in any order. A trial that's red only on the strength of an earlier guess shows nothing, since that guess may be the wrong one. The card then says "You've supposed 2 pitches, so this doesn't show which is wrong", whichever guess it really is.
 - **Ink that** inks the reading that the card names, and rubs out the latest trial. Earlier pencil stays, in its order. It's the card's first button.
 - **Finishing.** **Ink the pencil** inks all of it, right or wrong, and **Rub out the pencil** removes all of it. Neither asks first, since only Start over takes more than one pitch of ink. Each of the three buttons is one step of Undo, as is each stroke, and Undo restores the order too. As with any win, one that they bring can't be undone. Turning Pencil on or off isn't a step.
 - **Ink alone** counts for winning, "to go" and the badges, though a tune with only pencil is listed as begun. Hints see ink alone, and act on ink even while Pencil is on. Writing one in replaces that note's pencil. A hint closes at any change, in pencil too, and Ink that isn't offered while one has the card.
@@ -57,6 +53,14 @@ The page prints four rules of harmony, which are this puzzle's own and not a tex
 The setter adds marks wherever two readings survive. *Stay*, *step* and *leap* lie between a voice's notes, and *same*, *3rd*, *4th*, *5th* and *6th* between two voices, leaving octaves aside. Lessons and hymns may have more marks than they strictly need, so that nothing has to be supposed. Two lessons may share a song, and a lesson may have no interval marks.
 
 A level and a number name the same song and sheet for good. A new kind of tune would get a new name, so links and saves need no version.
+
+## Limits
+
+- **"So it's…" trusts your ink.** If you have a wrong pitch in ink, even one that isn't red, it can be wrong too.
+- **A supposing hint keeps its highlights.** Even before Explain, it outlines the notes and lights the rules that its wrong reading leads to.
+- **A change from another tab ends Undo** for that tune, even the Undo of a Start over.
+- **A save that can't be read is an empty tunebook.** The page doesn't say so.
+- **A link that names no tune acts as the bare address.** It opens the tune that you last worked on, or Lesson No. 1 if there's none.
 
 ## What's proved
 
