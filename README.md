@@ -19,7 +19,7 @@ Once you've had a tune's whole song right, it stays recovered, and counts once h
 
 A *small phone* is a touch screen of 320 × 568, 360 × 640, 375 × 667, 640 × 360, 667 × 375 or 844 × 340. On one, the page fits the screen's width, and no button is out of reach.
 
-- **The card** takes at most 45% of the height, and all of its buttons are in sight. Its words may scroll, but whenever Ink that is offered, the sentence that it acts on shows whole.
+- **The card** takes at most 45% of the height, and all of its buttons are in sight. Its words may scroll, but whenever Ink that is offered, the sentence that it acts on shows whole. If your work can't be saved, the notice that says so covers the card's buttons until you dismiss it.
 - **The square** opens with its whole drawing and its buttons in sight. Only its words and its line of music scroll.
 
 On any screen, the score follows **Sing it so far** sideways, and the singing never moves the page up or down.
@@ -104,6 +104,8 @@ These are proved of the code that works things out. That the page hands that cod
 - That the printed rules are the ones that deductions use. The tests read each rule's figures off the page, and try it on every two notes of three beats.
 - That hints and complaints are worded truly. Each sentence is read back and checked, on generated tunes.
 - What's drawn. `test/shapes.mjs` traces each number's outline on the screen, and page tests measure where each reading and mark lies on the staves. `test/focus.mjs` checks that whatever Tab stops at can be seen, and `test/scrolling.mjs` that the score never scrolls up or down, or cuts off a note or a mark.
+- Small phones and high contrast, which are emulated. `test/phones.mjs` looks for anything that's out of sight or out of reach, on each screen at all six sizes. `test/singing.mjs` watches the page's height through a whole anthem. `test/contrast.mjs` counts each staff's lines in pictures of the page, and compares the states of notes, marks, beats, rules and the strip.
+- Which note a key acts on. Runs of focusing, selecting and keys are played against a plain model.
 - The pencil's "?" and findings are also compared with a plain model, and tried wherever Anthems 1 to 20 need supposing. At the first standstill of Anthems 1 to 10, each trial that breaks nothing when it's followed to its end is left standing, and the card has to speak of every red one after it. `test/pencil.mjs` checks that pencil is dashed on the score and the strip, that no "?" is hidden, and that the score stays put when the pencil's buttons appear.
 - The keys, touch, undo, links and saving, in ink and in pencil, partly by playing two tabs against a plain model. After each event of a page test, it's checked that the game belongs to the open tune, and that a hint's note is still open, or still chosen if it's a mistake.
 - That one Undo takes back all that Ink that or Ink the pencil did, unless it won the tune. Apart from Undo, Redo and Start over, no button takes more than one pitch of ink.
