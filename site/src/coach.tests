@@ -2,7 +2,7 @@ import test_tabs { BrowserTab, css, open_tab }
 import ./choir { Choir }
 import ./game { Game }
 import ./hints { find_hint }
-import ./playing { advice, morning_hollow, staves, store_choices, write_in }
+import ./playing { advice, click_all, morning_hollow, staves, store_choices, write_in }
 import ./reading { distance_labels }
 import ./setter { set_leaf }
 import ./silent_choir { SilentChoir }
@@ -137,4 +137,35 @@ test "no hint's first step tells a pitch, wherever in an anthem it's asked for" 
 
     game.choose(hint.note(), hint.choice())
   }
+}
+
+test "the welcome suggests the bass's last note only while that has neither ink nor pencil" {
+  tab = open_tab("/")
+  welcome = advice(tab)
+  expect welcome[0] == "Which note is it?"
+  expect welcome[2..] == ["Try starting with the bass's last note."]
+  click_all(tab, ["Pencil", "Bass, beat 8: 1"])
+  tab.reload()
+  expect advice(tab) == welcome[..2]
+  tab.click("Rub out the pencil")
+  expect advice(tab) == welcome
+}
+
+test "the card says why a given note is given" {
+  tab = open_tab("/")
+  tab.click("Tenor, beat 1: 3, given")
+  expect advice(tab) == ["Tenor, beat 1", "A rectangle is 3 or 6.", "This one is printed as 3."]
+  tab.click("Treble, beat 7: 7, given")
+  expect advice(tab) == ["Treble, beat 7", "A diamond is always 7."]
+}
+
+test "closing a hint leaves its note selected and open, and the next one starts unexplained" {
+  tab = open_tab("/")
+  click_all(tab, ["Hint", "Explain", "Close hint"])
+  expect advice(tab) == ["Alto, beat 1", "An oval is 2 or 5."]
+  expect tab.count(css(".hinted, .cited")) == 0
+  expect tab.is_visible("27 to go") and tab.is_disabled("Undo")
+  tab.click("Hint")
+  expect advice(tab)[1..] == ["You can settle this note with the rule “No clashes”."]
+  expect tab.is_visible("Explain")
 }

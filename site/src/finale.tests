@@ -1,6 +1,6 @@
 import json
 import test_tabs { BrowserTab, css, open_tab, wait }
-import ./playing { morning_hollow, open_nearly_done }
+import ./playing { morning_hollow, open_nearly_done, store_choices }
 import ./setter { set_leaf }
 import ./silent_choir { SilentChoir }
 import ./tune { TuneId }
@@ -111,4 +111,18 @@ test "the printed line turns over when the singers reach the next one" {
   wait(1s)
   expect tab.attribute(css(".sung-line"), "aria-label") == "Beats 9 to 14"
   expect tab.texts(css(".sung-line [data-voice=tenor] text")).join("") == "332171"
+}
+
+test "the last tune's square has no page to turn, and its choir can be hushed and started again" {
+  tab = open_tab("/?tune=lesson-9999")
+  id = TuneId { level: :lesson, number: 9999 }
+  song = set_leaf(id).puzzle.song.map(degree => "{degree}").join("")
+  store_choices(tab, id, "{song[..31]}.")
+  tab.click("Bass, beat 8: 1")
+  wait(1300ms)
+  expect tab.texts(css(".finale button")) == ["Hush", "Close"]
+  tab.click("Hush")
+  expect tab.texts(css(".finale button")) == ["Sing", "Close"]
+  tab.click("Sing")
+  expect tab.texts(css(".finale button")) == ["Hush", "Close"]
 }

@@ -217,3 +217,15 @@ test "wherever the focus wanders, a key acts on the note that has it, or else on
     }
   }
 }
+
+test "Enter selects an inked note before it rubs it out, and an arrow starts from the selection" {
+  tab = open_tab("/")
+  tab.click("Treble, beat 1: 3")
+  tab.reload()
+  tab.press_in("Treble, beat 1: 3", "enter")
+  expect tab.attribute(css(".selected"), "id") == "note-0" and tab.is_visible("26 to go")
+  tab.press("enter")
+  expect staves(tab)[0] == "......7." and tab.is_visible("27 to go")
+  tab.press_in("Bass, beat 8: 1", "right")
+  expect tab.attribute(css(".selected"), "id") == "note-4" and tab.is_focused("Treble, beat 2: 2")
+}

@@ -258,3 +258,15 @@ test "Ink that inks nothing if, unheard, the latest trial has become another not
   expect advice(tab)[2..] == ["You supposed 4 at Bass, beat 8. So it's 1."]
   expect tab.stored(:unsent, "tunebook") == saved and tab.is_visible("27 to go")
 }
+
+// The song has the tenor's 5.
+test "the card trusts wrong ink that isn't red, and a hint still finds it" {
+  tab = open_tab("/")
+  click_all(tab, ["Treble, beat 3: 6", "Pencil", "Tenor, beat 3: 5"])
+  expect advice(tab)[2..] == ["You supposed 5 at Tenor, beat 3. So it's 2."]
+  tab.click("Ink that")
+  expect staves(tab)[2] == "3.2....." and pencil_heard(tab) == []
+  expect tab.count(css(".broken")) == 0 and tab.is_visible("25 to go")
+  tab.click("Hint")
+  expect advice(tab) == ["Hint: Treble, beat 3", "This pitch can't be part of the finished song."]
+}

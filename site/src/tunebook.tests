@@ -2,7 +2,7 @@ import json
 import test_tabs { BrowserTab, TabStorageArea, css, open_tab, wait }
 import ./choir { Choir }
 import ./playing {
-  agree_to_start_over, morning_hollow, open_nearly_done, read_tunebook, staves, write_in,
+  agree_to_start_over, click_all, morning_hollow, open_nearly_done, read_tunebook, staves, write_in,
 }
 import ./setter { set_leaf }
 import ./silent_choir { SilentChoir }
@@ -267,4 +267,24 @@ test "a tune's pencil is saved in its order, and takes no room when there's none
   book.record(id, game)
   expect json.encode(book).contains(`"pencil":[{"note":31,"degree":1},{"note":0,"degree":6}]`)
   expect json.decode<Tunebook>(json.encode(book)).pencil_for(id) == game.pencil
+}
+
+test "a link to no tune, or a change of level, goes back to the tune that was last worked on" {
+  tab = open_tab("/?tune=hymn-12")
+  click_all(tab, ["Hint", "Explain", "Write it in"])
+  tab.visit("/?tune=psalm-3")
+  expect tab.is_visible("No. 12") and tab.address() == "/?tune=hymn-12"
+  click_all(tab, ["Next tune", "Hymn"])
+  expect tab.is_visible("No. 13") and tab.address() == "/?tune=hymn-13"
+  click_all(tab, ["Lesson", "Hymn"])
+  expect tab.is_visible("No. 12") and tab.address() == "/?tune=hymn-12"
+}
+
+// Earlier versions read and write this text too, so no renaming in the code may show in it.
+test "a save is written just as it always has been" {
+  tab = open_tab("/")
+  click_all(tab, ["Treble, beat 1: 3", "Pencil", "Bass, beat 8: 1"])
+  expect tab.stored(:unsent, "tunebook")
+    == `{"entries":[{"id":{"level":"lesson","number":1},"choices":"3.3..6...........1...7..7.......",`
+      + `"is_won":false,"is_replay":false,"pencil":[{"note":31,"degree":1}]}],"is_echoing":true}`
 }

@@ -1,0 +1,24 @@
+// The strip below the score.
+import test_tabs { css, open_tab }
+import ./choir { Choir }
+import ./playing { click_all }
+import ./silent_choir { SilentChoir }
+
+with test_tabs, Choir = SilentChoir {}
+
+test "the strip goes to a beat's open note before a penciled one, and to that before ink" {
+  tab = open_tab("/")
+  tab.resize(800, 900)
+  click_all(tab, ["Treble, beat 1: 3", "Pencil", "Alto, beat 1: 5", "Pencil", "Go to beat 1"])
+  expect tab.attribute(css(".selected"), "id") == "note-3"
+  click_all(tab, ["Bass, beat 1: 1", "Go to beat 1"])
+  expect tab.attribute(css(".selected.penciled"), "id") == "note-1"
+}
+
+test "the strip goes to a beat's red note before an open one" {
+  tab = open_tab("/")
+  tab.resize(800, 900)
+  click_all(tab, ["Alto, beat 1: 2", "Bass, beat 8: 1", "Go to beat 1"])
+  expect tab.attribute(css(".selected.broken"), "id") == "note-1"
+  expect tab.count(css("#note-0.settled")) == 0
+}
