@@ -65,7 +65,7 @@ const parts = [
   ["#beat-0", ["usual", "sounding"]],
   [".rules li", ["usual", "broken", "cited"]],
   [".overview button", ["usual", "here"]],
-  [".overview i", ["open", "chosen", "broken"], "data-state"],
+  [".overview i", ["open", "inked", "broken"], "data-state"],
   [".overview button:nth-child(4) i:nth-child(2)", ["usual", "penciled"]],
 ];
 

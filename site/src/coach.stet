@@ -87,7 +87,7 @@ view Complaint() {
 view HintAdvice(hint: Hint) {
   <h2>"Hint: {note_title(hint.note())}"</h2>
   if session.is_hint_explained {
-    for i, line in reasoning(hint, session.game.puzzle.sheet, session.game.chosen) key i {
+    for i, line in reasoning(hint, session.game.puzzle.sheet, session.game.ink) key i {
       <p>{line}</p>
     }
   } else {

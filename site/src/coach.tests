@@ -2,7 +2,7 @@ import test_tabs { BrowserTab, css, open_tab }
 import ./choir { Choir }
 import ./game { Game }
 import ./hints { find_hint }
-import ./playing { advice, click_all, morning_hollow, staves, store_choices, write_in }
+import ./playing { advice, click_all, morning_hollow, staves, store_ink, write_in }
 import ./reading { distance_labels }
 import ./setter { set_leaf }
 import ./silent_choir { SilentChoir }
@@ -131,11 +131,11 @@ test "no hint's first step tells a pitch, wherever in an anthem it's asked for" 
   while find_hint(game, 0) is some(hint) {
     // Every hint that supposes is tried, and a sample of the rest.
     if hint is :refuted(_) or game.notes_left() % 10 == 0 {
-      store_choices(tab, id, game.to_text())
+      store_ink(tab, id, game.to_text())
       expect_hint_to_tell_no_pitch(tab)
     }
 
-    game.choose(hint.note(), hint.choice())
+    game.write_ink(hint.note(), hint.pitch())
   }
 }
 

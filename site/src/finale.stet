@@ -23,9 +23,7 @@ pub fn enter() {
   sing()
 }
 
-pub fn sing() {
-  playback.sing_in_full(session.leaf.tune, session.game.chosen)
-}
+pub fn sing() { playback.sing_in_full(session.leaf.tune, session.game.ink) }
 
 pub fn leave() {
   enter_soon.stop()

@@ -1,6 +1,6 @@
 import json
 import test_tabs { BrowserTab, css, open_tab, wait }
-import ./playing { morning_hollow, open_nearly_done, store_choices }
+import ./playing { morning_hollow, open_nearly_done, store_ink }
 import ./setter { set_leaf }
 import ./silent_choir { SilentChoir }
 import ./tune { TuneId }
@@ -117,7 +117,7 @@ test "the last tune's square has no page to turn, and its choir can be hushed an
   tab = open_tab("/?tune=lesson-9999")
   id = TuneId { level: :lesson, number: 9999 }
   song = set_leaf(id).puzzle.song.map(degree => "{degree}").join("")
-  store_choices(tab, id, "{song[..31]}.")
+  store_ink(tab, id, "{song[..31]}.")
   tab.click("Bass, beat 8: 1")
   wait(1300ms)
   expect tab.texts(css(".finale button")) == ["Hush", "Close"]

@@ -64,7 +64,7 @@ view SungLine() {
       <g data-voice={voice.name} transform="translate(0 {row * 58 + 9})">
         <path class="staff" d="M0 0H320M0 10H320M0 20H320M0 30H320M0 40H320"/>
         for beat in first..end {
-          degree = session.game.chosen[note_at(beat, voice)] else continue
+          degree = session.game.ink[note_at(beat, voice)] else continue
           <g transform="translate({(F64(beat - first) + 0.5) * spacing} {35 - 5 * voice.rung(degree)}) scale(0.62)">
             <Figure degree={degree}/>
           </g>

@@ -1,4 +1,4 @@
-// A puzzle, and the pitches that the player has chosen for it.
+// A puzzle, with the ink and the pencil that are on it.
 import ./clues { Clue }
 import ./pencil { Finding, Stroke, is_on_sheet, lies_between, overlay, suppositions, weigh }
 import ./puzzle { Puzzle }
@@ -7,23 +7,23 @@ import ./sheet { Sheet }
 import ./solver { Known, agrees }
 import ./voices { Note }
 
-// `chosen` is the ink. The pencil is in the order that it was written.
+// The ink includes the pitches that are given. The pencil is in the order that it was written.
 pub type Game {
   pub readonly puzzle: Puzzle,
-  pub readonly chosen: Known,
+  pub readonly ink: Known,
   pub readonly pencil: List<Stroke> = [],
 }
-  claim @chosen.size == @puzzle.song.size
+  claim @ink.size == @puzzle.song.size
   // Every pitch matches its shape.
-  claim every note, choice in @chosen {
-    if choice is some(degree) { shape_of(degree) == @puzzle.sheet.shapes[note] }
+  claim every note, pitch in @ink {
+    if pitch is some(degree) { shape_of(degree) == @puzzle.sheet.shapes[note] }
   }
   // A pitch that the page gives is the song's own, and stays.
-  claim every note, choice in @chosen {
-    if is_given(@puzzle.sheet, note) { choice == @puzzle.song[note] }
+  claim every note, pitch in @ink {
+    if is_given(@puzzle.sheet, note) { pitch == @puzzle.song[note] }
   }
   // Pencil is only where there's no ink, and it matches its shapes too.
-  claim lies_between(@pencil, @chosen)
+  claim lies_between(@pencil, @ink)
   claim every stroke in @pencil { shape_of(stroke.degree) == @puzzle.sheet.shapes[stroke.note] }
 
 // Whether a note's pitch is on the page from the start.
@@ -40,32 +40,32 @@ pub fn is_given(sheet: Sheet, note: Note) -> Bool {
 
 pub fn Game.new(puzzle: Puzzle) -> Game {
   claim result.puzzle == puzzle and result.pencil.is_empty()
-  claim every note, choice in result.chosen { (choice is not none) == is_given(puzzle.sheet, note) }
+  claim every note, pitch in result.ink { (pitch is not none) == is_given(puzzle.sheet, note) }
 
-  chosen = List.filled_by(puzzle.song.size, note => if is_given(puzzle.sheet, note) {
+  ink = List.filled_by(puzzle.song.size, note => if is_given(puzzle.sheet, note) {
     some(puzzle.song[note])
   } else {
     none
   })
 
-  Game { puzzle, chosen }
+  Game { puzzle, ink }
 }
 
 // Inks a pitch, or rubs one out, and either takes the place of the note's pencil. Nothing happens
 // if the note is given or has another shape.
-pub fn Game.choose(edit self, note: Note, choice: Degree?) {
-  require note < @chosen.size
+pub fn Game.write_ink(edit self, note: Note, pitch: Degree?) {
+  require note < @ink.size
   spec is_allowed = not is_given(old @puzzle.sheet, note)
-    and if choice is some(degree) { shape_of(degree) == old @puzzle.sheet.shapes[note] }
+    and if pitch is some(degree) { shape_of(degree) == old @puzzle.sheet.shapes[note] }
   claim @puzzle == old @puzzle
-  claim @chosen[note] == if is_allowed { choice } else { old @chosen[note] }
-  claim every other in 0..@chosen.size { other == note or @chosen[other] == old @chosen[other] }
+  claim @ink[note] == if is_allowed { pitch } else { old @ink[note] }
+  claim every other in 0..@ink.size { other == note or @ink[other] == old @ink[other] }
   claim @pencil == if is_allowed { without(note, old @pencil) } else { old @pencil }
 
   if is_given(@puzzle.sheet, note) { return }
-  if choice is some(degree) and shape_of(degree) != @puzzle.sheet.shapes[note] { return }
+  if pitch is some(degree) and shape_of(degree) != @puzzle.sheet.shapes[note] { return }
   @pencil.retain(stroke => stroke.note != note)
-  @chosen[note] = choice
+  @ink[note] = pitch
 }
 
 spec fn without(note: Note, pencil: [Stroke]) -> [Stroke] {
@@ -73,14 +73,14 @@ spec fn without(note: Note, pencil: [Stroke]) -> [Stroke] {
 }
 
 // Pencils a pitch, or rubs one out. Nothing happens if the note is inked or has another shape.
-pub fn Game.sketch(edit self, note: Note, choice: Degree?) {
-  require note < @chosen.size
-  claim @puzzle == old @puzzle and @chosen == old @chosen
+pub fn Game.write_pencil(edit self, note: Note, pitch: Degree?) {
+  require note < @ink.size
+  claim @puzzle == old @puzzle and @ink == old @ink
 
   // A note that's changed goes last, and the rest keep their order.
-  claim match choice {
+  claim match pitch {
     none => @pencil == without(note, old @pencil)
-    some(degree) => if @chosen[note] is none
+    some(degree) => if @ink[note] is none
         and shape_of(degree) == @puzzle.sheet.shapes[note]
         and not (old @pencil).has(Stroke { note, degree }) {
       @pencil == without(note, old @pencil) + [Stroke { note, degree }]
@@ -89,37 +89,37 @@ pub fn Game.sketch(edit self, note: Note, choice: Degree?) {
     }
   }
 
-  degree = choice else return @pencil.retain(stroke => stroke.note != note)
-  if @chosen[note] is not none or shape_of(degree) != @puzzle.sheet.shapes[note] { return }
+  degree = pitch else return @pencil.retain(stroke => stroke.note != note)
+  if @ink[note] is not none or shape_of(degree) != @puzzle.sheet.shapes[note] { return }
   if @pencil.has(Stroke { note, degree }) { return }
   @pencil.retain(stroke => stroke.note != note)
   @pencil.push(Stroke { note, degree })
 }
 
-// What's on the page, in ink or in pencil.
-pub fn Game.pitches(self) -> Known { overlay(@chosen, @pencil) }
+// Each note's pitch, whether it's in ink or in pencil. This is what's drawn and sung.
+pub fn Game.pitches(self) -> Known { overlay(@ink, @pencil) }
 
 pub fn Game.ink_pencil(edit self) {
-  claim @puzzle == old @puzzle and @chosen == old @pitches() and @pencil.is_empty()
+  claim @puzzle == old @puzzle and @ink == old @pitches() and @pencil.is_empty()
 
   // It takes none of the player's ink.
-  claim every note, choice in old @chosen { choice is none or @chosen[note] == choice }
+  claim every note, pitch in old @ink { pitch is none or @ink[note] == pitch }
 
-  @chosen = @pitches()
+  @ink = @pitches()
   @pencil.clear()
 }
 
 pub fn Game.rub_out_pencil(edit self) {
-  claim @puzzle == old @puzzle and @chosen == old @chosen and @pencil.is_empty()
+  claim @puzzle == old @puzzle and @ink == old @ink and @pencil.is_empty()
 
   @pencil.clear()
 }
 
-pub fn Game.supposed(self) -> List<Stroke> { suppositions(@puzzle.sheet, @chosen, @pencil) }
+pub fn Game.supposed(self) -> List<Stroke> { suppositions(@puzzle.sheet, @ink, @pencil) }
 
 pub fn Game.finding(self) -> Finding? {
   // A player whose ink is right is never told otherwise, and never led to a wrong pitch.
-  claim if agrees(@chosen, @puzzle.song) {
+  claim if agrees(@ink, @puzzle.song) {
     result is not some(:wrong_ink)
       and if result is some(:disproved(stroke)) {
         @puzzle.song[stroke.note] == other_reading(stroke.degree)
@@ -127,7 +127,7 @@ pub fn Game.finding(self) -> Finding? {
   }
 
   prove @puzzle.sheet.fits(@puzzle.song)
-  weigh(@puzzle.sheet, @chosen, @pencil)
+  weigh(@puzzle.sheet, @ink, @pencil)
 }
 
 // If a supposed pitch has been shown wrong, inks its other reading in place of its trial.
@@ -137,17 +137,17 @@ pub fn Game.ink_finding(edit self) {
     // The pencil that stays is just what was written before that stroke.
     (old @pencil).get(@pencil.size) == stroke
       and @pencil == (old @pencil)[..@pencil.size]
-      and old @chosen[stroke.note] is none
-      and @chosen == (old @chosen).with_item_at(stroke.note, some(other_reading(stroke.degree)))
+      and old @ink[stroke.note] is none
+      and @ink == (old @ink).with_item_at(stroke.note, some(other_reading(stroke.degree)))
   } else {
     self == old self
   }
 
-  claim if agrees(old @chosen, @puzzle.song) { agrees(@chosen, @puzzle.song) }
+  claim if agrees(old @ink, @puzzle.song) { agrees(@ink, @puzzle.song) }
 
   some(:disproved(stroke)) = @finding() else return
   @pencil.truncate(@pencil.find(stroke) else panic("a finding is about the pencil"))
-  @choose(stroke.note, other_reading(stroke.degree))
+  @write_ink(stroke.note, other_reading(stroke.degree))
 }
 
 pub fn Game.broken_clues(self) -> List<Clue> {
@@ -167,49 +167,49 @@ pub fn Game.broken_clues(self) -> List<Clue> {
   @puzzle.sheet.clues.filter(clue => clue.is_kept_by(pitches) == false)
 }
 
-pub fn Game.notes_left(self) -> Size { @chosen.count(choice => choice is none) }
+pub fn Game.notes_left(self) -> Size { @ink.count(pitch => pitch is none) }
 
 // The player wins by the printed rules, and never by matching something that's hidden.
 pub fn Game.is_won(self) -> Bool {
-  claim result == every note, choice in @chosen { choice == @puzzle.song[note] }
+  claim result == every note, pitch in @ink { pitch == @puzzle.song[note] }
 
-  if @chosen.any(choice => choice is none) or not @broken_clues().is_empty() { return false }
+  if @ink.any(pitch => pitch is none) or not @broken_clues().is_empty() { return false }
 
-  // The choices are now a song that fits the sheet, and there's only one of those.
-  spec sung = @chosen.map(choice => choice else 1)
+  // The ink is now a song that fits the sheet, and there's only one of those.
+  spec sung = @ink.map(pitch => pitch else 1)
   prove @puzzle.sheet.fits(sung)
   true
 }
 
-spec fn saved_byte(choice: Degree?) -> u8 { "1234567.".bytes[(choice else 8) - 1] }
+spec fn saved_byte(pitch: Degree?) -> u8 { "1234567.".bytes[(pitch else 8) - 1] }
 
 // The ink as it's saved, with a digit for each note and a dot for one that's open.
 pub fn Game.to_text(self) -> Text {
-  claim result.bytes == @chosen.map(saved_byte)
+  claim result.bytes == @ink.map(saved_byte)
 
-  @chosen.map(choice => if choice is some(degree) { "{degree}" } else { "." }).join("")
+  @ink.map(pitch => if pitch is some(degree) { "{degree}" } else { "." }).join("")
 }
 
-// Saved text may have been edited by hand, so it's played in like any other choices.
+// Saved text may have been edited by hand, so it's played in like any other writing.
 pub fn Game.resume(puzzle: Puzzle, saved: Str, pencil: [Stroke] = []) -> Game {
   claim result.puzzle == puzzle
 
-  // A game that was saved comes back with every choice as it was, and its pencil in the same order.
+  // A game that was saved comes back with its ink as it was, and its pencil in the same order.
   claim every earlier: Game {
-    if earlier.puzzle == puzzle and saved.bytes == earlier.chosen.map(saved_byte) {
-      result.chosen == earlier.chosen and (pencil != earlier.pencil or result.pencil == pencil)
+    if earlier.puzzle == puzzle and saved.bytes == earlier.ink.map(saved_byte) {
+      result.ink == earlier.ink and (pencil != earlier.pencil or result.pencil == pencil)
     }
   }
 
   var game = Game(puzzle)
   if saved.size != puzzle.song.size { return game }
-  for note, digit in saved.bytes { game.choose(note, Degree.of(Int(digit) - Int('0'))) }
+  for note, digit in saved.bytes { game.write_ink(note, Degree.of(Int(digit) - Int('0'))) }
   spec inked = game
   for at, stroke in pencil {
-    invariant game.puzzle == puzzle and game.chosen == inked.chosen
-    invariant if is_on_sheet(pencil, puzzle.sheet, inked.chosen) { game.pencil == pencil[..at] }
+    invariant game.puzzle == puzzle and game.ink == inked.ink
+    invariant if is_on_sheet(pencil, puzzle.sheet, inked.ink) { game.pencil == pencil[..at] }
 
-    if stroke.note < saved.size { game.sketch(stroke.note, stroke.degree) }
+    if stroke.note < saved.size { game.write_pencil(stroke.note, stroke.degree) }
   }
 
   game

@@ -8,11 +8,11 @@ test "a game begins with only its diamonds and printed pitches" {
 
 test "a pitch of the wrong shape is refused, and a given one can't be changed" {
   var game = Game(amen())
-  game.choose(0, 3)
-  game.choose(1, none)
-  game.choose(4, 6)
+  game.write_ink(0, 3)
+  game.write_ink(1, none)
+  game.write_ink(4, 6)
   expect game.to_text() == ".7..3..."
-  game.choose(0, 5)
+  game.write_ink(0, 5)
   expect game.to_text() == "57..3..."
 }
 
@@ -20,14 +20,14 @@ test "a full page with a mistake in it isn't won" {
   var game = Game.resume(amen(), "57253511")
   expect game.notes_left() == 0 and not game.is_won()
   expect game.broken_clues() == [Clue { first: 0, second: 4, demand: :motion(:step) }]
-  game.choose(0, 2)
+  game.write_ink(0, 2)
   expect game.is_won()
 }
 
-test "choices come back as they were saved" (moves: List<(u8, Degree?)>) {
+test "ink comes back as it was saved" (moves: List<(u8, Degree?)>) {
   var game = Game(amen())
-  for (note, choice) in moves { game.choose(note % 8, choice) }
-  expect Game.resume(amen(), game.to_text()).chosen == game.chosen
+  for (note, pitch) in moves { game.write_ink(note % 8, pitch) }
+  expect Game.resume(amen(), game.to_text()).ink == game.ink
 }
 
 test "damaged text loses only what can't be right" {
@@ -41,42 +41,42 @@ fn strokes(game: Game) -> List<(Int, Int)> {
 
 test "pencil is kept in the order written, and only a note that's changed goes last" {
   var game = Game(amen())
-  game.sketch(7, 1)
-  game.sketch(0, 2)
-  game.sketch(2, 5)
-  game.sketch(7, 1)
+  game.write_pencil(7, 1)
+  game.write_pencil(0, 2)
+  game.write_pencil(2, 5)
+  game.write_pencil(7, 1)
   expect strokes(game) == [(7, 1), (0, 2), (2, 5)]
-  game.sketch(7, 4)
-  game.sketch(2, none)
+  game.write_pencil(7, 4)
+  game.write_pencil(2, none)
   expect strokes(game) == [(0, 2), (7, 4)]
 }
 
 test "pencil leaves ink alone, and ink takes the place of pencil unless its shape is wrong" {
   var game = Game.resume(amen(), "27..3...")
-  for note in [0, 1, 4] { game.sketch(note, each<Degree?>(none, 5, 6)) }
-  game.sketch(2, 3)
+  for note in [0, 1, 4] { game.write_pencil(note, each<Degree?>(none, 5, 6)) }
+  game.write_pencil(2, 3)
   expect game.to_text() == "27..3..." and game.pencil.is_empty()
-  game.sketch(2, 5)
-  game.sketch(3, 5)
-  game.choose(2, 3)
+  game.write_pencil(2, 5)
+  game.write_pencil(3, 5)
+  game.write_ink(2, 3)
   expect strokes(game) == [(2, 5), (3, 5)]
-  game.choose(2, 2)
-  game.choose(3, none)
+  game.write_ink(2, 2)
+  game.write_ink(3, none)
   expect game.to_text() == "272.3..." and game.pencil.is_empty()
 }
 
 test "pencil breaks a clue as ink does, but doesn't win" {
   var game = Game.resume(amen(), ".7253511")
-  game.sketch(0, 5)
+  game.write_pencil(0, 5)
   expect game.broken_clues() == [Clue { first: 0, second: 4, demand: :motion(:step) }]
-  game.sketch(0, 2)
+  game.write_pencil(0, 2)
   expect game.broken_clues().is_empty() and game.notes_left() == 1 and not game.is_won()
 }
 
 test "pencil comes back in its order" (moves: List<(Bool, u8, Degree?)>) {
   var game = Game(amen())
-  for (is_pencil, note, choice) in moves {
-    if is_pencil { game.sketch(note % 8, choice) } else { game.choose(note % 8, choice) }
+  for (is_pencil, note, pitch) in moves {
+    if is_pencil { game.write_pencil(note % 8, pitch) } else { game.write_ink(note % 8, pitch) }
   }
 
   expect Game.resume(amen(), game.to_text(), pencil: game.pencil) == game

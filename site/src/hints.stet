@@ -36,8 +36,8 @@ pub fn Hint.note(self) -> Note {
   }
 }
 
-// What the hint says to write, which is nothing if it says to rub a note out.
-pub fn Hint.choice(self) -> Degree? {
+// What the hint says to ink, which is nothing if it says to rub a note out.
+pub fn Hint.pitch(self) -> Degree? {
   match self {
     :mistake(_) => none
     :direct(step) => step.degree
@@ -64,54 +64,54 @@ pub fn find_hint(game: Game, near: Note) -> Hint? {
   claim (result is none) == game.is_won()
   claim if result is some(:refuted(_)) { game.puzzle.may_suppose }
 
-  claim (result is some(:mistake(_))) == not agrees(game.chosen, song)
+  claim (result is some(:mistake(_))) == not agrees(game.ink, song)
   claim if result is some(:mistake(note)) {
-    game.chosen[note] is not none and game.chosen[note] != song[note]
+    game.ink[note] is not none and game.ink[note] != song[note]
   }
 
   claim if result is some(:direct(step)) {
-    game.chosen[step.note] is none
+    game.ink[step.note] is none
       and step.degree == song[step.note]
-      and is_forced(step, game.puzzle.sheet, game.chosen)
+      and is_forced(step, game.puzzle.sheet, game.ink)
   }
 
   claim if result is some(:refuted(found)) {
-    game.chosen[found.note] is none
+    game.ink[found.note] is none
       and found.degree == song[found.note]
-      and found.holds_up(game.puzzle.sheet, game.chosen)
+      and found.holds_up(game.puzzle.sheet, game.ink)
   }
 
   // The page acts on a hint through these two. Doing so rubs out a wrong pitch, or writes a right
   // one.
   claim if result is some(hint) {
-    match game.chosen[hint.note()] {
-      some(degree) => degree != song[hint.note()] and hint.choice() is none
-      none => hint.choice() == song[hint.note()]
+    match game.ink[hint.note()] {
+      some(degree) => degree != song[hint.note()] and hint.pitch() is none
+      none => hint.pitch() == song[hint.note()]
     }
   }
 
   if find_mistake(game) is some(note) { return :mistake(note) }
 
   sheet = game.puzzle.sheet
-  prove sheet.fits(song) and survives(song, sheet, game.chosen)
-  if find_step(sheet, game.chosen, near) is some(step) { return :direct(step) }
-  :refuted(try find_refutation(sheet, game.chosen))
+  prove sheet.fits(song) and survives(song, sheet, game.ink)
+  if find_step(sheet, game.ink, near) is some(step) { return :direct(step) }
+  :refuted(try find_refutation(sheet, game.ink))
 }
 
 // Pencil makes no difference to a hint.
 pub proof fn hints_see_ink_alone(game: Game, other: Game, near: Note) {
-  require identical(game.puzzle, other.puzzle) and game.chosen == other.chosen
+  require identical(game.puzzle, other.puzzle) and game.ink == other.ink
   claim find_hint(game, near) == find_hint(other, near)
 }
 
 fn find_mistake(game: Game) -> Note? {
-  claim (result is none) == agrees(game.chosen, game.puzzle.song)
+  claim (result is none) == agrees(game.ink, game.puzzle.song)
   claim if result is some(note) {
-    game.chosen[note] is not none and game.chosen[note] != game.puzzle.song[note]
+    game.ink[note] is not none and game.ink[note] != game.puzzle.song[note]
   }
 
-  for note, choice in game.chosen {
-    if choice is not none and choice != game.puzzle.song[note] { return note }
+  for note, pitch in game.ink {
+    if pitch is not none and pitch != game.puzzle.song[note] { return note }
   }
 
   none

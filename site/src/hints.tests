@@ -5,7 +5,7 @@ import ./tune { TuneId }
 // Checks a hint's story as a doubtful player would, one clue at a time.
 fn is_convincing(found: Refutation, game: Game) -> Bool {
   sheet = game.puzzle.sheet
-  var known = copy game.chosen
+  var known = copy game.ink
   known[found.note] = found.supposed
   for step in found.steps {
     if consult(sheet, known, step.clue) != :settles(step) { return false }
@@ -21,7 +21,7 @@ test "hints alone finish any tune, and each one's reasons hold up" (id: TuneId) 
   for _ in 0..game.notes_left() {
     hint = find_hint(game, 0) else panic("the hints ran out")
     if hint is :refuted(found) { expect id.level == :anthem and is_convincing(found, game) }
-    game.choose(hint.note(), hint.choice())
+    game.write_ink(hint.note(), hint.pitch())
   }
 
   expect game.is_won() and find_hint(game, 0) is none

@@ -50,7 +50,7 @@ fn run(shortcut: Shortcut) {
       session.advance_hint()
 
       // A hint sees ink alone, so pencil doesn't draw its focus.
-      go_to(session.selected else return, session.game.chosen)
+      go_to(session.selected else return, session.game.ink)
     }
     :undo => session.step_back()
     :redo => session.step_forward()
@@ -72,7 +72,7 @@ pub fn move(event: KeyEvent) {
   }
 
   event.prevent_default()
-  go_to(if 0 <= target < session.game.chosen.size { target } else { note }, session.pitches)
+  go_to(if 0 <= target < session.game.ink.size { target } else { note }, session.pitches)
 }
 
 fn go_to(note: Note, pitches: [Degree?]) {

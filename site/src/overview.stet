@@ -22,12 +22,12 @@ pub view Overview() {
 }
 
 // These are in the order that they need the player's attention.
-type State = broken | open | penciled | chosen
+type State = broken | open | penciled | inked
 
 fn state_of(note: Note) -> State {
   if session.broken.any(clue => clue.touches(note)) { return :broken }
   if session.is_penciled(note) { return :penciled }
-  if session.game.chosen[note] is none { :open } else { :chosen }
+  if session.game.ink[note] is none { :open } else { :inked }
 }
 
 fn first_to_see(beat: Size) -> Note {

@@ -14,7 +14,7 @@ fn page_of(game: Game) -> Page {
   Page {
     shapes: game.puzzle.song.map(sung => [(sung - 1) % 3 + 1, (sung - 1) % 3 + 4]),
     marks: game.puzzle.sheet.marks,
-    pitches: game.chosen.map(choice => if choice is some(degree) { Int(degree) } else { 0 }),
+    pitches: game.ink.map(pitch => if pitch is some(degree) { Int(degree) } else { 0 }),
   }
 }
 
@@ -64,9 +64,9 @@ fn supposed_by_model(game: Game) -> List<Stroke> {
 
 // Writes ink and pencil on the last few beats, where they meet often. Most of it is right.
 fn scribble(edit game: Game, edit rng: random.Rng) {
-  note = game.chosen.size - 1 - rng.below(16)
+  note = game.ink.size - 1 - rng.below(16)
   sung = game.puzzle.song[note]
-  choice = if rng.chance(0.3) {
+  pitch = if rng.chance(0.3) {
     none
   } else if rng.chance(0.15) {
     some(other_reading(sung))
@@ -74,7 +74,7 @@ fn scribble(edit game: Game, edit rng: random.Rng) {
     some(sung)
   }
 
-  if rng.chance(0.3) { game.choose(note, choice) } else { game.sketch(note, choice) }
+  if rng.chance(0.3) { game.write_ink(note, pitch) } else { game.write_pencil(note, pitch) }
 }
 
 fn Page.red_notes(self) -> List<Int> {
@@ -140,7 +140,7 @@ test "what's supposed and found agrees with a plain model, however ink and penci
 // Pencils a pitch, and then whatever follows from it, until something is red or nothing follows.
 fn follow_through(game: Game, note: Note, degree: Degree) -> Game {
   var trial = copy game
-  trial.sketch(note, degree)
+  trial.write_pencil(note, degree)
   while trial.broken_clues().is_empty() {
     (sheet, pitches) = (game.puzzle.sheet, trial.pitches())
     var next: Stroke? = none
@@ -151,7 +151,7 @@ fn follow_through(game: Game, note: Note, degree: Degree) -> Game {
     }
 
     stroke = next else break
-    trial.sketch(stroke.note, stroke.degree)
+    trial.write_pencil(stroke.note, stroke.degree)
   }
 
   trial
@@ -165,9 +165,9 @@ test "wherever an anthem needs supposing, the pencil alone settles the note" {
       expect follow_through(game, found.note, found.degree).finding() is none
       game = follow_through(game, found.note, found.supposed)
       game.ink_finding()
-      expect game.chosen[found.note] == game.puzzle.song[found.note] and game.pencil.is_empty()
+      expect game.ink[found.note] == game.puzzle.song[found.note] and game.pencil.is_empty()
     } else {
-      game.choose(hint.note(), hint.choice())
+      game.write_ink(hint.note(), hint.pitch())
     }
   }
 }
@@ -176,7 +176,7 @@ test "wherever an anthem needs supposing, the pencil alone settles the note" {
 fn standstill(number: Size) -> Game {
   var game = Game(set_leaf(TuneId { level: :anthem, number }).puzzle)
   while find_hint(game, 0) is some(hint) and hint is :direct(_) {
-    game.choose(hint.note(), hint.choice())
+    game.write_ink(hint.note(), hint.pitch())
   }
 
   game
@@ -201,10 +201,10 @@ test "with right ink, no two guesses lead the card to a wrong pitch" {
   var withheld = 0
   for first in open_strokes(start) {
     var game = copy start
-    game.sketch(first.note, first.degree)
+    game.write_pencil(first.note, first.degree)
     for second in open_strokes(game) {
       if (second.note - first.note).abs() > 4 { continue }
-      game.sketch(second.note, second.degree)
+      game.write_pencil(second.note, second.degree)
       finding = game.finding()
       expect finding == finding_by_model(game)
       if finding is some(:disproved(stroke)) {
@@ -212,7 +212,7 @@ test "with right ink, no two guesses lead the card to a wrong pitch" {
       }
 
       if finding is some(:undecided(_)) { withheld += 1 }
-      game.sketch(second.note, none)
+      game.write_pencil(second.note, none)
     }
   }
 
@@ -233,7 +233,7 @@ test "after a trial that was followed to its end and left standing, any red one 
         expect game.finding() == some(:disproved(second))
         game.ink_finding()
         expect game.pencil == standing.pencil and game.notes_left() == start.notes_left() - 1
-        expect game.chosen[second.note] == game.puzzle.song[second.note]
+        expect game.ink[second.note] == game.puzzle.song[second.note]
         spoken += 1
       }
     }

@@ -1,5 +1,5 @@
-// Works out what each voice sings, and when. It's given the player's choices and not the song, so
-// listening can't give an answer away.
+// Works out what each voice sings, and when. It's given the pitches on the page, in ink or in
+// pencil, and not the song, so listening can't give an answer away.
 import ./scale { Degree, notes_in_scale }
 import ./tune { Key, Time }
 import ./voices { Voice, note_at }
@@ -60,19 +60,19 @@ pub fn full_singing(time: Time, lines: [Size]) -> List<Slot> {
 
 pub fn one_chord(beat: Size) -> List<Slot> { [Slot { beat, length: 1100ms }] }
 
-// A voice rests wherever its note is still open.
-pub fn tones(key: Key, chosen: [Degree?], slots: [Slot]) -> List<Tone> {
-  // Nothing is sung but a pitch that's been chosen for that voice.
+// A voice rests wherever its note has neither ink nor pencil.
+pub fn tones(key: Key, pitches: [Degree?], slots: [Slot]) -> List<Tone> {
+  // Nothing is sung but a pitch that was handed in for that voice.
   claim every tone in result {
     any slot in slots {
-      chosen.get(note_at(slot.beat, tone.voice)) == some(some(tone.degree))
+      pitches.get(note_at(slot.beat, tone.voice)) == some(some(tone.degree))
     }
   }
 
   var all = List<Tone>(), elapsed = 0s
   for slot in slots {
     for voice in slot.voices {
-      degree = chosen[note_at(slot.beat, voice)] else continue
+      degree = pitches[note_at(slot.beat, voice)] else continue
       all.push(Tone {
         voice,
         degree,

@@ -43,9 +43,9 @@ test "each line ends on a long note and a breath" {
   expect slots.map(slot => slot.breath.ms()) == [0, 0, 0, 280, 0, 280]
 }
 
-test "only chosen pitches are sung" {
-  chosen: List<Degree?> = [none, 5, none, 1, 2, none, none, none]
-  sung = tones(:a, chosen, whole_tune(:common, [1, 1]))
+test "only the pitches on the page are sung" {
+  pitches: List<Degree?> = [none, 5, none, 1, 2, none, none, none]
+  sung = tones(:a, pitches, whole_tune(:common, [1, 1]))
   expect sung.map(tone => (tone.voice, tone.degree, tone.start))
     == [(:alto, 5, 0.0), (:bass, 1, 0.0), (:treble, 2, 1.68)]
 }

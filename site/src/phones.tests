@@ -1,7 +1,7 @@
 // What's in sight on a small phone.
 import test_tabs { BoundingBox, BrowserTab, becomes_true, css, open_blank_tab, wait }
 import ./choir { Choir }
-import ./playing { click_all, store_choices, store_standstill }
+import ./playing { click_all, store_ink, store_standstill }
 import ./silent_choir { SilentChoir }
 import ./tune { TuneId }
 
@@ -69,7 +69,7 @@ test "a small phone shows the conclusion of a second trial in an anthem" {
 test "on a small phone the square opens with its drawing and its buttons in sight" {
   set_time_limit(120s)
   (tab, screen) = open_phone(small_phones[each(0..6)], "/")
-  store_choices(tab, TuneId { level: :lesson, number: 1 }, "3531264231514164315127257525131.")
+  store_ink(tab, TuneId { level: :lesson, number: 1 }, "3531264231514164315127257525131.")
   tab.tap("Bass, beat 8: 1")
   wait(1300ms)
   frame = tab.bounding_box(css(".finale"))

@@ -1,4 +1,5 @@
 // Has the choir sing, and follows along so that the page can show which beat is sounding.
+// `pitches` is always what's on the page, ink and pencil together.
 import ./choir { Choir }
 import ./performance { Slot, full_singing, one_chord, tones, whole_tune }
 import ./scale { Degree }
@@ -13,16 +14,16 @@ var is_whole_tune = false
 pub live sounding = @current?.beat
 pub live is_singing_tune = perform.running and @is_whole_tune
 
-pub fn sing_chord(tune: Tune, chosen: [Degree?], beat: Size) {
-  start(tune, chosen, one_chord(beat))
+pub fn sing_chord(tune: Tune, pitches: [Degree?], beat: Size) {
+  start(tune, pitches, one_chord(beat))
 }
 
-pub fn sing_tune(tune: Tune, chosen: [Degree?]) {
-  start(tune, chosen, whole_tune(tune.time, tune.lines))
+pub fn sing_tune(tune: Tune, pitches: [Degree?]) {
+  start(tune, pitches, whole_tune(tune.time, tune.lines))
 }
 
-pub fn sing_in_full(tune: Tune, chosen: [Degree?]) {
-  start(tune, chosen, full_singing(tune.time, tune.lines))
+pub fn sing_in_full(tune: Tune, pitches: [Degree?]) {
+  start(tune, pitches, full_singing(tune.time, tune.lines))
 }
 
 pub fn stop() {
@@ -31,8 +32,8 @@ pub fn stop() {
   @current = none
 }
 
-fn start(tune: Tune, chosen: [Degree?], slots: [Slot]) {
-  Choir.sing(tones(tune.key, chosen, slots))
+fn start(tune: Tune, pitches: [Degree?], slots: [Slot]) {
+  Choir.sing(tones(tune.key, pitches, slots))
   @is_whole_tune = slots.size > 1
   perform(slots)
 }

@@ -9,7 +9,7 @@ import ./tune { TuneId }
 pub const voice_titles: List<Text> = ["Treble", "Alto", "Tenor", "Bass"]
 pub const morning_hollow: List<Text> = ["32343271", "56111753", "34565221", "12141551"]
 
-// The pitches that show as chosen on each staff, with a dot for a note that's open.
+// The pitches that show on each staff, with a dot for a note that's open.
 pub fn staves(tab: BrowserTab) -> List<Text> {
   beats = tab.count(css(".cell")) / 4
   List.filled_by(4, row => List.filled_by(beats, beat => pitch_shown(tab, beat * 4 + row)).join(""))
@@ -47,15 +47,15 @@ pub fn write_in(tab: BrowserTab, parts: [Text]) {
 }
 
 // Replaces the tunebook with one that has just this unfinished tune.
-pub fn store_choices(tab: BrowserTab, id: TuneId, choices: Str) {
-  entry = json.fill(`{"id":?,"choices":?,"is_won":false}`, id, choices)
+pub fn store_ink(tab: BrowserTab, id: TuneId, ink: Str) {
+  entry = json.fill(`{"id":?,"choices":?,"is_won":false}`, id, ink)
   tab.store(:unsent, "tunebook", `{"entries":[` + entry + "]}")
 }
 
-// Opens the first lesson with only the bass's last note left to choose.
+// Opens the first lesson with only the bass's last note left open.
 pub fn open_nearly_done() -> BrowserTab {
   tab = open_tab("/")
-  store_choices(tab, TuneId { level: :lesson, number: 1 }, "3531264231514164315127257525131.")
+  store_ink(tab, TuneId { level: :lesson, number: 1 }, "3531264231514164315127257525131.")
   tab
 }
 
@@ -71,10 +71,10 @@ pub fn store_standstill(tab: BrowserTab) {
   var game = Game(set_leaf(id).puzzle)
   for _ in 0..79 {
     hint = find_hint(game, 0) else panic("the hints ran out")
-    game.choose(hint.note(), hint.choice())
+    game.write_ink(hint.note(), hint.pitch())
   }
 
-  store_choices(tab, id, game.to_text())
+  store_ink(tab, id, game.to_text())
 }
 
 pub fn agree_to_start_over(tab: BrowserTab) {

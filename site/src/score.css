@@ -119,7 +119,7 @@
   translate: -50% -50%;
 }
 
-/* The reading that wasn't chosen steps back, but can still be reached. */
+/* A settled note's other reading steps back, but can still be reached. */
 .settled .reading[aria-pressed="false"] { opacity: 0; scale: 0.8 }
 .settled:is(:hover, :focus-within, .selected) .reading[aria-pressed="false"] { opacity: 0.55 }
 .won .reading[aria-pressed="false"] { display: none }

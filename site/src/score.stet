@@ -107,7 +107,7 @@ table remark_on(is_fixed: Bool, is_penciled: Bool, is_supposed: Bool) -> Str {
 
 view Cell(note: Note) {
   live sheet = session.game.puzzle.sheet
-  live choice = session.pitches[note]
+  live pitch = session.pitches[note]
   live is_fixed = is_given(@sheet, note)
   live is_penciled = session.is_penciled(note)
   live is_supposed = session.supposed.any(stroke => stroke.note == note)
@@ -119,7 +119,7 @@ view Cell(note: Note) {
     role="presentation"
     class.selected={session.selected == note}
     class.sounding={playback.sounding == beat_of(note)}
-    class.settled={@choice is not none}
+    class.settled={@pitch is not none}
     class.given={@is_fixed}
     class.penciled={@is_penciled}
     class.broken={session.broken.any(clue => clue.touches(note))}
@@ -128,21 +128,21 @@ view Cell(note: Note) {
     class.line-end={session.leaf.tune.ends_line(beat_of(note))}
     on.click={session.select(note)}
   >
-    for degree in @sheet.shapes[note].readings() if @choice == degree or not @is_fixed {
+    for degree in @sheet.shapes[note].readings() if @pitch == degree or not @is_fixed {
       <button
         class="plain reading"
         id="reading-{note}-{degree}"
         data-note={note}
         tabindex={if (session.selected else 0) == note { 0 } else { -1 }}
-        aria-label="{note_title(note)}: {degree}{if @choice == degree { @remark } else { "" }}"
-        aria-pressed={@choice == degree}
+        aria-label="{note_title(note)}: {degree}{if @pitch == degree { @remark } else { "" }}"
+        aria-pressed={@pitch == degree}
         style.top="{depth(voice_of(note), degree)}%"
         on.click={
           if event.touch { session.touch(note, degree) } else { session.press(note, degree) }
         }
       >
         <Head degree={degree}/>
-        if @is_supposed and @choice == degree { <span class="query">"?"</span> }
+        if @is_supposed and @pitch == degree { <span class="query">"?"</span> }
       </button>
     }
     for i, mark in @sheet.marks.filter(mark => mark.first == note) key i { <Mark mark={mark}/> }

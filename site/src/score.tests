@@ -73,13 +73,13 @@ test "wherever a finger first lands on a settled note, it only selects it" {
   tab.resize(390, 1000)
   tab.visit("/")
   write_in(tab, ["..6.....", "..1.....", "..2.....", "..4....."])
-  chosen = tab.texts(css(".cell [aria-pressed=true]"))
+  shown = tab.texts(css(".cell [aria-pressed=true]"))
   for note in 8..12 {
     for depth in 4..88 by 16 {
       tab.tap("Tenor, beat 1: 3, given")
       tab.finger_down(css("#note-{note}"), 28.0, F64(depth))
       tab.finger_up()
-      expect tab.texts(css(".cell [aria-pressed=true]")) == chosen
+      expect tab.texts(css(".cell [aria-pressed=true]")) == shown
       expect tab.attribute(css(".selected"), "id") == "note-{note}"
     }
   }

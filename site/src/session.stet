@@ -45,7 +45,7 @@ pub live hinted_clues = @hint.map(hint => hint.clues()) else []
 pub live is_won = @game.is_won()
 pub live can_undo = @history.can_undo() and not @is_won
 pub live can_redo = @history.can_redo()
-pub live is_begun = @pitches != Game(@leaf.puzzle).chosen
+pub live is_begun = @pitches != Game(@leaf.puzzle).ink
 pub live beats = @leaf.tune.lines.sum()
 
 // The tune that's named, sung and saved is the one that's being played.
@@ -53,7 +53,7 @@ tested claim @game.puzzle == @leaf.puzzle
 
 // A hint that's showing is still about the page as it stands.
 tested claim if @hint is some(shown) {
-  (@game.chosen[shown.note()] is none) == (shown is not :mistake(_))
+  (@game.ink[shown.note()] is none) == (shown is not :mistake(_))
 }
 
 pub fn open(id: TuneId) {
@@ -113,7 +113,7 @@ pub fn turn_page(pages: Int) {
 pub fn select(note: Note) { @selected = note }
 
 // A press only selects, since a score that moved under the pointer would turn a double click into a
-// choice for another note.
+// press on another note.
 pub fn show(note: Note) {
   select(note)
   Window.scroll_into_view("note-{note}")
@@ -121,12 +121,12 @@ pub fn show(note: Note) {
 
 pub fn toggle_pencil() { @is_pencil_on = not @is_pencil_on }
 
-pub fn is_penciled(note: Note) -> Bool { @game.chosen[note] != @pitches[note] }
+pub fn is_penciled(note: Note) -> Bool { @game.ink[note] != @pitches[note] }
 
-// A first press on a chosen pitch only selects it, so that looking at a note never erases it. With
-// Pencil off, a penciled pitch isn't yet chosen, and any press inks it.
+// A first press on a written pitch only selects it, so that looking at a note never erases it. With
+// Pencil off, a penciled pitch counts as unwritten, and any press inks it.
 pub fn press(note: Note, degree: Degree) {
-  written = if @is_pencil_on { @pitches[note] } else { @game.chosen[note] }
+  written = if @is_pencil_on { @pitches[note] } else { @game.ink[note] }
   is_second_press = @selected == note and written == degree
   write(note, if is_second_press { none } else { degree })
 }
@@ -138,14 +138,14 @@ pub fn touch(note: Note, degree: Degree) {
   if is_hidden { attend_to(note) } else { press(note, degree) }
 }
 
-pub fn write(note: Note, choice: Degree?) {
-  if not @is_pencil_on { return write_in_ink(note, choice) }
-  change_pencil(it => it.sketch(note, choice))
+pub fn write(note: Note, pitch: Degree?) {
+  if not @is_pencil_on { return write_in_ink(note, pitch) }
+  change_pencil(it => it.write_pencil(note, pitch))
   attend_to(note)
 }
 
-fn write_in_ink(note: Note, choice: Degree?) {
-  take_step(it => it.choose(note, choice))
+fn write_in_ink(note: Note, pitch: Degree?) {
+  take_step(it => it.write_ink(note, pitch))
   attend_to(note)
 }
 
@@ -212,7 +212,7 @@ pub fn toggle_echo() { @book.change(it => it.is_echoing = not it.is_echoing) }
 pub fn advance_hint() {
   shown = @hint else return ask_for_hint()
   if @is_hint_explained or shown is :mistake(_) {
-    write_in_ink(shown.note(), shown.choice())
+    write_in_ink(shown.note(), shown.pitch())
   } else {
     @is_hint_explained = true
   }

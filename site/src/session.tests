@@ -4,7 +4,7 @@ import test_tabs { BrowserTab, css, open_tab, wait }
 import ./choir { Choir }
 import ./playing {
   advice, agree_to_start_over, click_all, is_pencil_on, morning_hollow, open_nearly_done,
-  read_tunebook, staves, store_choices,
+  read_tunebook, staves, store_ink,
 }
 import ./reading { blanks, number_in }
 import ./silent_choir { SilentChoir }
@@ -209,12 +209,12 @@ fn Sitting.play(edit self, move: Move, tab: BrowserTab, edit page: Paper) {
       readings = if is_last { ["1", "4"] } else { ["2", "5"] }
       pitch = if is_high { readings[1] } else { readings[0] }
       bass = if @is_pencil_on { page.all_inked().ink[3] } else { page.ink[3] }
-      is_chosen = bass[beat..beat + 1] == pitch
+      is_written = bass[beat..beat + 1] == pitch
 
       // A recovered song hides its other readings.
-      if page.ink == morning_hollow and not is_chosen { return }
+      if page.ink == morning_hollow and not is_written { return }
       tab.click(css("#reading-{beat * 4 + 3}-{pitch}"))
-      @write(edit page, beat, if is_chosen and @beat == beat { "." } else { pitch })
+      @write(edit page, beat, if is_written and @beat == beat { "." } else { pitch })
       @beat = beat
     }
     :erase => {
@@ -286,7 +286,7 @@ fn play_against_model(moves: [Move], bass: Str, seed: Size) {
   var rng = random.new(seed)
   tabs = [open_nearly_done(), open_tab("/")]
   var page = Paper { ink: morning_hollow[..3] + ["{bass}"] }
-  store_choices(
+  store_ink(
     tabs[0],
     TuneId { level: :lesson, number: 1 },
     "353126423151416431512725752{bass[6..7]}131.",

@@ -66,7 +66,7 @@ fn walk_by_key(event: KeyEvent) {
 
 fn now_singing(voice: Voice) -> Degree? {
   slot = try playback.current
-  if slot.voices.has(voice) { session.game.chosen[note_at(slot.beat, voice)] } else { none }
+  if slot.voices.has(voice) { session.game.ink[note_at(slot.beat, voice)] } else { none }
 }
 
 // Each side is drawn as if it were at the top, and then turned by this many degrees.

@@ -36,7 +36,7 @@ fn Tunebook.has_recovered(self, id: TuneId) -> Bool {
 }
 
 pub fn Tunebook.record(edit self, id: TuneId, game: Game) {
-  spec is_whole = every note, choice in game.chosen { choice == game.puzzle.song[note] }
+  spec is_whole = every note, pitch in game.ink { pitch == game.puzzle.song[note] }
   claim @choices_for(id) == game.to_text() and @pencil_for(id) == game.pencil
 
   // A tune is recovered by having its whole song right and in no other way, and then stays so.

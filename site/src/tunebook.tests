@@ -262,8 +262,8 @@ test "a tune's pencil is saved in its order, and takes no room when there's none
   var game = Game(set_leaf(id).puzzle), book = Tunebook {}
   book.record(id, game)
   expect not json.encode(book).contains("pencil")
-  game.sketch(31, 1)
-  game.sketch(0, 6)
+  game.write_pencil(31, 1)
+  game.write_pencil(0, 6)
   book.record(id, game)
   expect json.encode(book).contains(`"pencil":[{"note":31,"degree":1},{"note":0,"degree":6}]`)
   expect json.decode<Tunebook>(json.encode(book)).pencil_for(id) == game.pencil

@@ -12,7 +12,7 @@ const radius = 62.0
 pub view Wheel() {
   live beat = playback.sounding else beat_of(session.selected else 0)
   live chord = Voice.all.map(voice => session.pitches[note_at(@beat, voice)])
-  live sung = Set.of(@chord.filter_map(choice => choice))
+  live sung = Set.of(@chord.filter_map(pitch => pitch))
 
   <figure>
     <svg

@@ -84,7 +84,7 @@ pub fn conclusion(finding: Finding) -> Text {
 
 // While the ink is right, the card names the song's own pitch, and never blames the ink.
 pub proof fn conclusion_is_true(played: game.Game) {
-  require agrees(played.chosen, played.puzzle.song)
+  require agrees(played.ink, played.puzzle.song)
   claim if played.finding() is some(finding) {
     conclusion(finding) != "Your pencil follows from your ink, so the ink has a mistake."
       and if finding is :disproved(stroke) {
@@ -143,9 +143,7 @@ pub fn reasoning(hint: Hint, sheet: Sheet, known: [Degree?]) -> List<Text> {
 }
 
 fn reason_for(step: Step, sheet: Sheet, known: [Degree?]) -> Text {
-  shape = sheet.shapes[step.note]
-  rejected = if step.degree == shape.low() { shape.high() } else { shape.low() }
-  objection(step.clue, step.note, rejected, sheet, known)
+  objection(step.clue, step.note, scale.other_reading(step.degree), sheet, known)
 }
 
 fn story(found: Refutation, sheet: Sheet, known: [Degree?]) -> List<Text> {

@@ -10,8 +10,8 @@ fn first_story(number: Int) -> List<Text> {
   var game = Game(set_leaf(TuneId { level: :anthem, number }).puzzle)
   loop {
     hint = find_hint(game, 0) else return []
-    if hint is :refuted(_) { return reasoning(hint, game.puzzle.sheet, game.chosen) }
-    game.choose(hint.note(), hint.choice())
+    if hint is :refuted(_) { return reasoning(hint, game.puzzle.sheet, game.ink) }
+    game.write_ink(hint.note(), hint.pitch())
   }
 }
 
@@ -31,7 +31,7 @@ test "a supposition is told as a story" {
 test "a note that's still open is named by its shape" {
   game = Game(amen())
   fifth = Clue { first: 2, second: 3, demand: :distance(5) }
-  expect objection(fifth, 3, 2, game.puzzle.sheet, game.chosen)
+  expect objection(fifth, 3, 2, game.puzzle.sheet, game.ink)
     == "2 isn't a 5th below the tenor's oval, whether that's 2 or 5"
 }
 
@@ -149,11 +149,11 @@ fn Reader.expect_true(take self, lines: [Text], note: Int, degree: Int) {
 test "every sentence of every hint is true, wherever the player is looking" (id: TuneId, near: u8) {
   set_time_limit(120s)
   var game = Game(set_leaf(id).puzzle)
-  while find_hint(game, near % game.chosen.size) is some(hint) {
-    degree = hint.choice() else panic("there's no mistake to rub out")
-    reader = Reader { sheet: game.puzzle.sheet, known: game.chosen }
+  while find_hint(game, near % game.ink.size) is some(hint) {
+    degree = hint.pitch() else panic("there's no mistake to rub out")
+    reader = Reader { sheet: game.puzzle.sheet, known: game.ink }
     reader.expect_true(reasoning(hint, reader.sheet, reader.known), hint.note(), degree)
-    game.choose(hint.note(), degree)
+    game.write_ink(hint.note(), degree)
   }
 }
 
@@ -164,10 +164,10 @@ test "every complaint about a page of guesses is true, from either of its notes"
   set_time_limit(120s)
   var game = Game(set_leaf(id).puzzle)
   for note, shape in copy game.puzzle.sheet.shapes {
-    game.choose(note, if guesses[note] { shape.low() } else { shape.high() })
+    game.write_ink(note, if guesses[note] { shape.low() } else { shape.high() })
   }
 
-  reader = Reader { sheet: game.puzzle.sheet, known: game.chosen }
+  reader = Reader { sheet: game.puzzle.sheet, known: game.ink }
   for clue in game.broken_clues() {
     for near in [clue.first, clue.second] {
       expect reader.bears_out_complaint(complaint(clue, near, reader.sheet, reader.known))
