@@ -4,6 +4,7 @@ import ./game { Game }
 import ./hints { find_hint }
 import ./playing { advice, click_all, morning_hollow, staves, store_ink, write_in }
 import ./reading { distance_labels }
+import ./saved_game { SavedGame }
 import ./setter { set_leaf }
 import ./silent_choir { SilentChoir }
 import ./tune { TuneId }
@@ -131,7 +132,7 @@ test "no hint's first step tells a pitch, wherever in an anthem it's asked for" 
   while find_hint(game, 0) is some(hint) {
     // Every hint that supposes is tried, and a sample of the rest.
     if hint is :refuted(_) or game.notes_left() % 10 == 0 {
-      store_ink(tab, id, game.to_text())
+      store_ink(tab, id, SavedGame.of(game).ink)
       expect_hint_to_tell_no_pitch(tab)
     }
 

@@ -39,7 +39,7 @@ pub view Contents(on.close) {
 }
 
 fn progress(entry: Entry) -> Text {
-  left = entry.choices.bytes.count(digit => digit == '.')
+  left = entry.saved_game().notes_left()
   if entry.is_recovered and left == 0 and not entry.is_replay { return "Recovered" }
   unfinished: Text = if left == 0 { "Has a mistake" } else { "{left} to go" }
   if entry.is_recovered { "Recovered · {unfinished}" } else { unfinished }

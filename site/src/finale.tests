@@ -103,7 +103,7 @@ test "the printed line turns over when the singers reach the next one" {
   tab = open_tab("/?tune=hymn-1")
   id = TuneId { level: :hymn, number: 1 }
   song = set_leaf(id).puzzle.song
-  entry = Entry { id: id, choices: song.map(degree => "{degree}").join(""), is_recovered: true }
+  entry = Entry { id: id, ink: song.map(degree => "{degree}").join(""), is_recovered: true }
   tab.store(:unsent, "tunebook", json.encode(Tunebook { entries: [entry] }))
   tab.click("Hear it in the square")
   wait(9s)

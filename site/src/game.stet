@@ -1,6 +1,6 @@
 // A puzzle, with the ink and the pencil that are on it.
 import ./clues { Clue }
-import ./pencil { Finding, Stroke, is_on_sheet, lies_between, overlay, suppositions, weigh }
+import ./pencil { Finding, Stroke, lies_between, overlay, suppositions, weigh }
 import ./puzzle { Puzzle }
 import ./scale { Degree, other_reading, shape_of }
 import ./sheet { Sheet }
@@ -179,38 +179,4 @@ pub fn Game.is_won(self) -> Bool {
   spec sung = @ink.map(pitch => pitch else 1)
   prove @puzzle.sheet.fits(sung)
   true
-}
-
-spec fn saved_byte(pitch: Degree?) -> u8 { "1234567.".bytes[(pitch else 8) - 1] }
-
-// The ink as it's saved, with a digit for each note and a dot for one that's open.
-pub fn Game.to_text(self) -> Text {
-  claim result.bytes == @ink.map(saved_byte)
-
-  @ink.map(pitch => if pitch is some(degree) { "{degree}" } else { "." }).join("")
-}
-
-// Saved text may have been edited by hand, so it's played in like any other writing.
-pub fn Game.resume(puzzle: Puzzle, saved: Str, pencil: [Stroke] = []) -> Game {
-  claim result.puzzle == puzzle
-
-  // A game that was saved comes back with its ink as it was, and its pencil in the same order.
-  claim every earlier: Game {
-    if earlier.puzzle == puzzle and saved.bytes == earlier.ink.map(saved_byte) {
-      result.ink == earlier.ink and (pencil != earlier.pencil or result.pencil == pencil)
-    }
-  }
-
-  var game = Game(puzzle)
-  if saved.size != puzzle.song.size { return game }
-  for note, digit in saved.bytes { game.write_ink(note, Degree.of(Int(digit) - Int('0'))) }
-  spec inked = game
-  for at, stroke in pencil {
-    invariant game.puzzle == puzzle and game.ink == inked.ink
-    invariant if is_on_sheet(pencil, puzzle.sheet, inked.ink) { game.pencil == pencil[..at] }
-
-    if stroke.note < saved.size { game.write_pencil(stroke.note, stroke.degree) }
-  }
-
-  game
 }

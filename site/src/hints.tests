@@ -1,4 +1,4 @@
-import ./samples { amen }
+import ./samples { amen, amen_with }
 import ./setter { set_leaf }
 import ./tune { TuneId }
 
@@ -28,7 +28,7 @@ test "hints alone finish any tune, and each one's reasons hold up" (id: TuneId) 
 }
 
 test "a mistake is pointed out before anything is built on it" {
-  game = Game.resume(amen(), ".75.3...")
+  game = amen_with(".75.3...")
   expect game.broken_clues().is_empty()
   expect find_hint(game, 0) == :mistake(2)
 }

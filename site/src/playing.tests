@@ -3,6 +3,7 @@ import json
 import test_tabs { BrowserTab, css, open_tab }
 import ./game { Game }
 import ./hints { find_hint }
+import ./saved_game { SavedGame }
 import ./setter { set_leaf }
 import ./tune { TuneId }
 
@@ -74,7 +75,7 @@ pub fn store_standstill(tab: BrowserTab) {
     game.write_ink(hint.note(), hint.pitch())
   }
 
-  store_ink(tab, id, game.to_text())
+  store_ink(tab, id, SavedGame.of(game).ink)
 }
 
 pub fn agree_to_start_over(tab: BrowserTab) {

@@ -1,5 +1,7 @@
 import ./clues { Clue }
+import ./game { Game }
 import ./puzzle { Puzzle }
+import ./saved_game { SavedGame }
 import ./scale { Degree, shape_of }
 import ./sheet { Sheet }
 
@@ -18,3 +20,6 @@ pub fn amen() -> Puzzle {
   ]
   Puzzle.of(Sheet(song.map(shape_of), marks), song, false) else panic("the sample has one reading")
 }
+
+// That puzzle, resumed from a save that has this ink.
+pub fn amen_with(ink: Text) -> Game { SavedGame { ink }.resume(amen()) }

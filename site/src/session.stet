@@ -5,8 +5,8 @@ import extra/undo
 import ./finale
 import ./game { Game }
 import ./hints { Hint, find_hint }
-import ./pencil { Stroke }
 import ./playback
+import ./saved_game { SavedGame }
 import ./scale { Degree }
 import ./setter { set_leaf }
 import ./tune { TuneId }
@@ -21,14 +21,11 @@ pub live book =
   storage.slot("tunebook", @first_book.value, area: :unsent, on.outside_change: catch_up())
 
 pub var leaf = set_leaf(TuneId.from_slug(router.query("tune") else "") else @book.value.latest())
-pub var game = saved_game()
+pub var game = game_in_book()
 pub var selected: Note? = none
 pub var is_pencil_on = false
 
-// A game's ink and pencil, without its puzzle.
-data Snapshot { choices: Text, pencil: List<Stroke> }
-
-var history = undo.History<Snapshot>.new()
+var history = undo.History<SavedGame>.new()
 
 // A hint first says where to look, and gives its reasons only when the player asks for them.
 pub var hint: Hint? = none
@@ -72,29 +69,18 @@ task keep_address {
   router.replace("?tune={@leaf.id.slug()}")
 }
 
-fn saved_game() -> Game {
-  restored(Snapshot {
-    choices: @book.value.choices_for(@leaf.id),
-    pencil: @book.value.pencil_for(@leaf.id),
-  })
-}
-
-fn snapshot() -> Snapshot { Snapshot { choices: @game.to_text(), pencil: @game.pencil } }
-
-fn restored(saved: Snapshot) -> Game {
-  Game.resume(@leaf.puzzle, saved.choices, pencil: saved.pencil)
-}
+fn game_in_book() -> Game { @book.value.saved_game(@leaf.id).resume(@leaf.puzzle) }
 
 fn load() {
   finale.leave()
-  @game = saved_game()
+  @game = game_in_book()
   @history.clear()
   @hint = none
 }
 
 // Takes up what another tab has done to the open tune, or what a crash had taken from it.
 fn catch_up() {
-  if saved_game() != @game { load() }
+  if game_in_book() != @game { load() }
 }
 
 // Every change that the player makes comes through here, so that it's saved and no hint outlives
@@ -178,7 +164,7 @@ fn take_step(change: fn(edit Game)) {
 
   // A song that's been recovered can't be spoiled by a stray press.
   if @is_won or changed == @game { return }
-  @history.record(snapshot())
+  @history.record(SavedGame.of(@game))
   adopt(changed)
   if @is_won { finale.enter_soon() }
 }
@@ -186,18 +172,18 @@ fn take_step(change: fn(edit Game)) {
 pub fn start_over() {
   if not @is_begun { return }
   finale.leave()
-  @history.record(snapshot())
+  @history.record(SavedGame.of(@game))
   adopt(Game(@leaf.puzzle))
 }
 
 pub fn step_back() {
-  var saved = snapshot()
-  if @can_undo and @history.undo(edit saved) { adopt(restored(saved)) }
+  var saved = SavedGame.of(@game)
+  if @can_undo and @history.undo(edit saved) { adopt(saved.resume(@leaf.puzzle)) }
 }
 
 pub fn step_forward() {
-  var saved = snapshot()
-  if @history.redo(edit saved) { adopt(restored(saved)) }
+  var saved = SavedGame.of(@game)
+  if @history.redo(edit saved) { adopt(saved.resume(@leaf.puzzle)) }
 }
 
 pub fn hear_chord(beat: Size) { playback.sing_chord(@leaf.tune, @pitches, beat) }

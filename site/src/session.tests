@@ -277,7 +277,7 @@ fn badge_for(page: List<Text>, was_ever_whole: Bool) -> Text {
 
 fn saved_pencil(tab: BrowserTab) -> List<(Int, Text)> {
   saved = json.decode<Tunebook>(tab.stored(:unsent, "tunebook") else "")
-  strokes = saved.pencil_for(TuneId { level: :lesson, number: 1 })
+  strokes = saved.saved_game(TuneId { level: :lesson, number: 1 }).pencil
   strokes.map(stroke => (Int(stroke.note) / 4, "{stroke.degree}"))
 }
 

@@ -2,15 +2,16 @@
 import json { Json }
 import ./game { Game }
 import ./pencil { Stroke }
+import ./saved_game { SavedGame }
 import ./tune { Level, TuneId }
 
-// `choices` is a game's `to_text`. A tune is recovered once its whole song has been right. From
-// then on, it's a replay whenever the choices aren't that song. `pencil` is none if there isn't
-// any, which takes no room in the save. It's frozen so that entries stay cheap to copy, as every
-// save copies them all.
+// An entry holds the two fields of a SavedGame. `pencil` is none if there isn't any, which takes no
+// room in the save. It's frozen so that entries stay cheap to copy, as every save copies them all.
+// A tune is recovered once its whole song has been right. From then on, it's a replay whenever the
+// ink isn't that song.
 pub data Entry {
   key id: TuneId,
-  choices: Text,
+  ink: Text,
   is_recovered: Bool,
   is_replay: Bool = false,
   pencil: Frozen<List<Stroke>>? = none,
@@ -19,16 +20,15 @@ pub data Entry {
 // The entries are in the order that they were last written in.
 pub data Tunebook { entries: List<Entry> = [], is_echoing: Bool = true }
 
-// An earlier version that saves the tunebook drops the fields that it doesn't know, but keeps this.
-pub Entry is Json { is_recovered as "is_won" }
+// These two keep the names that the first version saved them under.
+pub Entry is Json { ink as "choices", is_recovered as "is_won" }
 pub Tunebook is Json
 
-pub fn Tunebook.choices_for(self, id: TuneId) -> Text {
-  @entries.last_where(entry => entry.id == id)?.choices else ""
-}
+pub fn Entry.saved_game(self) -> SavedGame { SavedGame { ink: @ink, pencil: @pencil else [] } }
 
-pub fn Tunebook.pencil_for(self, id: TuneId) -> List<Stroke> {
-  @entries.last_where(entry => entry.id == id)?.pencil else []
+// It's blank if the tune hasn't been begun.
+pub fn Tunebook.saved_game(self, id: TuneId) -> SavedGame {
+  @entries.last_where(entry => entry.id == id)?.saved_game() else SavedGame { ink: "" }
 }
 
 fn Tunebook.has_recovered(self, id: TuneId) -> Bool {
@@ -37,7 +37,7 @@ fn Tunebook.has_recovered(self, id: TuneId) -> Bool {
 
 pub fn Tunebook.record(edit self, id: TuneId, game: Game) {
   spec is_whole = every note, pitch in game.ink { pitch == game.puzzle.song[note] }
-  claim @choices_for(id) == game.to_text() and @pencil_for(id) == game.pencil
+  claim @saved_game(id) == SavedGame.of(game)
 
   // A tune is recovered by having its whole song right and in no other way, and then stays so.
   claim every tune: TuneId {
@@ -51,21 +51,18 @@ pub fn Tunebook.record(edit self, id: TuneId, game: Game) {
     and @entries == (old @entries).filter(other => other.id != id) + [last]
 
   // Work on one tune never costs the player their work on another.
-  claim every other: TuneId {
-    other == id or @choices_for(other) == old @choices_for(other)
-  }
+  claim every other: TuneId { other == id or @saved_game(other) == old @saved_game(other) }
 
-  claim every other: TuneId { other == id or @pencil_for(other) == old @pencil_for(other) }
-
+  SavedGame { ink, pencil } = SavedGame.of(game)
   is_won = game.is_won()
   is_replay = @has_recovered(id) and not is_won
   @entries.retain(other => other.id != id)
   @entries.push(Entry {
     id,
-    choices: game.to_text(),
+    ink,
     is_recovered: is_won or is_replay,
     is_replay,
-    pencil: if game.pencil.is_empty() { none } else { Frozen.of(game.pencil) },
+    pencil: if pencil.is_empty() { none } else { Frozen.of(pencil) },
   })
 }
 

@@ -105,7 +105,7 @@ test "a link opens the very tune that has its fingerprint taken" {
   expect tab.texts(css(".tune-heading h2")) == [leaf.tune.name]
   expect tab.is_visible("{song.size / 4} beats in {leaf.tune.key.title} major")
   expect tab.texts(css(".mark")).sorted() == leaf.puzzle.sheet.marks.filter_map(mark_label).sorted()
-  entry = Entry { id: id, choices: song, is_recovered: true }
+  entry = Entry { id: id, ink: song, is_recovered: true }
   tab.store(:unsent, "tunebook", json.encode(Tunebook { entries: [entry] }))
   expect tab.texts(css(".won [aria-pressed=true]")).size == song.size
 }
@@ -138,7 +138,7 @@ test "work that's done in a tab of the first version isn't saved over" {
   tab = open_tab("/")
   entry = Entry {
     id: TuneId { level: :lesson, number: 1 },
-    choices: "3" + ".".repeat(31),
+    ink: "3" + ".".repeat(31),
     is_recovered: false,
   }
 
@@ -250,7 +250,7 @@ test "on a phone, the longest badge leaves room for its tune's name and number" 
   tab = open_tab("/")
   tab.resize(320, 640)
   id = TuneId { level: :anthem, number: 9999 }
-  entry = Entry { id: id, choices: "1".repeat(112), is_recovered: true, is_replay: true }
+  entry = Entry { id: id, ink: "1".repeat(112), is_recovered: true, is_replay: true }
   tab.store(:unsent, "tunebook", json.encode(Tunebook { entries: [entry] }))
   tab.click("Tunebook")
   expect tab.texts(css(".badge")) == ["Recovered · Has a mistake"]
@@ -266,7 +266,7 @@ test "a tune's pencil is saved in its order, and takes no room when there's none
   game.write_pencil(0, 6)
   book.record(id, game)
   expect json.encode(book).contains(`"pencil":[{"note":31,"degree":1},{"note":0,"degree":6}]`)
-  expect json.decode<Tunebook>(json.encode(book)).pencil_for(id) == game.pencil
+  expect json.decode<Tunebook>(json.encode(book)).saved_game(id).pencil == game.pencil
 }
 
 test "a link to no tune, or a change of level, goes back to the tune that was last worked on" {
