@@ -2,6 +2,7 @@
 import icons { Icon }
 import ./finale
 import ./hints { Hint }
+import ./selection
 import ./session
 import ./voices { Note }
 import ./words {
@@ -47,7 +48,7 @@ view Advice() {
     <HintAdvice hint={hint}/>
   } else if not session.broken.is_empty() {
     <Complaint/>
-  } else if session.selected is some(note) {
+  } else if selection.note is some(note) {
     <NoteAdvice note={note}/>
   } else {
     <Welcome/>
@@ -74,7 +75,7 @@ view NoteAdvice(note: Note) {
 
 // One mistake can break several clues. The one at the selected note is the likeliest to help.
 view Complaint() {
-  near = session.selected else 0
+  near = selection.place
   clue = session.broken.min_by(clue => not clue.touches(near)) else return
 
   <h2 class="wrong">

@@ -1,6 +1,7 @@
 // Playing from the keyboard.
 import widgets/shortcuts { Command }
 import ./scale { Degree }
+import ./selection
 import ./session
 import ./voices { Note, beat_of, voice_of, voices_in_choir }
 
@@ -36,7 +37,7 @@ pub fn handle(event: KeyEvent) {
 // brings it first, and would then count as the second press that rubs a pitch out.
 fn note_in_hand() -> Note? {
   focused = Window.find(".reading", "data-note").first_where(((_, has_focus)) => has_focus)
-  (note, _) = focused else return session.selected
+  (note, _) = focused else return selection.note
   Note.of(try note.to_int())
 }
 
@@ -50,7 +51,7 @@ fn run(shortcut: Shortcut) {
       session.advance_hint()
 
       // A hint sees ink alone, so pencil doesn't draw its focus.
-      go_to(session.selected else return, session.game.ink)
+      go_to(selection.note else return, session.game.ink)
     }
     :undo => session.step_back()
     :redo => session.step_forward()
@@ -61,8 +62,7 @@ fn run(shortcut: Shortcut) {
 pub fn move(event: KeyEvent) {
   if has_modifier(event) { return }
 
-  // Someone who has tabbed into the score is at its first note.
-  note = session.selected else 0
+  note = selection.place
   target = match event.key {
     "ArrowLeft" => note - voices_in_choir
     "ArrowRight" => note + voices_in_choir
@@ -76,7 +76,7 @@ pub fn move(event: KeyEvent) {
 }
 
 fn go_to(note: Note, pitches: [Degree?]) {
-  session.show(note)
+  selection.show(note)
   degree = pitches[note] else session.game.puzzle.sheet.shapes[note].low()
   Window.focus("reading-{note}-{degree}")
 }

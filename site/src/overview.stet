@@ -1,4 +1,5 @@
 // The whole tune in miniature, for finding the way round one that's wider than the screen.
+import ./selection
 import ./session
 import ./voices { Note, Voice, beat_of, note_at }
 
@@ -7,10 +8,10 @@ pub view Overview() {
     for beat in 0..session.beats {
       <button
         class="plain"
-        class.here={session.selected.map(note => beat_of(note)) == beat}
+        class.here={selection.note.map(note => beat_of(note)) == beat}
         aria-label="Go to beat {beat + 1}"
         tabindex="-1"
-        on.click={session.show(first_to_see(beat))}
+        on.click={selection.show(first_to_see(beat))}
       >
         for voice in Voice.all {
           note = note_at(beat, voice)

@@ -8,6 +8,7 @@ import ./heads { Head }
 import ./keys
 import ./playback
 import ./scale { Degree }
+import ./selection
 import ./session
 import ./voices { Note, Voice, beat_of, note_at, voice_of }
 import ./words { mark_label, note_title }
@@ -58,7 +59,7 @@ view BeatButton(beat: Size) {
   <button
     class="ghost small"
     id="beat-{beat}"
-    tabindex={if beat_of(session.selected else 0) == beat { 0 } else { -1 }}
+    tabindex={if beat_of(selection.place) == beat { 0 } else { -1 }}
     class.sounding={playback.sounding == beat}
     aria-label="Hear beat {beat + 1}"
     disabled={Voice.all.all(voice => session.pitches[note_at(beat, voice)] is none)}
@@ -117,7 +118,7 @@ view Cell(note: Note) {
     class="cell"
     id="note-{note}"
     role="presentation"
-    class.selected={session.selected == note}
+    class.selected={selection.note == note}
     class.sounding={playback.sounding == beat_of(note)}
     class.settled={@pitch is not none}
     class.given={@is_fixed}
@@ -126,14 +127,14 @@ view Cell(note: Note) {
     class.hinted={session.hint?.note() == note}
     class.cited={session.hinted_clues.any(clue => clue.touches(note))}
     class.line-end={session.leaf.tune.ends_line(beat_of(note))}
-    on.click={session.select(note)}
+    on.click={selection.select(note)}
   >
     for degree in @sheet.shapes[note].readings() if @pitch == degree or not @is_fixed {
       <button
         class="plain reading"
         id="reading-{note}-{degree}"
         data-note={note}
-        tabindex={if (session.selected else 0) == note { 0 } else { -1 }}
+        tabindex={if selection.place == note { 0 } else { -1 }}
         aria-label="{note_title(note)}: {degree}{if @pitch == degree { @remark } else { "" }}"
         aria-pressed={@pitch == degree}
         style.top="{depth(voice_of(note), degree)}%"

@@ -8,6 +8,7 @@ import ./hints { Hint, find_hint }
 import ./playback
 import ./saved_game { SavedGame }
 import ./scale { Degree }
+import ./selection
 import ./setter { set_leaf }
 import ./tune { TuneId }
 import ./tunebook { Tunebook }
@@ -22,7 +23,6 @@ pub live book =
 
 pub var leaf = set_leaf(TuneId.from_slug(router.query("tune") else "") else @book.value.latest())
 pub var game = game_in_book()
-pub var selected: Note? = none
 pub var is_pencil_on = false
 
 var history = undo.History<SavedGame>.new()
@@ -57,7 +57,7 @@ pub fn open(id: TuneId) {
   // Loading the open tune again would forget what there is to undo.
   if id == @leaf.id { return }
   @leaf = set_leaf(id)
-  @selected = none
+  selection.clear()
   @is_pencil_on = false
   load()
 }
@@ -96,15 +96,6 @@ pub fn turn_page(pages: Int) {
   if @leaf.id.turned(pages) is some(id) { open(id) }
 }
 
-pub fn select(note: Note) { @selected = note }
-
-// A press only selects, since a score that moved under the pointer would turn a double click into a
-// press on another note.
-pub fn show(note: Note) {
-  select(note)
-  Window.scroll_into_view("note-{note}")
-}
-
 pub fn toggle_pencil() { @is_pencil_on = not @is_pencil_on }
 
 pub fn is_penciled(note: Note) -> Bool { @game.ink[note] != @pitches[note] }
@@ -113,14 +104,14 @@ pub fn is_penciled(note: Note) -> Bool { @game.ink[note] != @pitches[note] }
 // Pencil off, a penciled pitch counts as unwritten, and any press inks it.
 pub fn press(note: Note, degree: Degree) {
   written = if @is_pencil_on { @pitches[note] } else { @game.ink[note] }
-  is_second_press = @selected == note and written == degree
+  is_second_press = selection.note == note and written == degree
   write(note, if is_second_press { none } else { degree })
 }
 
 // A settled note hides its other reading until it's selected or hovered over. A finger can't hover,
 // so a first touch that lands on the hidden one only selects the note.
 pub fn touch(note: Note, degree: Degree) {
-  is_hidden = @selected != note and @pitches[note] is some(showing) and showing != degree
+  is_hidden = selection.note != note and @pitches[note] is some(showing) and showing != degree
   if is_hidden { attend_to(note) } else { press(note, degree) }
 }
 
@@ -136,7 +127,7 @@ fn write_in_ink(note: Note, pitch: Degree?) {
 }
 
 fn attend_to(note: Note) {
-  select(note)
+  selection.select(note)
   if @is_echoing and @pitches[note] is not none { hear_chord(beat_of(note)) }
 }
 
@@ -205,9 +196,9 @@ pub fn advance_hint() {
 }
 
 fn ask_for_hint() {
-  @hint = find_hint(@game, @selected else 0)
+  @hint = find_hint(@game, selection.place)
   @is_hint_explained = false
-  if @hint is some(hint) { show(hint.note()) }
+  if @hint is some(hint) { selection.show(hint.note()) }
 }
 
 pub fn dismiss_hint() { @hint = none }

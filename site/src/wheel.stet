@@ -4,13 +4,14 @@ import math { tau }
 import ./heads { Figure }
 import ./playback
 import ./scale { Degree, distance_up, notes_in_scale }
+import ./selection
 import ./session
 import ./voices { Voice, beat_of, note_at }
 
 const radius = 62.0
 
 pub view Wheel() {
-  live beat = playback.sounding else beat_of(session.selected else 0)
+  live beat = playback.sounding else beat_of(selection.place)
   live chord = Voice.all.map(voice => session.pitches[note_at(@beat, voice)])
   live sung = Set.of(@chord.filter_map(pitch => pitch))
 
