@@ -13,6 +13,7 @@ import ./meeting_house { MeetingHouse }
 import ./overview { Overview }
 import ./rules_card { MarksKey, RulesCard }
 import ./score { Score }
+import ./saving
 import ./session
 import ./tune { Level }
 import ./tune_heading { TuneHeading }
@@ -59,7 +60,7 @@ view Masthead() {
         <button
           aria-pressed={session.leaf.id.level == level}
           on.click={
-            if session.leaf.id.level != level { session.open(session.book.value.bookmark(level)) }
+            if session.leaf.id.level != level { session.open(saving.book.value.bookmark(level)) }
           }
         >
           {level.title}

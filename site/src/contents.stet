@@ -1,10 +1,11 @@
 // The list of tunes that the player has begun or recovered.
 import widgets/dialog
+import ./saving
 import ./session
 import ./tunebook { Entry }
 
 pub view Contents(on.close) {
-  live entries = session.book.value.entries.reversed()
+  live entries = saving.book.value.entries.reversed()
 
   <dialog.Dialog aria-label="Your tunebook" on.close={on.close()}>
     <h2>"Your tunebook"</h2>

@@ -2,6 +2,7 @@
 import ./choir { Choir }
 import ./playback
 import ./session
+import ./sound
 import ./square { Spot }
 
 pub var is_open = false
@@ -15,7 +16,7 @@ pub action enter_soon() {
   await sleep(1200ms)
   if @is_open or not session.is_won { return }
   @is_open = true
-  if session.is_echoing { sing() }
+  if sound.is_echoing { sing() }
 }
 
 pub fn enter() {

@@ -3,6 +3,7 @@ import widgets/shortcuts { Command }
 import ./scale { Degree }
 import ./selection
 import ./session
+import ./sound
 import ./voices { Note, beat_of, voice_of, voices_in_choir }
 
 pub type Shortcut = erase | hear_chord | pencil | sing | hint | undo | redo
@@ -44,9 +45,9 @@ fn note_in_hand() -> Note? {
 fn run(shortcut: Shortcut) {
   match shortcut {
     :erase => session.write(note_in_hand() else return, none)
-    :hear_chord => session.hear_chord(beat_of(note_in_hand() else return))
+    :hear_chord => sound.hear_chord(beat_of(note_in_hand() else return))
     :pencil => session.toggle_pencil()
-    :sing => session.toggle_singing()
+    :sing => sound.toggle_singing()
     :hint => {
       session.advance_hint()
 

@@ -10,6 +10,7 @@ import ./playback
 import ./scale { Degree }
 import ./selection
 import ./session
+import ./sound
 import ./voices { Note, Voice, beat_of, note_at, voice_of }
 import ./words { mark_label, note_title }
 
@@ -63,7 +64,7 @@ view BeatButton(beat: Size) {
     class.sounding={playback.sounding == beat}
     aria-label="Hear beat {beat + 1}"
     disabled={Voice.all.all(voice => session.pitches[note_at(beat, voice)] is none)}
-    on.click={session.hear_chord(beat)}
+    on.click={sound.hear_chord(beat)}
   >
     <Icon name={icons.volume_1}/>
     "{beat + 1}"

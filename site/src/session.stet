@@ -1,27 +1,19 @@
 // The tune that's open, and what the player has done with it.
 import router
-import storage
 import extra/undo
 import ./finale
 import ./game { Game }
 import ./hints { Hint, find_hint }
-import ./playback
 import ./saved_game { SavedGame }
+import ./saving
 import ./scale { Degree }
 import ./selection
 import ./setter { set_leaf }
+import ./sound
 import ./tune { TuneId }
-import ./tunebook { Tunebook }
 import ./voices { Note, beat_of }
 
-// The page's first version kept the tunebook here, and this stands in until the next save.
-live first_book = storage.slot("tunebook", Tunebook {}, on.outside_change: catch_up())
-
-// Only this area outlasts a browser that's killed.
-pub live book =
-  storage.slot("tunebook", @first_book.value, area: :unsent, on.outside_change: catch_up())
-
-pub var leaf = set_leaf(TuneId.from_slug(router.query("tune") else "") else @book.value.latest())
+pub var leaf = set_leaf(TuneId.from_slug(router.query("tune") else "") else saving.book.value.latest())
 pub var game = game_in_book()
 pub var is_pencil_on = false
 
@@ -30,9 +22,6 @@ var history = undo.History<SavedGame>.new()
 // A hint first says where to look, and gives its reasons only when the player asks for them.
 pub var hint: Hint? = none
 pub var is_hint_explained = false
-
-// Whether the choir answers each pitch that's pressed with its chord.
-pub live is_echoing = @book.value.is_echoing
 
 pub live pitches = @game.pitches()
 pub live supposed = @game.supposed()
@@ -69,7 +58,7 @@ task keep_address {
   router.replace("?tune={@leaf.id.slug()}")
 }
 
-fn game_in_book() -> Game { @book.value.saved_game(@leaf.id).resume(@leaf.puzzle) }
+fn game_in_book() -> Game { saving.book.value.saved_game(@leaf.id).resume(@leaf.puzzle) }
 
 fn load() {
   finale.leave()
@@ -79,7 +68,7 @@ fn load() {
 }
 
 // Takes up what another tab has done to the open tune, or what a crash had taken from it.
-fn catch_up() {
+pub fn catch_up() {
   if game_in_book() != @game { load() }
 }
 
@@ -88,8 +77,7 @@ fn catch_up() {
 fn adopt(changed: Game) {
   @game = changed
   @hint = none
-  id = @leaf.id
-  @book.change(it => it.record(id, changed))
+  saving.record(@leaf.id, changed)
 }
 
 pub fn turn_page(pages: Int) {
@@ -128,7 +116,7 @@ fn write_in_ink(note: Note, pitch: Degree?) {
 
 fn attend_to(note: Note) {
   selection.select(note)
-  if @is_echoing and @pitches[note] is not none { hear_chord(beat_of(note)) }
+  if sound.is_echoing and @pitches[note] is not none { sound.hear_chord(beat_of(note)) }
 }
 
 pub fn ink_pencil() { take_step(it => it.ink_pencil()) }
@@ -143,7 +131,7 @@ pub fn rub_out_pencil() { change_pencil(it => it.rub_out_pencil()) }
 
 // The whole game is saved, so this first takes up any ink that another tab has only just saved.
 fn change_pencil(change: fn(edit Game)) {
-  @book.read_again()
+  saving.read_again()
   catch_up()
   take_step(change)
 }
@@ -176,14 +164,6 @@ pub fn step_forward() {
   var saved = SavedGame.of(@game)
   if @history.redo(edit saved) { adopt(saved.resume(@leaf.puzzle)) }
 }
-
-pub fn hear_chord(beat: Size) { playback.sing_chord(@leaf.tune, @pitches, beat) }
-
-pub fn toggle_singing() {
-  if playback.is_singing_tune { playback.stop() } else { playback.sing_tune(@leaf.tune, @pitches) }
-}
-
-pub fn toggle_echo() { @book.change(it => it.is_echoing = not it.is_echoing) }
 
 // Finds a hint, then explains it, and then acts on it. A mistake has no more to explain.
 pub fn advance_hint() {

@@ -8,6 +8,7 @@ import ./playing {
 }
 import ./reading { blanks, number_in }
 import ./silent_choir { SilentChoir }
+import ./tunebook { Tunebook }
 
 with test_tabs, Choir = SilentChoir {}
 

@@ -2,7 +2,9 @@
 import icons { Icon }
 import widgets/dialog
 import ./playback
+import ./saving
 import ./session
+import ./sound
 
 pub view TuneHeading() {
   live id = session.leaf.id
@@ -46,7 +48,7 @@ view Toolbar() {
   }
 
   <div class="toolbar">
-    <button class="small sing" on.click={session.toggle_singing()}>
+    <button class="small sing" on.click={sound.toggle_singing()}>
       <Icon name={if playback.is_singing_tune { icons.circle_stop } else { icons.circle_play }}/>
       if playback.is_singing_tune {
         "Stop"
@@ -58,10 +60,10 @@ view Toolbar() {
     </button>
     <Tool
       label="Sound as I choose"
-      aria-pressed={session.is_echoing}
-      on.click={session.toggle_echo()}
+      aria-pressed={sound.is_echoing}
+      on.click={saving.toggle_echo()}
     >
-      <Icon name={if session.is_echoing { icons.volume_2 } else { icons.volume_off }}/>
+      <Icon name={if sound.is_echoing { icons.volume_2 } else { icons.volume_off }}/>
     </Tool>
     <button
       class="ghost small pencil"

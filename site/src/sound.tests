@@ -1,4 +1,5 @@
 import test_tabs { css, open_tab, wait }
+import ./choir { Choir }
 import ./silent_choir { SilentChoir }
 
 with test_tabs, Choir = SilentChoir {}
