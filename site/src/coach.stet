@@ -4,6 +4,7 @@ import ./finale
 import ./hints { Hint }
 import ./selection
 import ./session
+import ./shown_hint
 import ./voices { Note }
 import ./words {
   complaint, conclusion, note_title, nudge, reasoning, requirement, what_it_could_be,
@@ -16,7 +17,7 @@ pub view Coach() {
     if not session.game.pencil.is_empty() {
       <div class="tools">
         // A hint takes the place of the sentence that this button is about.
-        if session.hint is none and session.finding is some(:disproved(_)) {
+        if shown_hint.hint is none and session.finding is some(:disproved(_)) {
           <button on.click={session.ink_finding()}>"Ink that"</button>
         }
 
@@ -44,7 +45,7 @@ view Advice() {
   if session.is_won {
     <h2>"{session.leaf.tune.name} is whole again"</h2>
     <p>"Every shape has its pitch, and every rule is kept."</p>
-  } else if session.hint is some(hint) {
+  } else if shown_hint.hint is some(hint) {
     <HintAdvice hint={hint}/>
   } else if not session.broken.is_empty() {
     <Complaint/>
@@ -87,7 +88,7 @@ view Complaint() {
 
 view HintAdvice(hint: Hint) {
   <h2>"Hint: {note_title(hint.note())}"</h2>
-  if session.is_hint_explained {
+  if shown_hint.is_explained {
     for i, line in reasoning(hint, session.game.puzzle.sheet, session.game.ink) key i {
       <p>{line}</p>
     }
@@ -98,15 +99,15 @@ view HintAdvice(hint: Hint) {
 
 // One button leads through a hint, so that the focus stays where it is.
 view HintButtons() {
-  <button class="primary" on.click={session.advance_hint()}>
+  <button class="primary" on.click={shown_hint.advance()}>
     <Icon name={icons.lightbulb}/>
-    match session.hint {
+    match shown_hint.hint {
       none => "Hint"
       some(:mistake(_)) => "Rub it out"
-      some(_) => if session.is_hint_explained { "Write it in" } else { "Explain" }
+      some(_) => if shown_hint.is_explained { "Write it in" } else { "Explain" }
     }
   </button>
-  if session.hint is not none {
-    <button class="ghost" on.click={session.dismiss_hint()}>"Close hint"</button>
+  if shown_hint.hint is not none {
+    <button class="ghost" on.click={shown_hint.close()}>"Close hint"</button>
   }
 }

@@ -3,8 +3,10 @@ import widgets/shortcuts { Command }
 import ./scale { Degree }
 import ./selection
 import ./session
+import ./shown_hint
 import ./sound
 import ./voices { Note, beat_of, voice_of, voices_in_choir }
+import ./writing
 
 pub type Shortcut = erase | hear_chord | pencil | sing | hint | undo | redo
 
@@ -31,7 +33,7 @@ pub fn handle(event: KeyEvent) {
   if has_modifier(event) or event.repeat { return }
   if event.key == "Delete" { return run(:erase) }
   degree = Degree.of(event.key.to_int() else return) else return
-  session.write(note_in_hand() else return, degree)
+  writing.write(note_in_hand() else return, degree)
 }
 
 // The note that has the focus, or else the selected one. The focus doesn't select, since a click
@@ -44,12 +46,12 @@ fn note_in_hand() -> Note? {
 
 fn run(shortcut: Shortcut) {
   match shortcut {
-    :erase => session.write(note_in_hand() else return, none)
+    :erase => writing.write(note_in_hand() else return, none)
     :hear_chord => sound.hear_chord(beat_of(note_in_hand() else return))
-    :pencil => session.toggle_pencil()
+    :pencil => writing.toggle_pencil()
     :sing => sound.toggle_singing()
     :hint => {
-      session.advance_hint()
+      shown_hint.advance()
 
       // A hint sees ink alone, so pencil doesn't draw its focus.
       go_to(selection.note else return, session.game.ink)

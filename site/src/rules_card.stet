@@ -1,6 +1,7 @@
 // The printed rules, which are all that a deduction may use.
 import ./clues { Rule }
 import ./session
+import ./shown_hint
 
 pub view RulesCard() {
   <section class="rules" aria-labelledby="rules-title">
@@ -9,7 +10,7 @@ pub view RulesCard() {
       for rule in Rule.all {
         <li
           class.broken={session.broken.any(clue => clue.demand == :rule(rule))}
-          class.cited={session.hinted_clues.any(clue => clue.demand == :rule(rule))}
+          class.cited={shown_hint.clues.any(clue => clue.demand == :rule(rule))}
         >
           <strong>"{rule.title}. "</strong>
           {rule.wording}

@@ -10,9 +10,11 @@ import ./playback
 import ./scale { Degree }
 import ./selection
 import ./session
+import ./shown_hint
 import ./sound
 import ./voices { Note, Voice, beat_of, note_at, voice_of }
 import ./words { mark_label, note_title }
+import ./writing
 
 pub view Score() {
   task follow_the_singing {
@@ -125,8 +127,8 @@ view Cell(note: Note) {
     class.given={@is_fixed}
     class.penciled={@is_penciled}
     class.broken={session.broken.any(clue => clue.touches(note))}
-    class.hinted={session.hint?.note() == note}
-    class.cited={session.hinted_clues.any(clue => clue.touches(note))}
+    class.hinted={shown_hint.hint?.note() == note}
+    class.cited={shown_hint.clues.any(clue => clue.touches(note))}
     class.line-end={session.leaf.tune.ends_line(beat_of(note))}
     on.click={selection.select(note)}
   >
@@ -140,7 +142,7 @@ view Cell(note: Note) {
         aria-pressed={@pitch == degree}
         style.top="{depth(voice_of(note), degree)}%"
         on.click={
-          if event.touch { session.touch(note, degree) } else { session.press(note, degree) }
+          if event.touch { writing.touch(note, degree) } else { writing.press(note, degree) }
         }
       >
         <Head degree={degree}/>

@@ -5,6 +5,7 @@ import ./playback
 import ./saving
 import ./session
 import ./sound
+import ./writing
 
 pub view TuneHeading() {
   live id = session.leaf.id
@@ -67,8 +68,8 @@ view Toolbar() {
     </Tool>
     <button
       class="ghost small pencil"
-      aria-pressed={session.is_pencil_on}
-      on.click={session.toggle_pencil()}
+      aria-pressed={writing.is_pencil_on}
+      on.click={writing.toggle_pencil()}
     >
       <Icon name={icons.pencil}/><span>"Pencil"</span>
     </button>
