@@ -59,11 +59,7 @@ view Toolbar() {
         "Sing it so far"
       }
     </button>
-    <Tool
-      label="Sound as I choose"
-      aria-pressed={sound.is_echoing}
-      on.click={saving.toggle_echo()}
-    >
+    <Tool label="Sound as I choose" aria-pressed={sound.is_echoing} on.click={saving.toggle_echo()}>
       <Icon name={if sound.is_echoing { icons.volume_2 } else { icons.volume_off }}/>
     </Tool>
     <button

@@ -22,7 +22,8 @@ pub fn press(note: Note, degree: Degree) {
 // A settled note hides its other reading until it's selected or hovered over. A finger can't hover,
 // so a first touch that lands on the hidden one only selects the note.
 pub fn touch(note: Note, degree: Degree) {
-  is_hidden = selection.note != note and session.pitches[note] is some(showing) and showing != degree
+  is_hidden =
+    selection.note != note and session.pitches[note] is some(showing) and showing != degree
   if is_hidden { attend_to(note) } else { press(note, degree) }
 }
 
