@@ -1,9 +1,9 @@
 import test_tabs { css, open_tab }
 import ./choir { Choir }
-import ./playing { morning_hollow, staves, write_in }
+import ./support/playing { morning_hollow, staves, write_in }
 import ./setter { set_leaf }
 import ./tune { TuneId }
-import ./silent_choir { SilentChoir }
+import ./support/silent_choir { SilentChoir }
 
 with test_tabs, Choir = SilentChoir {}
 

@@ -2,11 +2,11 @@ import test_tabs { BrowserTab, css, open_tab }
 import ./choir { Choir }
 import ./game { Game }
 import ./hints { find_hint }
-import ./playing { advice, click_all, morning_hollow, staves, store_ink, write_in }
-import ./reading { distance_labels }
+import ./support/playing { advice, click_all, morning_hollow, staves, store_ink, write_in }
+import ./support/reading { distance_labels }
 import ./saved_game { SavedGame }
 import ./setter { set_leaf }
-import ./silent_choir { SilentChoir }
+import ./support/silent_choir { SilentChoir }
 import ./tune { TuneId }
 
 with test_tabs, Choir = SilentChoir {}

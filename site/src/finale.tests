@@ -1,8 +1,8 @@
 import json
 import test_tabs { BrowserTab, css, open_tab, wait }
-import ./playing { morning_hollow, open_nearly_done, store_ink }
+import ./support/playing { morning_hollow, open_nearly_done, store_ink }
 import ./setter { set_leaf }
-import ./silent_choir { SilentChoir }
+import ./support/silent_choir { SilentChoir }
 import ./tune { TuneId }
 import ./tunebook { Entry, Tunebook }
 

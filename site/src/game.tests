@@ -1,4 +1,4 @@
-import ./samples { amen, amen_with }
+import ./support/samples { amen, amen_with }
 import ./saved_game { SavedGame }
 
 fn ink_of(game: Game) -> Text { SavedGame.of(game).ink }

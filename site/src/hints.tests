@@ -1,4 +1,4 @@
-import ./samples { amen, amen_with }
+import ./support/samples { amen, amen_with }
 import ./setter { set_leaf }
 import ./tune { TuneId }
 

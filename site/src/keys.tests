@@ -1,8 +1,10 @@
 import random
 import test_tabs { css, open_tab }
 import ./choir { Choir }
-import ./playing { advice, agree_to_start_over, click_all, is_pencil_on, open_nearly_done, staves }
-import ./silent_choir { SilentChoir }
+import ./support/playing {
+  advice, agree_to_start_over, click_all, is_pencil_on, open_nearly_done, staves,
+}
+import ./support/silent_choir { SilentChoir }
 
 with test_tabs, Choir = SilentChoir {}
 

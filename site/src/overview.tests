@@ -1,8 +1,8 @@
 // The strip below the score.
 import test_tabs { css, open_tab }
 import ./choir { Choir }
-import ./playing { click_all }
-import ./silent_choir { SilentChoir }
+import ./support/playing { click_all }
+import ./support/silent_choir { SilentChoir }
 
 with test_tabs, Choir = SilentChoir {}
 

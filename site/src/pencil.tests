@@ -2,7 +2,7 @@ import random
 import ./clues { Clue }
 import ./game { Game }
 import ./hints { find_hint }
-import ./reading { distance_said, motion_said, places_between }
+import ./support/reading { distance_said, motion_said, places_between }
 import ./setter { set_leaf }
 import ./tune { TuneId }
 import ./words { mark_label }

@@ -1,11 +1,11 @@
 // Writing in pencil on the page, and how that fits with everything else there.
 import test_tabs { css, open_blank_tab, open_tab, wait }
 import ./choir { Choir }
-import ./playing {
+import ./support/playing {
   agree_to_start_over, click_all, is_pencil_on, morning_hollow, pencil_heard, read_tunebook, staves,
   write_in,
 }
-import ./silent_choir { SilentChoir }
+import ./support/silent_choir { SilentChoir }
 
 with test_tabs, Choir = SilentChoir {}
 

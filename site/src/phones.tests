@@ -1,8 +1,8 @@
 // What's in sight on a small phone.
 import test_tabs { BoundingBox, BrowserTab, becomes_true, css, open_blank_tab, wait }
 import ./choir { Choir }
-import ./playing { click_all, store_ink, store_standstill }
-import ./silent_choir { SilentChoir }
+import ./support/playing { click_all, store_ink, store_standstill }
+import ./support/silent_choir { SilentChoir }
 import ./tune { TuneId }
 
 with test_tabs, Choir = SilentChoir {}

@@ -2,8 +2,8 @@ import test_tabs { BrowserTab, css, open_tab }
 import ./choir { Choir }
 import ./clues { Clue, Demand }
 import ./harmony { rule_clues }
-import ./reading { blanks, distance_said, number_in, places_between }
-import ./silent_choir { SilentChoir }
+import ./support/reading { blanks, distance_said, number_in, places_between }
+import ./support/silent_choir { SilentChoir }
 
 with test_tabs, Choir = SilentChoir {}
 

@@ -1,4 +1,4 @@
-import ./samples { amen, amen_with }
+import ./support/samples { amen, amen_with }
 import ./voices { Note }
 
 test "ink comes back as it was saved" (moves: List<(u8, Degree?)>) {

@@ -1,9 +1,9 @@
 import test_tabs { BoundingBox, css, open_blank_tab, open_tab }
 import ./choir { Choir }
-import ./playing { staves, write_in }
-import ./reading { number_in, place_of }
+import ./support/playing { staves, write_in }
+import ./support/reading { number_in, place_of }
 import ./setter { set_leaf }
-import ./silent_choir { SilentChoir }
+import ./support/silent_choir { SilentChoir }
 import ./tune { TuneId }
 
 with test_tabs, Choir = SilentChoir {}

@@ -2,12 +2,12 @@ import json
 import random
 import test_tabs { BrowserTab, css, open_tab, wait }
 import ./choir { Choir }
-import ./playing {
+import ./support/playing {
   advice, agree_to_start_over, click_all, is_pencil_on, morning_hollow, open_nearly_done,
   read_tunebook, staves, store_ink,
 }
-import ./reading { blanks, number_in }
-import ./silent_choir { SilentChoir }
+import ./support/reading { blanks, number_in }
+import ./support/silent_choir { SilentChoir }
 import ./tunebook { Tunebook }
 
 with test_tabs, Choir = SilentChoir {}

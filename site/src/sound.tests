@@ -1,6 +1,6 @@
 import test_tabs { css, open_tab, wait }
 import ./choir { Choir }
-import ./silent_choir { SilentChoir }
+import ./support/silent_choir { SilentChoir }
 
 with test_tabs, Choir = SilentChoir {}
 

@@ -1,8 +1,8 @@
 // What the card makes of the pencil.
 import test_tabs { BrowserTab, css, open_tab }
 import ./choir { Choir }
-import ./playing { advice, click_all, is_pencil_on, open_standstill, pencil_heard, staves }
-import ./silent_choir { SilentChoir }
+import ./support/playing { advice, click_all, is_pencil_on, open_standstill, pencil_heard, staves }
+import ./support/silent_choir { SilentChoir }
 
 with test_tabs, Choir = SilentChoir {}
 

@@ -1,11 +1,11 @@
 import json
 import test_tabs { BrowserTab, TabStorageArea, css, open_tab, wait }
 import ./choir { Choir }
-import ./playing {
+import ./support/playing {
   agree_to_start_over, click_all, morning_hollow, open_nearly_done, read_tunebook, staves, write_in,
 }
 import ./setter { set_leaf }
-import ./silent_choir { SilentChoir }
+import ./support/silent_choir { SilentChoir }
 import ./words { mark_label }
 
 with test_tabs, Choir = SilentChoir {}

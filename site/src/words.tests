@@ -1,7 +1,7 @@
 import ./game { Game }
 import ./hints { find_hint }
-import ./reading { blanks, distance_said, motion_said, number_in, places_between }
-import ./samples { amen }
+import ./support/reading { blanks, distance_said, motion_said, number_in, places_between }
+import ./support/samples { amen }
 import ./setter { set_leaf }
 import ./tune { TuneId }
 

@@ -1,9 +1,9 @@
-import ./clues { Clue }
-import ./game { Game }
-import ./puzzle { Puzzle }
-import ./saved_game { SavedGame }
-import ./scale { Degree, shape_of }
-import ./sheet { Sheet }
+import ../clues { Clue }
+import ../game { Game }
+import ../puzzle { Puzzle }
+import ../saved_game { SavedGame }
+import ../scale { Degree, shape_of }
+import ../sheet { Sheet }
 
 // Two beats, small enough to work out by hand. The alto's 7 and the treble's last 3 are given.
 //

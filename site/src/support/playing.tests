@@ -1,11 +1,11 @@
 // Helpers for the page tests. Most use Lesson No. 1, which is the first tune that a visitor sees.
 import json
 import test_tabs { BrowserTab, css, open_tab }
-import ./game { Game }
-import ./hints { find_hint }
-import ./saved_game { SavedGame }
-import ./setter { set_leaf }
-import ./tune { TuneId }
+import ../game { Game }
+import ../hints { find_hint }
+import ../saved_game { SavedGame }
+import ../setter { set_leaf }
+import ../tune { TuneId }
 
 pub const voice_titles: List<Text> = ["Treble", "Alto", "Tenor", "Bass"]
 pub const morning_hollow: List<Text> = ["32343271", "56111753", "34565221", "12141551"]

@@ -1,6 +1,6 @@
-import ./choir { Choir }
-import ./performance { Tone }
-import ./square { Spot }
+import ../choir { Choir }
+import ../performance { Tone }
+import ../square { Spot }
 
 pub data SilentChoir {}
 
