@@ -1,9 +1,10 @@
 import test_tabs { css, open_tab }
-import ./choir { Choir }
-import ./support/playing { morning_hollow, staves, write_in }
 import ./setter { set_leaf }
-import ./tune { TuneId }
+import ./support/playing { staves, write_in }
+import ./support/reading { distance_said, motion_said }
+import ./support/samples { morning_hollow }
 import ./support/silent_choir { SilentChoir }
+import ./tune { TuneId }
 
 with test_tabs, Choir = SilentChoir {}
 
@@ -143,19 +144,13 @@ test "every mark is drawn at its note, and what it says is true of the song" {
   puzzle = set_leaf(TuneId { level: :hymn, number: 1 }).puzzle
   expect tab.count(css(".mark")) + 2 == puzzle.sheet.marks.size
 
-  // This counts as the help says to, from each voice's own seven notes.
-  ranges = ["6712345", "3456712", "7123456", "7123456"]
-  labels = ["same", "2nd", "3rd", "4th", "5th", "6th", "7th"]
   for note, degree in puzzle.song {
     for label in tab.texts(css("#note-{note} .distance")) {
-      expect label == labels[(degree - puzzle.song[note + 1]).floor_mod(7)]
+      expect label == distance_said(degree, puzzle.song[note + 1])
     }
 
     for label in tab.texts(css("#note-{note} .motion")) {
-      place = ranges[note % 4].find_bytes("{degree}") else panic("a range has every number")
-      next = ranges[note % 4].find_bytes("{puzzle.song[note + 4]}")
-        else panic("a range has every number")
-      expect label == ["stay", "step", "leap"][min((next - place).abs(), 2)]
+      expect label == motion_said(note, degree, puzzle.song[note + 4])
     }
   }
 }

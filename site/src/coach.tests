@@ -2,10 +2,11 @@ import test_tabs { BrowserTab, css, open_tab }
 import ./choir { Choir }
 import ./game { Game }
 import ./hints { find_hint }
-import ./support/playing { advice, click_all, morning_hollow, staves, store_ink, write_in }
-import ./support/reading { distance_labels }
 import ./saved_game { SavedGame }
 import ./setter { set_leaf }
+import ./support/playing { advice, click_all, staves, store_ink, write_in }
+import ./support/reading { distance_labels }
+import ./support/samples { morning_hollow }
 import ./support/silent_choir { SilentChoir }
 import ./tune { TuneId }
 
@@ -75,9 +76,7 @@ test "a hint finds a wrong pitch that breaks nothing yet" {
 
 test "hints lead all the way to the song" {
   tab = open_tab("/")
-  for _ in 0..27 {
-    for button in ["Hint", "Explain", "Write it in"] { tab.click(button) }
-  }
+  for _ in 0..27 { click_all(tab, ["Hint", "Explain", "Write it in"]) }
 
   expect staves(tab) == morning_hollow
   expect advice(tab)[0] == "Morning Hollow is whole again"
@@ -86,9 +85,7 @@ test "hints lead all the way to the song" {
 test "a hint that supposes names its note, and neither pitch until it's explained" {
   set_time_limit(120s)
   tab = open_tab("/?tune=anthem-1")
-  for _ in 0..79 {
-    for button in ["Hint", "Explain", "Write it in"] { tab.click(button) }
-  }
+  for _ in 0..79 { click_all(tab, ["Hint", "Explain", "Write it in"]) }
 
   tab.click("Hint")
 

@@ -1,7 +1,7 @@
 import json
 import test_tabs { BrowserTab, css, open_tab, wait }
-import ./support/playing { morning_hollow, open_nearly_done, store_ink }
-import ./setter { set_leaf }
+import ./support/playing { open_nearly_done, store_ink }
+import ./support/samples { morning_hollow, whole_ink }
 import ./support/silent_choir { SilentChoir }
 import ./tune { TuneId }
 import ./tunebook { Entry, Tunebook }
@@ -102,8 +102,7 @@ test "each side's benches are where its sound comes from, and the printed line r
 test "the printed line turns over when the singers reach the next one" {
   tab = open_tab("/?tune=hymn-1")
   id = TuneId { level: :hymn, number: 1 }
-  song = set_leaf(id).puzzle.song
-  entry = Entry { id: id, ink: song.map(degree => "{degree}").join(""), is_recovered: true }
+  entry = Entry { id: id, ink: whole_ink(id), is_recovered: true }
   tab.store(:unsent, "tunebook", json.encode(Tunebook { entries: [entry] }))
   tab.click("Hear it in the square")
   wait(9s)
@@ -116,8 +115,7 @@ test "the printed line turns over when the singers reach the next one" {
 test "the last tune's square has no page to turn, and its choir can be hushed and started again" {
   tab = open_tab("/?tune=lesson-9999")
   id = TuneId { level: :lesson, number: 9999 }
-  song = set_leaf(id).puzzle.song.map(degree => "{degree}").join("")
-  store_ink(tab, id, "{song[..31]}.")
+  store_ink(tab, id, "{whole_ink(id)[..31]}.")
   tab.click("Bass, beat 8: 1")
   wait(1300ms)
   expect tab.texts(css(".finale button")) == ["Hush", "Close"]

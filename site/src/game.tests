@@ -1,5 +1,5 @@
-import ./support/samples { amen, amen_with }
 import ./saved_game { SavedGame }
+import ./support/samples { amen, amen_with }
 
 fn ink_of(game: Game) -> Text { SavedGame.of(game).ink }
 

@@ -1,5 +1,5 @@
-import ./support/samples { amen, amen_with }
 import ./setter { set_leaf }
+import ./support/samples { amen, amen_with }
 import ./tune { TuneId }
 
 // Checks a hint's story as a doubtful player would, one clue at a time.

@@ -77,7 +77,7 @@ test "a held key acts just once, unless it moves, undoes or redoes" {
 
 test "a held arrow goes on moving, and a held undo goes on undoing" {
   tab = open_tab("/")
-  for button in ["Bass, beat 1: 1", "Bass, beat 2: 2", "Bass, beat 3: 1"] { tab.click(button) }
+  click_all(tab, ["Bass, beat 1: 1", "Bass, beat 2: 2", "Bass, beat 3: 1"])
   tab.key_down("right")
   tab.key_repeat("right")
   tab.key_up("right")

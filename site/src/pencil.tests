@@ -1,13 +1,16 @@
+// What's supposed, and what a red trial shows, tried on games with no page.
 import random
 import ./clues { Clue }
 import ./game { Game }
 import ./hints { find_hint }
-import ./support/reading { distance_said, motion_said, places_between }
 import ./setter { set_leaf }
+import ./support/reading { distance_said, motion_said, places_between }
+import ./support/samples { standstill }
 import ./tune { TuneId }
 import ./words { mark_label }
 
-// A plain model of the ticket's words, which shares no code with the rules. An open note is 0.
+// A plain model of the pencil's rules, as README.md gives them. It shares no code with pencil.stet,
+// and mustn't, or one slip would change both. An open note is 0.
 data Page { shapes: List<List<Int>>, marks: List<Clue>, pitches: List<Int> }
 
 fn page_of(game: Game) -> Page {
@@ -170,16 +173,6 @@ test "wherever an anthem needs supposing, the pencil alone settles the note" {
       game.write_ink(hint.note(), hint.pitch())
     }
   }
-}
-
-// Anthems need supposing at a few points. This gives the game at the first.
-fn standstill(number: Size) -> Game {
-  var game = Game(set_leaf(TuneId { level: :anthem, number }).puzzle)
-  while find_hint(game, 0) is some(hint) and hint is :direct(_) {
-    game.write_ink(hint.note(), hint.pitch())
-  }
-
-  game
 }
 
 // Both readings of each note that has neither ink nor pencil.

@@ -1,10 +1,11 @@
 // Writing in pencil on the page, and how that fits with everything else there.
-import test_tabs { css, open_blank_tab, open_tab, wait }
+import test_tabs { css, open_tab, wait }
 import ./choir { Choir }
 import ./support/playing {
-  agree_to_start_over, click_all, is_pencil_on, morning_hollow, pencil_heard, read_tunebook, staves,
+  agree_to_start_over, click_all, is_pencil_on, open_phone, pencil_heard, read_tunebook, staves,
   write_in,
 }
+import ./support/samples { morning_hollow }
 import ./support/silent_choir { SilentChoir }
 
 with test_tabs, Choir = SilentChoir {}
@@ -98,10 +99,7 @@ test "an arrow goes to a penciled pitch, but H still goes to the lower number" {
 }
 
 test "a finger that comes back to pencil never chooses the reading that's hidden" {
-  tab = open_blank_tab()
-  tab.add_touch_screen()
-  tab.resize(390, 1000)
-  tab.visit("/")
+  tab = open_phone((390, 1000), "/")
   for target in [
     "Pencil",
     "Alto, beat 1: 5",

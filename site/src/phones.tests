@@ -1,9 +1,8 @@
 // What's in sight on a small phone.
-import test_tabs { BoundingBox, BrowserTab, becomes_true, css, open_blank_tab, wait }
+import test_tabs { BoundingBox, BrowserTab, becomes_true, css, wait }
 import ./choir { Choir }
-import ./support/playing { click_all, store_ink, store_standstill }
+import ./support/playing { click_all, open_phone, store_nearly_done, store_standstill }
 import ./support/silent_choir { SilentChoir }
-import ./tune { TuneId }
 
 with test_tabs, Choir = SilentChoir {}
 
@@ -12,12 +11,10 @@ const small_phones: List<(Int, Int)> = [
 ]
 
 // Gives the tab, and its screen.
-fn open_phone(size: (Int, Int), address: Str) -> (BrowserTab, BoundingBox) {
-  tab = open_blank_tab()
-  tab.add_touch_screen()
-  tab.resize(size.0, size.1)
-  tab.visit(address)
-  (tab, BoundingBox { x: 0.0, y: 0.0, width: F64(size.0), height: F64(size.1) })
+fn open_small_phone(at: Size, address: Str) -> (BrowserTab, BoundingBox) {
+  (width, height) = small_phones[at]
+  screen = BoundingBox { x: 0.0, y: 0.0, width: F64(width), height: F64(height) }
+  (open_phone((width, height), address), screen)
 }
 
 // Half a pixel is allowed for rounding.
@@ -42,7 +39,7 @@ fn expect_card_in_sight(tab: BrowserTab, screen: BoundingBox, sentence: Str, lef
 
 test "the page fits a small phone's width" {
   set_time_limit(120s)
-  (tab, screen) = open_phone(small_phones[each(0..6)], "/")
+  (tab, screen) = open_small_phone(each(0..6), "/")
   click_all(tab, ["Pencil", "Bass, beat 8: 4"])
   last = tab.bounding_box("Start over")
   expect 0.0 <= last.x and last.x + last.width <= screen.width
@@ -51,14 +48,14 @@ test "the page fits a small phone's width" {
 
 test "a small phone shows the card's conclusion, and all of its buttons" {
   set_time_limit(120s)
-  (tab, screen) = open_phone(small_phones[each(0..6)], "/")
+  (tab, screen) = open_small_phone(each(0..6), "/")
   click_all(tab, ["Pencil", "Bass, beat 8: 4"])
   expect_card_in_sight(tab, screen, "You supposed 4 at Bass, beat 8. So it's 1.", "27 to go")
 }
 
 test "a small phone shows the conclusion of a second trial in an anthem" {
   set_time_limit(120s)
-  (tab, screen) = open_phone(small_phones[each(0..6)], "/?tune=anthem-1")
+  (tab, screen) = open_small_phone(each(0..6), "/?tune=anthem-1")
   store_standstill(tab)
   click_all(tab, [
     "Pencil", "Tenor, beat 22: 5", "Bass, beat 22: 5", "Treble, beat 16: 4", "Treble, beat 17: 3",
@@ -68,8 +65,8 @@ test "a small phone shows the conclusion of a second trial in an anthem" {
 
 test "on a small phone the square opens with its drawing and its buttons in sight" {
   set_time_limit(120s)
-  (tab, screen) = open_phone(small_phones[each(0..6)], "/")
-  store_ink(tab, TuneId { level: :lesson, number: 1 }, "3531264231514164315127257525131.")
+  (tab, screen) = open_small_phone(each(0..6), "/")
+  store_nearly_done(tab)
   tab.tap("Bass, beat 8: 1")
   wait(1300ms)
   frame = tab.bounding_box(css(".finale"))
@@ -90,7 +87,7 @@ test "on a small phone the square opens with its drawing and its buttons in sigh
 
 test "the singing leaves the page at the bass, and the score follows it sideways" {
   set_time_limit(120s)
-  (tab, _) = open_phone(each((390, 664), (844, 390)), "/?tune=anthem-1")
+  tab = open_phone(each((390, 664), (844, 390)), "/?tune=anthem-1")
   store_standstill(tab)
   tab.click("Sing it so far")
   top = tab.bounding_box(css(".scroller")).y

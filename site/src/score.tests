@@ -1,8 +1,8 @@
-import test_tabs { BoundingBox, css, open_blank_tab, open_tab }
+import test_tabs { BoundingBox, css, open_tab }
 import ./choir { Choir }
-import ./support/playing { staves, write_in }
-import ./support/reading { number_in, place_of }
 import ./setter { set_leaf }
+import ./support/playing { open_phone, staves, write_in }
+import ./support/reading { number_in, place_of }
 import ./support/silent_choir { SilentChoir }
 import ./tune { TuneId }
 
@@ -52,10 +52,7 @@ test "each mark lies halfway between the two notes that it's about" {
 }
 
 test "a finger on the empty part of a settled note doesn't change its pitch" {
-  tab = open_blank_tab()
-  tab.add_touch_screen()
-  tab.resize(390, 800)
-  tab.visit("/")
+  tab = open_phone((390, 800), "/")
   tab.tap("Treble, beat 2: 2")
   tab.tap("Alto, beat 3: 1")
 
@@ -68,10 +65,7 @@ test "a finger on the empty part of a settled note doesn't change its pitch" {
 // A laptop may have a touch screen and still report a mouse, so both are tried.
 test "wherever a finger first lands on a settled note, it only selects it" {
   set_time_limit(120s)
-  tab = open_blank_tab()
-  if each(true, false) { tab.add_touch_screen() }
-  tab.resize(390, 1000)
-  tab.visit("/")
+  tab = open_phone((390, 1000), "/", reports_touch: each(true, false))
   write_in(tab, ["..6.....", "..1.....", "..2.....", "..4....."])
   shown = tab.texts(css(".cell [aria-pressed=true]"))
   for note in 8..12 {

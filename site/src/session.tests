@@ -3,10 +3,11 @@ import random
 import test_tabs { BrowserTab, css, open_tab, wait }
 import ./choir { Choir }
 import ./support/playing {
-  advice, agree_to_start_over, click_all, is_pencil_on, morning_hollow, open_nearly_done,
-  read_tunebook, staves, store_ink,
+  advice, agree_to_start_over, click_all, is_pencil_on, open_nearly_done, read_tunebook, staves,
+  store_ink,
 }
 import ./support/reading { blanks, number_in }
+import ./support/samples { first_lesson, morning_hollow, saved_ink, with_bass }
 import ./support/silent_choir { SilentChoir }
 import ./tunebook { Tunebook }
 
@@ -50,7 +51,7 @@ test "a slip onto Start over costs nothing, even if the player then goes away an
   before = staves(tab)
   tab.click("Start over")
   tab.press("escape")
-  for button in each(["Next tune", "Previous tune"], ["Hymn", "Lesson"]) { tab.click(button) }
+  click_all(tab, each(["Next tune", "Previous tune"], ["Hymn", "Lesson"]))
   tab.press("ctrl+z")
   expect staves(tab) == before
 }
@@ -91,7 +92,7 @@ test "no one press of any button costs the player more than one pitch, won or no
     tab.click(label)
     tab.press("escape")
     if witness.count(css(".settled")) < before - 1 { costly.push(label) }
-    for button in ["Tunebook", "Morning Hollow"] { tab.click(button) }
+    click_all(tab, ["Tunebook", "Morning Hollow"])
   }
 
   expect costly == []
@@ -121,7 +122,7 @@ test "no one press of any button costs the player more than one pitch of ink, wi
 
 test "picking the open tune from the tunebook leaves its changes there to be undone" {
   tab = open_tab("/")
-  for button in ["Bass, beat 1: 1", "Tunebook", "Morning Hollow"] { tab.click(button) }
+  click_all(tab, ["Bass, beat 1: 1", "Tunebook", "Morning Hollow"])
   tab.press("ctrl+z")
   expect staves(tab)[3] == "........"
 }
@@ -241,7 +242,7 @@ fn Sitting.play(edit self, move: Move, tab: BrowserTab, edit page: Paper) {
       self = Sitting {}
     }
     :play_another => {
-      for button in ["Next tune", "Bass, beat 8: 4", "Previous tune"] { tab.click(button) }
+      click_all(tab, ["Next tune", "Bass, beat 8: 4", "Previous tune"])
       self = Sitting {}
     }
     :toggle_pencil => {
@@ -278,7 +279,7 @@ fn badge_for(page: List<Text>, was_ever_whole: Bool) -> Text {
 
 fn saved_pencil(tab: BrowserTab) -> List<(Int, Text)> {
   saved = json.decode<Tunebook>(tab.stored(:unsent, "tunebook") else "")
-  strokes = saved.saved_game(TuneId { level: :lesson, number: 1 }).pencil
+  strokes = saved.saved_game(first_lesson).pencil
   strokes.map(stroke => (Int(stroke.note) / 4, "{stroke.degree}"))
 }
 
@@ -286,12 +287,8 @@ fn saved_pencil(tab: BrowserTab) -> List<(Int, Text)> {
 fn play_against_model(moves: [Move], bass: Str, seed: Size) {
   var rng = random.new(seed)
   tabs = [open_nearly_done(), open_tab("/")]
-  var page = Paper { ink: morning_hollow[..3] + ["{bass}"] }
-  store_ink(
-    tabs[0],
-    TuneId { level: :lesson, number: 1 },
-    "353126423151416431512725752{bass[6..7]}131.",
-  )
+  var page = Paper { ink: with_bass(bass) }
+  store_ink(tabs[0], first_lesson, saved_ink(page.ink))
   var sittings = [Sitting {}, Sitting {}]
   var was_ever_whole = false
   for _ in 0..30 {

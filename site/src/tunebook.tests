@@ -1,10 +1,11 @@
 import json
 import test_tabs { BrowserTab, TabStorageArea, css, open_tab, wait }
 import ./choir { Choir }
-import ./support/playing {
-  agree_to_start_over, click_all, morning_hollow, open_nearly_done, read_tunebook, staves, write_in,
-}
 import ./setter { set_leaf }
+import ./support/playing {
+  agree_to_start_over, click_all, open_nearly_done, read_tunebook, staves, write_in,
+}
+import ./support/samples { first_lesson, morning_hollow, saved_ink, whole_ink, with_bass }
 import ./support/silent_choir { SilentChoir }
 import ./words { mark_label }
 
@@ -74,9 +75,7 @@ test "two tabs on one tune build on each other's work" {
 test "whatever the page saves, it saves in the one area that outlasts a crash" {
   set_time_limit(120s)
   tab = open_tab("/")
-  for button in ["Bass, beat 1: 1", "Undo", "Redo", "Sound as I choose", "Hymn", "Next tune"] {
-    tab.click(button)
-  }
+  click_all(tab, ["Bass, beat 1: 1", "Undo", "Redo", "Sound as I choose", "Hymn", "Next tune"])
 
   tab.run_random_steps(20)
   for area in [TabStorageArea.local, :device, :session, :tab] { expect tab.stored_keys(area) == [] }
@@ -100,7 +99,7 @@ test "a link opens the very tune that has its fingerprint taken" {
   set_time_limit(120s)
   id = TuneId { level: each(Level.lesson, Level.hymn, Level.anthem), number: each(37, 5000, 9999) }
   leaf = set_leaf(id)
-  song = leaf.puzzle.song.map(degree => "{degree}").join("")
+  song = whole_ink(id)
   tab = open_tab("/?tune={id.level.name}-{id.number}")
   expect tab.texts(css(".tune-heading h2")) == [leaf.tune.name]
   expect tab.is_visible("{song.size / 4} beats in {leaf.tune.key.title} major")
@@ -126,7 +125,7 @@ test "a tunebook that the first version saved still opens, with all its work" {
   expect tab.is_visible("Union Mill is whole again")
 
   // The next save brings all of it along, and from then on the first version's copy isn't needed.
-  for button in ["Lesson", "Bass, beat 1: 4"] { tab.click(button) }
+  click_all(tab, ["Lesson", "Bass, beat 1: 4"])
   if each(true, false) { tab.store(:local, "tunebook", none) }
   tab.reload()
   expect staves(tab) == ["3.1...7.", "56......", "1.......", "44...2.1"]
@@ -136,11 +135,7 @@ test "a tunebook that the first version saved still opens, with all its work" {
 
 test "work that's done in a tab of the first version isn't saved over" {
   tab = open_tab("/")
-  entry = Entry {
-    id: TuneId { level: :lesson, number: 1 },
-    ink: "3" + ".".repeat(31),
-    is_recovered: false,
-  }
+  entry = Entry { id: first_lesson, ink: "3" + ".".repeat(31), is_recovered: false }
 
   tab.store(:local, "tunebook", json.encode(Tunebook { entries: [entry] }))
   tab.click("Bass, beat 1: 1")
@@ -151,7 +146,7 @@ test "work that's done in a tab of the first version isn't saved over" {
 const one_recovered = "You've recovered 1 tune."
 
 // The first lesson's song, with 4 for the bass's last note.
-const nearly_right: List<Text> = morning_hollow[..3] + ["12141554"]
+const nearly_right: List<Text> = with_bass("12141554")
 
 fn recover_and_start_over(tab: BrowserTab) {
   write_in(tab, morning_hollow)
@@ -208,7 +203,9 @@ test "a tune that's recovered in one tab stays so when it's played again in anot
 
 // This is just as it was saved by the versions that knew nothing of replays.
 const first_lesson_won = `{"entries":[{"id":{"level":"lesson","number":1},`
-  + `"choices":"35312642315141643151272575251311","is_won":true}],"is_echoing":true}`
+  + `"choices":"`
+  + saved_ink(morning_hollow)
+  + `","is_won":true}],"is_echoing":true}`
 
 test "a tune that an earlier version saved as recovered stays so when it's started over" {
   tab = open_tab("/")
@@ -258,7 +255,7 @@ test "on a phone, the longest badge leaves room for its tune's name and number" 
 }
 
 test "a tune's pencil is saved in its order, and takes no room when there's none" {
-  id = TuneId { level: :lesson, number: 1 }
+  id = first_lesson
   var game = Game(set_leaf(id).puzzle), book = Tunebook {}
   book.record(id, game)
   expect not json.encode(book).contains("pencil")

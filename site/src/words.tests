@@ -1,18 +1,14 @@
 import ./game { Game }
 import ./hints { find_hint }
-import ./support/reading { blanks, distance_said, motion_said, number_in, places_between }
-import ./support/samples { amen }
 import ./setter { set_leaf }
+import ./support/reading { blanks, distance_said, motion_said, number_in, places_between }
+import ./support/samples { amen, standstill }
 import ./tune { TuneId }
 
 // The reasoning of the first hint for an anthem that has to suppose something.
 fn first_story(number: Int) -> List<Text> {
-  var game = Game(set_leaf(TuneId { level: :anthem, number }).puzzle)
-  loop {
-    hint = find_hint(game, 0) else return []
-    if hint is :refuted(_) { return reasoning(hint, game.puzzle.sheet, game.ink) }
-    game.write_ink(hint.note(), hint.pitch())
-  }
+  game = standstill(number)
+  reasoning(find_hint(game, 0) else return [], game.puzzle.sheet, game.ink)
 }
 
 test "a supposition is told as a story" {

@@ -1,16 +1,13 @@
-// Helpers for the page tests. Most use Lesson No. 1, which is the first tune that a visitor sees.
+// Helpers that work the page, and read back what it shows.
 import json
-import test_tabs { BrowserTab, css, open_tab }
-import ../game { Game }
-import ../hints { find_hint }
+import test_tabs { BrowserTab, css, open_blank_tab, open_tab }
 import ../saved_game { SavedGame }
-import ../setter { set_leaf }
 import ../tune { TuneId }
+import ./samples { first_lesson, saved_ink, standstill, with_bass }
 
-pub const voice_titles: List<Text> = ["Treble", "Alto", "Tenor", "Bass"]
-pub const morning_hollow: List<Text> = ["32343271", "56111753", "34565221", "12141551"]
+const voice_titles: List<Text> = ["Treble", "Alto", "Tenor", "Bass"]
 
-// The pitches that show on each staff, with a dot for a note that's open.
+// The pitches on each staff, in ink or in pencil, with a dot for a note that's open.
 pub fn staves(tab: BrowserTab) -> List<Text> {
   beats = tab.count(css(".cell")) / 4
   List.filled_by(4, row => List.filled_by(beats, beat => pitch_shown(tab, beat * 4 + row)).join(""))
@@ -53,29 +50,35 @@ pub fn store_ink(tab: BrowserTab, id: TuneId, ink: Str) {
   tab.store(:unsent, "tunebook", `{"entries":[` + entry + "]}")
 }
 
-// Opens the first lesson with only the bass's last note left open.
+// Leaves the first lesson with only the bass's last note open.
+pub fn store_nearly_done(tab: BrowserTab) {
+  store_ink(tab, first_lesson, saved_ink(with_bass("1214155.")))
+}
+
 pub fn open_nearly_done() -> BrowserTab {
   tab = open_tab("/")
-  store_ink(tab, TuneId { level: :lesson, number: 1 }, "3531264231514164315127257525131.")
+  store_nearly_done(tab)
   tab
 }
 
-// Anthem No. 1 after 79 hints, where it first needs supposing.
+// Leaves Anthem No. 1 where it first needs supposing, with 25 to go.
+pub fn store_standstill(tab: BrowserTab) {
+  store_ink(tab, TuneId { level: :anthem, number: 1 }, SavedGame.of(standstill(1)).ink)
+}
+
 pub fn open_standstill() -> BrowserTab {
   tab = open_tab("/?tune=anthem-1")
   store_standstill(tab)
   tab
 }
 
-pub fn store_standstill(tab: BrowserTab) {
-  id = TuneId { level: :anthem, number: 1 }
-  var game = Game(set_leaf(id).puzzle)
-  for _ in 0..79 {
-    hint = find_hint(game, 0) else panic("the hints ran out")
-    game.write_ink(hint.note(), hint.pitch())
-  }
-
-  store_ink(tab, id, SavedGame.of(game).ink)
+// A touch screen has to be there before the page loads.
+pub fn open_phone(size: (Int, Int), address: Str, reports_touch: Bool = true) -> BrowserTab {
+  tab = open_blank_tab()
+  if reports_touch { tab.add_touch_screen() }
+  tab.resize(size.0, size.1)
+  tab.visit(address)
+  tab
 }
 
 pub fn agree_to_start_over(tab: BrowserTab) {

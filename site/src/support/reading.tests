@@ -1,4 +1,5 @@
-// Helpers for tests that read the page as a player would. They share no code with the rules.
+// Helpers that read a sentence, or count an interval, as a player would. They share no code with
+// the rules.
 const ranges: List<Text> = ["6712345", "3456712", "7123456", "7123456"]
 
 pub const distance_labels: List<Text> = ["same", "2nd", "3rd", "4th", "5th", "6th", "7th"]

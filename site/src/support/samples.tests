@@ -1,9 +1,13 @@
+// Puzzles and games that several tests start from.
 import ../clues { Clue }
 import ../game { Game }
+import ../hints { find_hint }
 import ../puzzle { Puzzle }
 import ../saved_game { SavedGame }
 import ../scale { Degree, shape_of }
+import ../setter { set_leaf }
 import ../sheet { Sheet }
+import ../tune { Number, TuneId }
 
 // Two beats, small enough to work out by hand. The alto's 7 and the treble's last 3 are given.
 //
@@ -23,3 +27,31 @@ pub fn amen() -> Puzzle {
 
 // That puzzle, resumed from a save that has this ink.
 pub fn amen_with(ink: Text) -> Game { SavedGame { ink }.resume(amen()) }
+
+// Lesson No. 1 is the first tune that a visitor sees. Its song is written a staff at a time, from
+// the treble down.
+pub const first_lesson = TuneId { level: :lesson, number: 1 }
+pub const morning_hollow: List<Text> = ["32343271", "56111753", "34565221", "12141551"]
+
+// That song with another bass, in which a dot is an open note.
+pub fn with_bass(bass: Text) -> List<Text> { morning_hollow[..3] + [bass] }
+
+// A save goes beat by beat. This shares no code with the page's own saving.
+pub fn saved_ink(staves: [Text]) -> Text {
+  List.filled_by(4 * staves[0].size, note => "{Char(staves[note % 4][note / 4])}").join("")
+}
+
+expect saved_ink(morning_hollow) == "35312642315141643151272575251311"
+
+// The ink that's saved of a tune that's won.
+pub fn whole_ink(id: TuneId) -> Text { set_leaf(id).puzzle.song.map(degree => "{degree}").join("") }
+
+// An anthem, with hints followed until it first needs supposing.
+pub fn standstill(number: Number) -> Game {
+  var game = Game(set_leaf(TuneId { level: :anthem, number }).puzzle)
+  while find_hint(game, 0) is some(hint) and hint is :direct(_) {
+    game.write_ink(hint.note(), hint.pitch())
+  }
+
+  game
+}

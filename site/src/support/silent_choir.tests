@@ -1,3 +1,4 @@
+// The choir that page tests use. They read what it was asked to sing from `Choir.sing.calls`.
 import ../choir { Choir }
 import ../performance { Tone }
 import ../square { Spot }
