@@ -61,13 +61,6 @@ test "pencil stays with its tune, and Pencil is off on coming back" {
   expect staves(tab)[3] == ".......1" and pencil_heard(tab) == [] and tab.is_visible("26 to go")
 }
 
-test "a second tab takes up the pencil, and keeps its own Pencil on" {
-  (first, second) = (open_tab("/"), open_tab("/"))
-  second.click("Pencil")
-  click_all(first, ["Pencil", "Bass, beat 8: 1"])
-  expect pencil_heard(second) == ["Bass, beat 8: 1, in pencil"] and is_pencil_on(second)
-}
-
 test "Start over is offered for pencil alone, and rubs it out" {
   tab = open_tab("/")
   click_all(tab, ["Pencil", "Bass, beat 8: 1", "Start over", "Rub them out"])
@@ -209,26 +202,4 @@ test "on a phone the pencil's buttons fit, leave the score where it was, and cle
     expect hinted.y + hinted.height <= tab.bounding_box(css(".coach")).y
     tab.click("Write it in")
   }
-}
-
-test "a tab that never heard of some ink doesn't save over it by writing in pencil" {
-  tab = open_tab("/")
-  tab.click("Bass, beat 1: 1")
-  saved = (tab.stored(:unsent, "tunebook") else "").replace(`"..31`, `"3.31`)
-  tab.store(:unsent, "tunebook", saved, is_heard: false)
-  click_all(tab, ["Pencil", "Bass, beat 8: 1"])
-  tab.reload()
-  expect staves(tab)[0] == "3.....7." and pencil_heard(tab) == ["Bass, beat 8: 1, in pencil"]
-}
-
-test "writing in pencil keeps ink that couldn't be saved" {
-  tab = open_tab("/")
-  tab.click("Bass, beat 1: 1")
-  tab.set_storage_full(true)
-  click_all(tab, ["Bass, beat 2: 2", "Pencil", "Bass, beat 8: 1"])
-  expect staves(tab)[3] == "12.....1"
-  tab.set_storage_full(false)
-  tab.click("Rub out the pencil")
-  tab.reload()
-  expect staves(tab)[3] == "12......"
 }

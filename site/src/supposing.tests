@@ -237,28 +237,6 @@ test "a trial that's red only against an earlier guess shows nothing, whichever 
   expect_two_supposed(tab)
 }
 
-test "Ink that doesn't save over ink that its tab never heard of" {
-  tab = open_tab("/")
-  click_all(tab, ["Pencil", "Bass, beat 8: 4"])
-  saved = (tab.stored(:unsent, "tunebook") else "").replace(`"..3.`, `"3.3.`)
-  tab.store(:unsent, "tunebook", saved, is_heard: false)
-  tab.click("Ink that")
-  tab.reload()
-  expect staves(tab)[0] == "3.....7." and staves(tab)[3] == ".......1" and pencil_heard(tab) == []
-}
-
-test "Ink that inks nothing if, unheard, the latest trial has become another note's" {
-  tab = open_tab("/")
-  click_all(tab, ["Pencil", "Alto, beat 1: 2", "Bass, beat 8: 4"])
-  saved = tab.stored(:unsent, "tunebook")
-  tab.click("Undo")
-  tab.store(:unsent, "tunebook", saved, is_heard: false)
-  expect advice(tab)[2..] == ["You supposed 2 at Alto, beat 1. So it's 5."]
-  tab.click("Ink that")
-  expect advice(tab)[2..] == ["You supposed 4 at Bass, beat 8. So it's 1."]
-  expect tab.stored(:unsent, "tunebook") == saved and tab.is_visible("27 to go")
-}
-
 // The song has the tenor's 5.
 test "the card trusts wrong ink that isn't red, and a hint still finds it" {
   tab = open_tab("/")

@@ -3,7 +3,7 @@ import json
 import test_tabs { BrowserTab, css, open_blank_tab, open_tab }
 import ../saved_game { SavedGame }
 import ../tune { TuneId }
-import ./samples { first_lesson, saved_ink, standstill, with_bass }
+import ./samples { first_lesson, morning_hollow, saved_ink, standstill, with_bass }
 
 const voice_titles: List<Text> = ["Treble", "Alto", "Tenor", "Bass"]
 
@@ -86,6 +86,11 @@ pub fn agree_to_start_over(tab: BrowserTab) {
   tab.click("Rub them out")
 }
 
+pub fn recover_and_start_over(tab: BrowserTab) {
+  write_in(tab, morning_hollow)
+  agree_to_start_over(tab)
+}
+
 // What the tunebook says: how many tunes are recovered, and then each one's badge.
 pub fn read_tunebook(tab: BrowserTab) -> List<Text> {
   tab.click("Tunebook")
@@ -93,3 +98,5 @@ pub fn read_tunebook(tab: BrowserTab) -> List<Text> {
   tab.click("Close")
   said
 }
+
+pub const one_recovered = "You've recovered 1 tune."

@@ -43,6 +43,11 @@ pub fn saved_ink(staves: [Text]) -> Text {
 
 expect saved_ink(morning_hollow) == "35312642315141643151272575251311"
 
+// A tunebook, just as it was saved by the versions that knew nothing of replays.
+pub const first_lesson_won = `{"entries":[{"id":{"level":"lesson","number":1},"choices":"`
+  + saved_ink(morning_hollow)
+  + `","is_won":true}],"is_echoing":true}`
+
 // The ink that's saved of a tune that's won.
 pub fn whole_ink(id: TuneId) -> Text { set_leaf(id).puzzle.song.map(degree => "{degree}").join("") }
 
