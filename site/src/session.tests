@@ -70,45 +70,45 @@ fn buttons(tab: BrowserTab) -> List<Text> {
   shown.filter(label => not label.contains(", beat ")).map(label => "{label.cut(',').0}")
 }
 
-// Undo doesn't outlast a reload, so it's no excuse for taking more. The second tab shows what's
-// saved.
-test "no one press of any button costs the player more than one pitch, won or not" {
+const inked = ".settled:not(.penciled)"
+
+// Presses each button, and lists those that take more than one pitch of ink from what's saved,
+// which `witness` shows. Undo doesn't outlast a reload, so it's no excuse for taking more.
+fn costly_buttons(tab: BrowserTab, witness: BrowserTab, come_back: fn()) -> List<Text> {
+  var costly = List<Text>()
+  for label in buttons(tab) {
+    if tab.is_disabled(label) { continue }
+    before = witness.count(css(inked))
+    tab.click(label)
+    tab.press("escape")
+    if witness.count(css(inked)) < before - 1 { costly.push(label) }
+    come_back()
+  }
+
+  costly
+}
+
+test "pressed one after another, no button takes more than one pitch of ink, won or not" {
   set_time_limit(120s)
   (tab, witness) = (open_nearly_done(), open_tab("/"))
   tab.click("Bass, beat 8: " + each("4", "1"))
   expect buttons(tab).has("Start over")
-
-  var costly = List<Text>()
-  for label in buttons(tab) {
-    if tab.is_disabled(label) { continue }
-    before = witness.count(css(".settled"))
-    tab.click(label)
-    tab.press("escape")
-    if witness.count(css(".settled")) < before - 1 { costly.push(label) }
-    click_all(tab, ["Tunebook", "Morning Hollow"])
-  }
-
-  expect costly == []
+  expect costly_buttons(tab, witness, () => click_all(tab, ["Tunebook", "Morning Hollow"])) == []
 }
 
-test "no one press of any button costs the player more than one pitch of ink, with pencil about" {
+// The pencil's buttons go once one is pressed, so the pencil is put back after each press.
+test "with a red trial on the page, no button takes more than one pitch of ink" {
   set_time_limit(240s)
   (tab, witness) = (open_nearly_done(), open_tab("/"))
-  ink = css(".settled:not(.penciled)")
   click_all(tab, ["Pencil", "Bass, beat 8: 4"])
   expect buttons(tab).has("Ink that") and buttons(tab).has("Rub out the pencil")
   saved = tab.stored(:unsent, "tunebook")
-
-  var costly = List<Text>()
-  for label in buttons(tab) {
-    if tab.is_disabled(label) { continue }
-    tab.click(label)
-    tab.press("escape")
-    if witness.count(ink) < 30 { costly.push(label) }
+  costly = costly_buttons(tab, witness, () => {
     tab.store(:unsent, "tunebook", saved)
     witness.store(:unsent, "tunebook", saved)
     tab.visit("/?tune=lesson-1")
-  }
+    expect witness.count(css(inked)) == 31
+  })
 
   expect costly == []
 }
