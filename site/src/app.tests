@@ -128,17 +128,6 @@ test "the overview of a long tune shows where the work is, and goes there" {
   expect tab.bounding_box(css(".cell.selected.broken")).overlaps(tab.bounding_box(css(".leaf")))
 }
 
-test "on a phone nothing spills sideways, and a hinted note is clear of its hint" {
-  tab = open_tab("/?tune=" + each("lesson-1", "anthem-1"))
-  tab.resize(360, 640)
-  tab.click("Go to beat 8")
-  tab.click("Hint")
-  expect not tab.overflows_horizontally(css("html"))
-  hinted = tab.bounding_box(css(".hinted"))
-  expect hinted.x + hinted.width <= 360.0
-    and hinted.y + hinted.height <= tab.bounding_box(css(".coach")).y
-}
-
 test "every mark is drawn at its note, and what it says is true of the song" {
   tab = open_tab("/?tune=hymn-1")
   puzzle = set_leaf(TuneId { level: :hymn, number: 1 }).puzzle

@@ -182,24 +182,3 @@ test "How to play teaches the pencil, and lists its key" {
   expect tab.has_text(css(".help"), "“Ink that” rubs out only the latest trial.")
   expect tab.is_visible("Turn Pencil on or off")
 }
-
-test "on a phone the pencil's buttons fit, leave the score where it was, and clear a hinted note" {
-  set_time_limit(120s)
-  tab = open_tab("/?tune=" + each("lesson-1", "anthem-1"))
-  width = each(320, 360)
-  tab.resize(width, 640)
-  place = tab.bounding_box(css(".scroller"))
-  click_all(tab, ["Pencil", "Treble, beat 1: " + tab.texts(css("#note-0 .head"))[0]])
-  expect tab.bounding_box(css(".scroller")) == place and not tab.overflows_horizontally(css("html"))
-  expect tab.is_visible("Rub out the pencil")
-  for box in tab.bounding_boxes(css(".toolbar button, .coach button")) {
-    expect 0.0 <= box.x and box.x + box.width <= F64(width) and box.y + box.height <= 640.0
-  }
-
-  for _ in 0..6 {
-    click_all(tab, ["Hint", "Explain"])
-    hinted = tab.bounding_box(css(".hinted"))
-    expect hinted.y + hinted.height <= tab.bounding_box(css(".coach")).y
-    tab.click("Write it in")
-  }
-}

@@ -1,8 +1,11 @@
-// What's in sight on a small phone.
-import test_tabs { BoundingBox, BrowserTab, becomes_true, css, wait }
+// How the page is laid out on a phone. What a finger's touch writes is in writing.tests.
+import json
+import test_tabs { BoundingBox, BrowserTab, becomes_true, css, open_tab, wait }
 import ./choir { Choir }
 import ./support/playing { click_all, open_phone, store_nearly_done, store_standstill }
 import ./support/silent_choir { SilentChoir }
+import ./tune { TuneId }
+import ./tunebook { Entry, Tunebook }
 
 with test_tabs, Choir = SilentChoir {}
 
@@ -101,4 +104,67 @@ test "the singing leaves the page at the bass, and the score follows it sideways
     sung = tab.bounding_box(css(".beats .sounding"))
     expect names.x + names.width <= sung.x and sung.x + sung.width <= frame.x + frame.width
   }
+}
+
+test "on a phone nothing spills sideways, and a hinted note is clear of its hint" {
+  tab = open_tab("/?tune=" + each("lesson-1", "anthem-1"))
+  tab.resize(360, 640)
+  tab.click("Go to beat 8")
+  tab.click("Hint")
+  expect not tab.overflows_horizontally(css("html"))
+  hinted = tab.bounding_box(css(".hinted"))
+  expect hinted.x + hinted.width <= 360.0
+    and hinted.y + hinted.height <= tab.bounding_box(css(".coach")).y
+}
+
+test "on a phone the pencil's buttons fit, leave the score where it was, and clear a hinted note" {
+  set_time_limit(120s)
+  tab = open_tab("/?tune=" + each("lesson-1", "anthem-1"))
+  width = each(320, 360)
+  tab.resize(width, 640)
+  place = tab.bounding_box(css(".scroller"))
+  click_all(tab, ["Pencil", "Treble, beat 1: " + tab.texts(css("#note-0 .head"))[0]])
+  expect tab.bounding_box(css(".scroller")) == place and not tab.overflows_horizontally(css("html"))
+  expect tab.is_visible("Rub out the pencil")
+  for box in tab.bounding_boxes(css(".toolbar button, .coach button")) {
+    expect 0.0 <= box.x and box.x + box.width <= F64(width) and box.y + box.height <= 640.0
+  }
+
+  for _ in 0..6 {
+    click_all(tab, ["Hint", "Explain"])
+    hinted = tab.bounding_box(css(".hinted"))
+    expect hinted.y + hinted.height <= tab.bounding_box(css(".coach")).y
+    tab.click("Write it in")
+  }
+}
+
+test "Ink that comes before the pencil's buttons, to the eye and to Tab" {
+  set_time_limit(120s)
+  tab = open_tab("/")
+  (width, height) = each((320, 640), (640, 360), (1280, 720))
+  tab.resize(width, height)
+  click_all(tab, ["Pencil", "Alto, beat 1: 2"])
+  first = tab.bounding_box("Ink that")
+  expect tab.bounding_box(css(".advice")).y < first.y
+  tab.focus(css(".coach"))
+  for label in ["Ink that", "Ink the pencil", "Rub out the pencil", "Hint"] {
+    tab.press("tab")
+    expect tab.is_focused(label)
+    box = tab.bounding_box(label)
+    is_below = first.y + first.height <= box.y
+    is_beside = first.x + first.width <= box.x and first.y < box.y + box.height
+    expect label == "Ink that" or is_below or is_beside
+    expect box.x + box.width <= F64(width) and box.y + box.height <= F64(height)
+  }
+}
+
+test "on a phone, the longest badge leaves room for its tune's name and number" {
+  tab = open_tab("/")
+  tab.resize(320, 640)
+  id = TuneId { level: :anthem, number: 9999 }
+  entry = Entry { id: id, ink: "1".repeat(112), is_recovered: true, is_replay: true }
+  tab.store(:unsent, "tunebook", json.encode(Tunebook { entries: [entry] }))
+  tab.click("Tunebook")
+  expect tab.texts(css(".badge")) == ["Recovered · Has a mistake"]
+  expect not tab.overflows_horizontally(css("dialog, dialog *"))
 }

@@ -100,26 +100,6 @@ test "the card adds nothing while the ink breaks a rule by itself" {
   expect not tab.is_visible("Ink that")
 }
 
-test "Ink that comes before the pencil's buttons, to the eye and to Tab" {
-  set_time_limit(120s)
-  tab = open_tab("/")
-  (width, height) = each((320, 640), (640, 360), (1280, 720))
-  tab.resize(width, height)
-  click_all(tab, ["Pencil", "Alto, beat 1: 2"])
-  first = tab.bounding_box("Ink that")
-  expect tab.bounding_box(css(".advice")).y < first.y
-  tab.focus(css(".coach"))
-  for label in ["Ink that", "Ink the pencil", "Rub out the pencil", "Hint"] {
-    tab.press("tab")
-    expect tab.is_focused(label)
-    box = tab.bounding_box(label)
-    is_below = first.y + first.height <= box.y
-    is_beside = first.x + first.width <= box.x and first.y < box.y + box.height
-    expect label == "Ink that" or is_below or is_beside
-    expect box.x + box.width <= F64(width) and box.y + box.height <= F64(height)
-  }
-}
-
 test "Ink that leaves the pencil that was written before the supposed pitch" {
   tab = open_tab("/")
   click_all(tab, ["Pencil", "Bass, beat 8: 1", "Alto, beat 1: 2"])

@@ -122,17 +122,6 @@ test "a tune that was full but never right isn't recovered" {
   expect tab.count(css(".badge")) == 1 and tab.count(css(".badge.success")) == 0
 }
 
-test "on a phone, the longest badge leaves room for its tune's name and number" {
-  tab = open_tab("/")
-  tab.resize(320, 640)
-  id = TuneId { level: :anthem, number: 9999 }
-  entry = Entry { id: id, ink: "1".repeat(112), is_recovered: true, is_replay: true }
-  tab.store(:unsent, "tunebook", json.encode(Tunebook { entries: [entry] }))
-  tab.click("Tunebook")
-  expect tab.texts(css(".badge")) == ["Recovered · Has a mistake"]
-  expect not tab.overflows_horizontally(css("dialog, dialog *"))
-}
-
 test "a tune's pencil is saved in its order, and takes no room when there's none" {
   id = first_lesson
   var game = Game(set_leaf(id).puzzle), book = Tunebook {}
