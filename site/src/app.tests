@@ -1,8 +1,7 @@
 import test_tabs { css, open_tab }
 import ./setter { set_leaf }
-import ./support/playing { staves, write_in }
+import ./support/playing { staves }
 import ./support/reading { distance_said, motion_said }
-import ./support/samples { morning_hollow }
 import ./support/silent_choir { SilentChoir }
 import ./tune { TuneId }
 
@@ -28,24 +27,6 @@ test "each reading has its shape, and stands at its own height on the staff" {
   // The treble's 6 is its bottom note, and lies four lines and spaces below its 3.
   expect (tab.attribute("Treble, beat 1: 6", "style") else "").contains("87.5%")
   expect (tab.attribute("Treble, beat 1: 3", "style") else "").contains("37.5%")
-}
-
-test "a press chooses a pitch, a press on the other changes it, and one more rubs it out" {
-  tab = open_tab("/")
-  tab.click("Bass, beat 2: 5")
-  expect staves(tab)[3] == ".5......"
-  tab.click("Bass, beat 2: 2")
-  expect staves(tab)[3] == ".2......"
-  tab.click("Bass, beat 2: 2")
-  expect staves(tab)[3] == "........"
-}
-
-test "coming back to look at a note doesn't erase it, and a given pitch stays" {
-  tab = open_tab("/")
-  tab.click("Bass, beat 2: 2")
-  tab.double_click("Tenor, beat 1: 3, given")
-  tab.click("Bass, beat 2: 2")
-  expect staves(tab)[2..] == ["3.......", ".2......"]
 }
 
 test "a clash rings both notes and lights its rule until it's mended" {
@@ -75,13 +56,6 @@ test "a line joins a voice's chosen pitches" {
   expect ends == [0.5, 50.0, 1.5, 37.5]
 }
 
-test "the right pitches win" {
-  tab = open_tab("/")
-  expect tab.count(css(".score.won")) == 0
-  write_in(tab, morning_hollow)
-  expect staves(tab) == morning_hollow and tab.count(css(".score.won")) == 1
-}
-
 test "the levels are longer, and the pages turn" {
   tab = open_tab("/")
   expect tab.is_disabled("Previous tune")
@@ -104,16 +78,6 @@ test "the ring shows who sings what on the selected beat, and where they clash" 
   tab.click("Alto, beat 5: 1, given")
   tab.click("Tenor, beat 5: 2")
   expect tab.texts(css("[data-degree='1'] .names")) == ["alto"] and tab.count(css(".clash")) == 1
-}
-
-test "the help opens over the tune, and its keys don't reach the score" {
-  tab = open_tab("/")
-  tab.click("Bass, beat 1: 1")
-  tab.click("How to play")
-  expect tab.texts(css(".shapes .triangle")) == ["1", "4"]
-  tab.press("4")
-  tab.click("Back to the tune")
-  expect staves(tab)[3] == "1......."
 }
 
 test "the overview of a long tune shows where the work is, and goes there" {

@@ -231,3 +231,12 @@ test "Enter selects an inked note before it rubs it out, and an arrow starts fro
   tab.press_in("Bass, beat 8: 1", "right")
   expect tab.attribute(css(".selected"), "id") == "note-4" and tab.is_focused("Treble, beat 2: 2")
 }
+
+test "an arrow goes to a penciled pitch, but H still goes to the lower number" {
+  tab = open_tab("/")
+  click_all(tab, ["Pencil", "Alto, beat 1: 5"])
+  for key in ["up", "down"] { tab.press(key) }
+  expect tab.is_focused("Alto, beat 1: 5, in pencil")
+  tab.press("h")
+  expect tab.is_focused("Alto, beat 1: 2")
+}

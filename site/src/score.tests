@@ -1,7 +1,6 @@
 import test_tabs { BoundingBox, css, open_tab }
 import ./choir { Choir }
 import ./setter { set_leaf }
-import ./support/playing { open_phone, staves, write_in }
 import ./support/reading { number_in, place_of }
 import ./support/silent_choir { SilentChoir }
 import ./tune { TuneId }
@@ -49,38 +48,6 @@ test "each mark lies halfway between the two notes that it's about" {
     // The beats run to the right, and the voices downward.
     expect if kind == "motion" { first.0 < x } else { first.1 < y }
   }
-}
-
-test "a finger on the empty part of a settled note doesn't change its pitch" {
-  tab = open_phone((390, 800), "/")
-  tab.tap("Treble, beat 2: 2")
-  tab.tap("Alto, beat 3: 1")
-
-  // This is where the 5 was, before it faded away.
-  tab.finger_down(css("#note-4"), 28.0, 12.0)
-  tab.finger_up()
-  expect staves(tab)[0] == ".2....7." and tab.attribute(css(".selected"), "id") == "note-4"
-}
-
-// A laptop may have a touch screen and still report a mouse, so both are tried.
-test "wherever a finger first lands on a settled note, it only selects it" {
-  set_time_limit(120s)
-  tab = open_phone((390, 1000), "/", reports_touch: each(true, false))
-  write_in(tab, ["..6.....", "..1.....", "..2.....", "..4....."])
-  shown = tab.texts(css(".cell [aria-pressed=true]"))
-  for note in 8..12 {
-    for depth in 4..88 by 16 {
-      tab.tap("Tenor, beat 1: 3, given")
-      tab.finger_down(css("#note-{note}"), 28.0, F64(depth))
-      tab.finger_up()
-      expect tab.texts(css(".cell [aria-pressed=true]")) == shown
-      expect tab.attribute(css(".selected"), "id") == "note-{note}"
-    }
-  }
-
-  // Its other reading shows now, and can be chosen.
-  tab.tap("Bass, beat 3: 1")
-  expect staves(tab)[3] == "..1....."
 }
 
 test "the score can't be scrolled up or down, and a long one scrolls sideways to its end" {

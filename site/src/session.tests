@@ -1,6 +1,9 @@
 import test_tabs { BrowserTab, css, open_tab, wait }
 import ./choir { Choir }
-import ./support/playing { agree_to_start_over, click_all, open_nearly_done, staves }
+import ./support/playing {
+  agree_to_start_over, click_all, is_pencil_on, open_nearly_done, pencil_heard, read_tunebook,
+  staves,
+}
 import ./support/samples { morning_hollow }
 import ./support/silent_choir { SilentChoir }
 
@@ -123,4 +126,21 @@ test "picking the open tune from the tunebook leaves its changes there to be und
 test "no run of random presses upsets the page" {
   set_time_limit(120s)
   open_nearly_done().run_random_steps(80)
+}
+
+test "pencil stays with its tune, and Pencil is off on coming back" {
+  tab = open_tab("/")
+  click_all(tab, ["Pencil", "Bass, beat 8: 1", "Next tune"])
+  expect pencil_heard(tab) == [] and not is_pencil_on(tab)
+  click_all(tab, ["Pencil", "Previous tune"])
+  expect pencil_heard(tab) == ["Bass, beat 8: 1, in pencil"] and not is_pencil_on(tab)
+  expect read_tunebook(tab) == ["You've recovered 0 tunes.", "27 to go"]
+  tab.click("Bass, beat 8: 1, in pencil")
+  expect staves(tab)[3] == ".......1" and pencil_heard(tab) == [] and tab.is_visible("26 to go")
+}
+
+test "Start over is offered for pencil alone, and rubs it out" {
+  tab = open_tab("/")
+  click_all(tab, ["Pencil", "Bass, beat 8: 1", "Start over", "Rub them out"])
+  expect pencil_heard(tab) == [] and tab.is_disabled("Start over")
 }

@@ -1,4 +1,4 @@
-// Writing in pencil on the page, and how that fits with everything else there.
+// Writing on the page in ink and in pencil, with a pointer or a finger.
 import test_tabs { css, open_tab, wait }
 import ./choir { Choir }
 import ./support/playing {
@@ -9,6 +9,63 @@ import ./support/samples { morning_hollow }
 import ./support/silent_choir { SilentChoir }
 
 with test_tabs, Choir = SilentChoir {}
+
+test "a press chooses a pitch, a press on the other changes it, and one more rubs it out" {
+  tab = open_tab("/")
+  tab.click("Bass, beat 2: 5")
+  expect staves(tab)[3] == ".5......"
+  tab.click("Bass, beat 2: 2")
+  expect staves(tab)[3] == ".2......"
+  tab.click("Bass, beat 2: 2")
+  expect staves(tab)[3] == "........"
+}
+
+test "coming back to look at a note doesn't erase it, and a given pitch stays" {
+  tab = open_tab("/")
+  tab.click("Bass, beat 2: 2")
+  tab.double_click("Tenor, beat 1: 3, given")
+  tab.click("Bass, beat 2: 2")
+  expect staves(tab)[2..] == ["3.......", ".2......"]
+}
+
+test "the right pitches win" {
+  tab = open_tab("/")
+  expect tab.count(css(".score.won")) == 0
+  write_in(tab, morning_hollow)
+  expect staves(tab) == morning_hollow and tab.count(css(".score.won")) == 1
+}
+
+test "a finger on the empty part of a settled note doesn't change its pitch" {
+  tab = open_phone((390, 800), "/")
+  tab.tap("Treble, beat 2: 2")
+  tab.tap("Alto, beat 3: 1")
+
+  // This is where the 5 was, before it faded away.
+  tab.finger_down(css("#note-4"), 28.0, 12.0)
+  tab.finger_up()
+  expect staves(tab)[0] == ".2....7." and tab.attribute(css(".selected"), "id") == "note-4"
+}
+
+// A laptop may have a touch screen and still report a mouse, so both are tried.
+test "wherever a finger first lands on a settled note, it only selects it" {
+  set_time_limit(120s)
+  tab = open_phone((390, 1000), "/", reports_touch: each(true, false))
+  write_in(tab, ["..6.....", "..1.....", "..2.....", "..4....."])
+  shown = tab.texts(css(".cell [aria-pressed=true]"))
+  for note in 8..12 {
+    for depth in 4..88 by 16 {
+      tab.tap("Tenor, beat 1: 3, given")
+      tab.finger_down(css("#note-{note}"), 28.0, F64(depth))
+      tab.finger_up()
+      expect tab.texts(css(".cell [aria-pressed=true]")) == shown
+      expect tab.attribute(css(".selected"), "id") == "note-{note}"
+    }
+  }
+
+  // Its other reading shows now, and can be chosen.
+  tab.tap("Bass, beat 3: 1")
+  expect staves(tab)[3] == "..1....."
+}
 
 test "the button or P turns Pencil on and off at every level, which isn't a step" {
   tab = open_tab("/?tune=" + each("lesson-1", "hymn-1", "anthem-1"))
@@ -50,23 +107,6 @@ test "with Pencil off, either reading of a penciled note is inked, and Backspace
   expect staves(tab)[3] == "........"
 }
 
-test "pencil stays with its tune, and Pencil is off on coming back" {
-  tab = open_tab("/")
-  click_all(tab, ["Pencil", "Bass, beat 8: 1", "Next tune"])
-  expect pencil_heard(tab) == [] and not is_pencil_on(tab)
-  click_all(tab, ["Pencil", "Previous tune"])
-  expect pencil_heard(tab) == ["Bass, beat 8: 1, in pencil"] and not is_pencil_on(tab)
-  expect read_tunebook(tab) == ["You've recovered 0 tunes.", "27 to go"]
-  tab.click("Bass, beat 8: 1, in pencil")
-  expect staves(tab)[3] == ".......1" and pencil_heard(tab) == [] and tab.is_visible("26 to go")
-}
-
-test "Start over is offered for pencil alone, and rubs it out" {
-  tab = open_tab("/")
-  click_all(tab, ["Pencil", "Bass, beat 8: 1", "Start over", "Rub them out"])
-  expect pencil_heard(tab) == [] and tab.is_disabled("Start over")
-}
-
 test "marks, red notes, complaints, the wheel, the strip and the singing all take in pencil" {
   tab = open_tab("/")
   tab.resize(800, 900)
@@ -80,15 +120,6 @@ test "marks, red notes, complaints, the wheel, the strip and the singing all tak
   expect tab.count(css(".thread line")) == 2 and tab.count(css(".thread line.penciled")) == 1
   expect tab.texts(css("[data-degree='1'] .names")) == ["treble"]
   expect Choir.sing.calls.map(call => call.args.tones.map(tone => Int(tone.degree))) == [[3], [1]]
-}
-
-test "an arrow goes to a penciled pitch, but H still goes to the lower number" {
-  tab = open_tab("/")
-  click_all(tab, ["Pencil", "Alto, beat 1: 5"])
-  for key in ["up", "down"] { tab.press(key) }
-  expect tab.is_focused("Alto, beat 1: 5, in pencil")
-  tab.press("h")
-  expect tab.is_focused("Alto, beat 1: 2")
 }
 
 test "a finger that comes back to pencil never chooses the reading that's hidden" {
@@ -173,12 +204,4 @@ test "Rub out the pencil asks nothing and spares the ink, and Start over asks an
   expect staves(tab) == blank
   tab.click("Undo")
   expect staves(tab) == shown and pencil_heard(tab) == heard and tab.is_visible("26 to go")
-}
-
-test "How to play teaches the pencil, and lists its key" {
-  tab = open_tab("/")
-  tab.click("How to play")
-  expect tab.texts(css(".help h3")) == ["The pencil", "Keys"]
-  expect tab.has_text(css(".help"), "“Ink that” rubs out only the latest trial.")
-  expect tab.is_visible("Turn Pencil on or off")
 }

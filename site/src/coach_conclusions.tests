@@ -1,4 +1,5 @@
-// What the card makes of the pencil.
+// What the card concludes from a red trial, and what Ink that then does. pencil.tests tries the
+// same reasoning with no page.
 import test_tabs { BrowserTab, css, open_tab }
 import ./choir { Choir }
 import ./support/playing { advice, click_all, is_pencil_on, open_standstill, pencil_heard, staves }
@@ -6,7 +7,7 @@ import ./support/silent_choir { SilentChoir }
 
 with test_tabs, Choir = SilentChoir {}
 
-fn expect_one_supposed(tab: BrowserTab) {
+fn expect_4_disproved_as_only_guess(tab: BrowserTab) {
   expect pencil_heard(tab)
     == ["Treble, beat 16: 4, in pencil, supposed", "Treble, beat 17: 3, in pencil"]
   expect tab.count(css(".query")) == 1 and tab.count(css("#note-60 .query")) == 1
@@ -25,20 +26,20 @@ test "one supposed pitch that leads to a broken mark settles its note, in one st
   click_all(tab, ["Pencil", "Treble, beat 16: 4"])
   expect tab.count(css("#note-60 .query")) == 1 and tab.count(css(".broken")) == 0
   tab.click("Treble, beat 17: 3")
-  expect_one_supposed(tab)
+  expect_4_disproved_as_only_guess(tab)
   tab.click("Ink that")
   expect staves(tab)[0][15..17] == "1." and pencil_heard(tab) == [] and tab.is_visible("24 to go")
   tab.click("Undo")
-  expect_one_supposed(tab)
+  expect_4_disproved_as_only_guess(tab)
 }
 
-fn expect_two_supposed(tab: BrowserTab) {
+fn expect_no_guess_disproved(tab: BrowserTab) {
   expect tab.count(css(".query")) == 2 and not tab.is_visible("Ink that")
   expect advice(tab)[2..] == ["You've supposed 2 pitches, so this doesn't show which is wrong."]
 }
 
 // The 4 still fails by itself, since the earlier 3 follows from it.
-fn expect_both_supposed(tab: BrowserTab) {
+fn expect_4_disproved_as_second_guess(tab: BrowserTab) {
   expect tab.count(css(".query")) == 2 and tab.is_visible("Ink that")
   expect advice(tab)[2..] == ["You supposed 4 at Treble, beat 16. So it's 1."]
 }
@@ -47,21 +48,21 @@ test "the same pitches in the other order are both supposed, and their order is 
   set_time_limit(120s)
   tab = open_standstill()
   click_all(tab, ["Pencil", "Treble, beat 17: 3", "Treble, beat 16: 4"])
-  expect_both_supposed(tab)
+  expect_4_disproved_as_second_guess(tab)
   tab.reload()
-  expect_both_supposed(tab)
+  expect_4_disproved_as_second_guess(tab)
   expect not is_pencil_on(tab)
   second = open_tab("/?tune=anthem-1")
-  expect_both_supposed(second)
+  expect_4_disproved_as_second_guess(second)
 
   // Merely coming back to a note doesn't move it in the order.
   click_all(tab, ["Pencil", "Treble, beat 17: 3, in pencil, supposed"])
-  expect_both_supposed(tab)
+  expect_4_disproved_as_second_guess(tab)
   click_all(tab, ["Treble, beat 17: 3, in pencil, supposed", "Treble, beat 17: 3"])
-  expect_one_supposed(tab)
+  expect_4_disproved_as_only_guess(tab)
   expect pencil_heard(second) == pencil_heard(tab)
   click_all(tab, ["Undo", "Undo"])
-  expect_both_supposed(tab)
+  expect_4_disproved_as_second_guess(tab)
 }
 
 test "pencil that follows and still breaks a rule shows a mistake in the ink, which a hint finds" {
@@ -129,7 +130,7 @@ test "the card speaks of the latest trial, and Ink that leaves an earlier one st
   expect pencil_heard(tab) == ["Treble, beat 1: 3, in pencil, supposed"]
 }
 
-fn expect_two_trials(tab: BrowserTab) {
+fn expect_4_disproved_as_second_trial(tab: BrowserTab) {
   expect pencil_heard(tab) == [
     "Treble, beat 16: 4, in pencil, supposed",
     "Treble, beat 17: 3, in pencil",
@@ -146,15 +147,15 @@ test "the latest trial outlasts a reload, and one Undo takes back all that Ink t
   click_all(tab, [
     "Pencil", "Tenor, beat 22: 5", "Bass, beat 22: 5", "Treble, beat 16: 4", "Treble, beat 17: 3",
   ])
-  expect_two_trials(tab)
+  expect_4_disproved_as_second_trial(tab)
   if each(false, true) { tab.reload() }
-  expect_two_trials(tab)
+  expect_4_disproved_as_second_trial(tab)
   tab.click("Ink that")
   expect staves(tab)[0][15..17] == "1." and tab.is_visible("24 to go")
   expect pencil_heard(tab)
     == ["Tenor, beat 22: 5, in pencil, supposed", "Bass, beat 22: 5, in pencil"]
   tab.click("Undo")
-  expect_two_trials(tab)
+  expect_4_disproved_as_second_trial(tab)
 }
 
 test "the card speaks of the latest trial however many came before it" {
@@ -179,7 +180,7 @@ test "the card doesn't speak of a latest trial that isn't red" {
   click_all(tab, ["Pencil", "Treble, beat 16: 4", "Treble, beat 17: 3", "Tenor, beat 22: 5"])
   expect tab.count(css(".cell.broken")) == 2
     and tab.count(css("#note-60.broken, #note-64.broken")) == 2
-  expect_two_supposed(tab)
+  expect_no_guess_disproved(tab)
 }
 
 test "a trial may rest on earlier pencil that follows from the ink" {
@@ -214,7 +215,7 @@ test "a trial that's red only against an earlier guess shows nothing, whichever 
     each(["Tenor, beat 22: 2", "Tenor, beat 23: 6"], ["Tenor, beat 23: 6", "Tenor, beat 22: 2"]),
   )
   expect tab.count(css("#note-86.broken, #note-90.broken")) == 2
-  expect_two_supposed(tab)
+  expect_no_guess_disproved(tab)
 }
 
 // The song has the tenor's 5.
