@@ -1,7 +1,8 @@
+// Where the score draws each reading, mark and line.
 import test_tabs { BoundingBox, css, open_tab }
 import ./choir { Choir }
 import ./setter { set_leaf }
-import ./support/reading { number_in, place_of }
+import ./support/reading { distance_said, motion_said, number_in, place_of }
 import ./support/silent_choir { SilentChoir }
 import ./tune { TuneId }
 
@@ -62,4 +63,59 @@ test "the score can't be scrolled up or down, and a long one scrolls sideways to
     last = tab.bounding_box(css(".staff:last-child .cell:last-child"))
     expect frame.x < last.x and last.x + last.width <= frame.x + frame.width
   }
+}
+
+test "each reading has its shape, and stands at its own height on the staff" {
+  tab = open_tab("/")
+  expect Set.of(tab.texts(css(".cell .triangle"))) == Set.of(["1", "4"])
+  expect Set.of(tab.texts(css(".cell .oval"))) == Set.of(["2", "5"])
+  expect Set.of(tab.texts(css(".cell .rectangle"))) == Set.of(["3", "6"])
+  expect tab.texts(css(".cell .diamond")) == ["7", "7"]
+
+  // The treble's 6 is its bottom note, and lies four lines and spaces below its 3.
+  expect (tab.attribute("Treble, beat 1: 6", "style") else "").contains("87.5%")
+  expect (tab.attribute("Treble, beat 1: 3", "style") else "").contains("37.5%")
+}
+
+test "every mark is drawn at its note, and what it says is true of the song" {
+  tab = open_tab("/?tune=hymn-1")
+  puzzle = set_leaf(TuneId { level: :hymn, number: 1 }).puzzle
+  expect tab.count(css(".mark")) + 2 == puzzle.sheet.marks.size
+
+  for note, degree in puzzle.song {
+    for label in tab.texts(css("#note-{note} .distance")) {
+      expect label == distance_said(degree, puzzle.song[note + 1])
+    }
+
+    for label in tab.texts(css("#note-{note} .motion")) {
+      expect label == motion_said(note, degree, puzzle.song[note + 4])
+    }
+  }
+}
+
+test "a mark shows whether it's kept, once both of its notes are chosen" {
+  tab = open_tab("/")
+  tab.click("Treble, beat 3: 3")
+  expect tab.count(css(".kept, .unkept")) == 0
+  tab.click("Treble, beat 4: 1")
+  expect tab.texts(css(".unkept")) == ["step"]
+  tab.click("Treble, beat 4: 4")
+  expect tab.texts(css(".kept")) == ["step"] and tab.count(css(".unkept")) == 0
+}
+
+test "a clash rings both notes and lights its rule until it's mended" {
+  tab = open_tab("/")
+  tab.click("Bass, beat 2: 5")
+  expect tab.texts(css(".cell.broken [aria-pressed=true]")) == ["6", "5"]
+  expect tab.texts(css(".rules .broken strong")) == ["No clashes."]
+  tab.click("Bass, beat 2: 2")
+  expect tab.count(css(".broken")) == 0
+}
+
+test "a line joins a voice's chosen pitches" {
+  tab = open_tab("/")
+  tab.click("Tenor, beat 2: 4")
+  line = css("[aria-label=Tenor] .thread line")
+  ends = ["x1", "y1", "x2", "y2"].map(name => (tab.attribute(line, name) else "").to_float())
+  expect ends == [0.5, 50.0, 1.5, 37.5]
 }

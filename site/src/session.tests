@@ -1,3 +1,4 @@
+// Undo, Redo and Start over, and that no slip loses a player's work.
 import test_tabs { BrowserTab, css, open_tab, wait }
 import ./choir { Choir }
 import ./support/playing {

@@ -1,3 +1,4 @@
+// What the choir is asked to sing. test/sound.mjs listens to the real one.
 import test_tabs { css, open_tab, wait }
 import ./choir { Choir }
 import ./support/silent_choir { SilentChoir }

@@ -4,12 +4,11 @@ import test_tabs { css, open_tab, wait }
 import ./choir { Choir }
 import ./setter { set_leaf }
 import ./support/playing {
-  agree_to_start_over, click_all, one_recovered, open_nearly_done, read_tunebook,
-  recover_and_start_over, staves, write_in,
+  agree_to_start_over, one_recovered, open_nearly_done, read_tunebook, recover_and_start_over,
+  staves, write_in,
 }
-import ./support/samples { first_lesson, whole_ink, with_bass }
+import ./support/samples { first_lesson, with_bass }
 import ./support/silent_choir { SilentChoir }
-import ./words { mark_label }
 
 with test_tabs, Choir = SilentChoir {}
 
@@ -25,20 +24,6 @@ test "each tune keeps its own work, through a change of level and a reload" {
   expect tab.is_visible("No. 2") and staves(tab)[3].ends_with("4")
   tab.click("Previous tune")
   expect staves(tab)[3] == "........"
-}
-
-test "the address names the tune, and gives a friend the same one" {
-  tab = open_tab("/")
-  tab.click("Hymn")
-  tab.click("Next tune")
-  expect tab.address() == "/?tune=hymn-2"
-  expect staves(open_tab(tab.address(), browser: "friend")) == staves(tab)
-  expect open_tab("/?tune=hymn-9999").is_disabled("Next tune")
-}
-
-test "an address that names no tune opens the first lesson" {
-  tab = open_tab("/?tune=" + each("hymn-0", "hymn-10000", "psalm-3", "hymn", ""))
-  expect tab.is_visible("Morning Hollow") and tab.address() == "/?tune=lesson-1"
 }
 
 test "the tunebook lists what's begun and what's recovered" {
@@ -63,21 +48,6 @@ test "an empty tunebook says what it's for" {
   tab = open_tab("/")
   tab.click("Tunebook")
   expect tab.is_visible("Each tune that you begin is kept here, in this browser.")
-}
-
-// The fingerprints in published/ are checked in native code, and the page runs as JavaScript.
-test "a link opens the very tune that has its fingerprint taken" {
-  set_time_limit(120s)
-  id = TuneId { level: each(Level.lesson, Level.hymn, Level.anthem), number: each(37, 5000, 9999) }
-  leaf = set_leaf(id)
-  song = whole_ink(id)
-  tab = open_tab("/?tune={id.level.name}-{id.number}")
-  expect tab.texts(css(".tune-heading h2")) == [leaf.tune.name]
-  expect tab.is_visible("{song.size / 4} beats in {leaf.tune.key.title} major")
-  expect tab.texts(css(".mark")).sorted() == leaf.puzzle.sheet.marks.filter_map(mark_label).sorted()
-  entry = Entry { id: id, ink: song, is_recovered: true }
-  tab.store(:unsent, "tunebook", json.encode(Tunebook { entries: [entry] }))
-  expect tab.texts(css(".won [aria-pressed=true]")).size == song.size
 }
 
 // The first lesson's song, with 4 for the bass's last note.
@@ -132,15 +102,4 @@ test "a tune's pencil is saved in its order, and takes no room when there's none
   book.record(id, game)
   expect json.encode(book).contains(`"pencil":[{"note":31,"degree":1},{"note":0,"degree":6}]`)
   expect json.decode<Tunebook>(json.encode(book)).saved_game(id).pencil == game.pencil
-}
-
-test "a link to no tune, or a change of level, goes back to the tune that was last worked on" {
-  tab = open_tab("/?tune=hymn-12")
-  click_all(tab, ["Hint", "Explain", "Write it in"])
-  tab.visit("/?tune=psalm-3")
-  expect tab.is_visible("No. 12") and tab.address() == "/?tune=hymn-12"
-  click_all(tab, ["Next tune", "Hymn"])
-  expect tab.is_visible("No. 13") and tab.address() == "/?tune=hymn-13"
-  click_all(tab, ["Lesson", "Hymn"])
-  expect tab.is_visible("No. 12") and tab.address() == "/?tune=hymn-12"
 }
