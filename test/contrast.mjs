@@ -6,15 +6,15 @@ import { withBuiltPage } from "./support/browser.mjs";
 import { wholeLesson } from "./support/first_lesson.mjs";
 
 // This runs in the page. It gives an element's place, with a little room around it.
-async function place(_press, selector, room) {
-  await Promise.allSettled(document.getAnimations().map((animation) => animation.finished));
+async function place({ settle }, selector, room) {
+  await settle();
   const { x, y, width, height } = document.querySelector(selector).getBoundingClientRect();
   const [left, top] = [Math.round(x + scrollX) - room, Math.round(y + scrollY) - room];
   return { x: left, y: top, width: Math.round(width) + 2 * room, height: Math.round(height) + 2 * room, scale: 1 };
 }
 
 // This runs in the page. It gives a picture's rows, with each pixel's red, green and blue.
-async function decode(_press, png) {
+async function decode(_helpers, png) {
   const bitmap = await createImageBitmap(new Blob([Uint8Array.from(atob(png), (byte) => byte.charCodeAt(0))]));
   const pen = new OffscreenCanvas(bitmap.width, bitmap.height).getContext("2d");
   pen.drawImage(bitmap, 0, 0);
@@ -40,9 +40,9 @@ function linesIn(rows) {
 // `attribute`, beside any others that it has. The element is left as it was.
 async function alikePairs(tab, selector, states, attribute = "class") {
   const clip = await tab.run(place, selector, 4);
-  const before = await tab.run((_, it, name) => document.querySelector(it).getAttribute(name) ?? "", selector, attribute);
+  const before = await tab.run((_helpers, it, name) => document.querySelector(it).getAttribute(name) ?? "", selector, attribute);
   const others = before.split(" ").filter((value) => !states.includes(value));
-  const set = (text) => tab.run((_, it, ...pair) => document.querySelector(it).setAttribute(...pair), selector, attribute, text);
+  const set = (text) => tab.run((_helpers, it, ...pair) => document.querySelector(it).setAttribute(...pair), selector, attribute, text);
   const pictures = [];
   for (const state of states) {
     await set([...others, state].join(" "));
@@ -71,14 +71,14 @@ const parts = [
 
 const voices = ["Treble", "Alto", "Tenor", "Bass"];
 const problems = [];
-await withBuiltPage(async (_run, _crash, open) => {
+await withBuiltPage(async ({ open }) => {
   for (const scheme of ["light", "dark"]) {
     const say = (problem) => problems.push(`in ${scheme}: ${problem}`);
-    const tab = await open({ size: { width: 1200, height: 900 } });
+    const tab = await open({ screen: { width: 1200, height: 900 } });
     const features = [{ name: "forced-colors", value: "active" }, { name: "prefers-color-scheme", value: scheme }];
     await tab.send("Emulation.setEmulatedMedia", { features });
-    const shown = await tab.run(async (press) => {
-      await press("Sound as I choose", "Treble, beat 3: 6", "Treble, beat 4: 4", "Alto, beat 4: 1");
+    const shown = await tab.run(async ({ press }) => {
+      await press("Treble, beat 3: 6", "Treble, beat 4: 4", "Alto, beat 4: 1");
       const marked = ["#note-13.selected", "#note-8 .unkept", "#note-12 .kept", "#note-25 .motion:not(.kept, .unkept)"];
       return marked.map((part) => document.querySelector(part)?.textContent);
     });
@@ -92,7 +92,7 @@ await withBuiltPage(async (_run, _crash, open) => {
 
     // The window's height sets how far apart the lines are.
     for (const height of [720, 760, 768, 815, 900]) {
-      await tab.send("Emulation.setDeviceMetricsOverride", { width: 1200, height, deviceScaleFactor: 1, mobile: false });
+      await tab.setScreen({ width: 1200, height });
       for (const voice of voices) await countLines(`.staff[aria-label=${voice}]`);
     }
 
@@ -100,8 +100,8 @@ await withBuiltPage(async (_run, _crash, open) => {
       for (const pair of await alikePairs(tab, selector, ...states)) say(`${selector} looks alike when ${pair}`);
     }
 
-    await tab.run((press, labels) => press("Start over", "Rub them out", ...labels), wholeLesson);
-    await tab.run((press) => press("Hear it in the square", "Hush"));
+    await tab.run(({ press }, labels) => press("Start over", "Rub them out", ...labels), wholeLesson);
+    await tab.run(({ press }) => press("Hear it in the square", "Hush"));
     for (const voice of voices) {
       await countLines(`.sung-line [data-voice=${voice} i] .staff`);
       const name = (await look(`.side[data-voice=${voice} i] .name`)).flat();

@@ -6,9 +6,8 @@ import { withBuiltPage } from "./support/browser.mjs";
 import { wholeLesson } from "./support/first_lesson.mjs";
 
 // This runs in the page. It focuses each tab stop in a place, and names those that stay unseen.
-async function unseenStops(press, labels, place) {
-  const settle = () => Promise.allSettled(document.getAnimations().map((animation) => animation.finished));
-  await press("Sound as I choose", ...labels);
+async function unseenStops({ press, settle }, labels, place) {
+  await press(...labels);
   await settle();
   const stops = [...document.querySelectorAll(`${place} *`)].filter(
     (element) => element.tabIndex >= 0 && !element.disabled && element.checkVisibility(),
@@ -44,10 +43,10 @@ const screens = {
   "starting over": [["Treble, beat 1: 6", "Start over"], "dialog"],
 };
 
-await withBuiltPage(async (run) => {
+await withBuiltPage(async ({ visit }) => {
   const unseen = [];
   for (const [screen, [labels, place]] of Object.entries(screens)) {
-    for (const stop of await run(unseenStops, labels, place)) unseen.push(`${screen}: ${stop}`);
+    for (const stop of await visit({}, unseenStops, labels, place)) unseen.push(`${screen}: ${stop}`);
   }
 
   assert.deepEqual(unseen, []);

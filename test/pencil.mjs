@@ -6,8 +6,8 @@ import { withBuiltPage } from "./support/browser.mjs";
 
 // This runs in the page. It says which of a note in ink, an open one, one in pencil and one in red
 // pencil are patterned, on the score and on the strip.
-async function patterns(press) {
-  await press("Sound as I choose", "Treble, beat 1: 3", "Pencil", "Treble, beat 3: 3", "Bass, beat 8: 4");
+async function patterns({ press }) {
+  await press("Treble, beat 1: 3", "Pencil", "Treble, beat 3: 3", "Bass, beat 8: 4");
   const bars = document.querySelectorAll(".overview i");
   return [0, 4, 8, 31].map((note) => [
     getComputedStyle(document.querySelector(`#note-${note} .reading:last-of-type path`)).strokeDasharray,
@@ -17,8 +17,8 @@ async function patterns(press) {
 }
 
 // This runs in the page. It pencils each reading of an anthem by itself, and names what goes wrong.
-async function faults(press) {
-  await press("Sound as I choose", "Anthem", "Pencil");
+async function faults({ press }) {
+  await press("Anthem", "Pencil");
   const frame = document.querySelector(".scroller");
   const place = () => JSON.stringify(frame.getBoundingClientRect());
   for (const mark of frame.querySelectorAll(".mark")) mark.style.pointerEvents = "auto";
@@ -44,20 +44,10 @@ async function faults(press) {
   return queries > 100 ? found : [`only ${queries} pitches were supposed`];
 }
 
-await withBuiltPage(async (run) => {
-  assert.deepEqual(await run(patterns), [[false, false], [false, false], [true, true], [true, true]]);
-});
-
-for (const [width, height] of [[320, 640], [1920, 1080]]) {
-  await withBuiltPage(async (run) => {
-    assert.deepEqual(await run(faults), [], `at ${width} × ${height}`);
-  }, { viewport: { width, height } });
-}
-
 // This runs in the page. It leaves no room to spare in the card or the window, so that the new buttons
 // bring in a scrollbar, and gives the page's height and the score's place before and after.
-async function places(press) {
-  await press("Sound as I choose", "Tenor, beat 8: 4", "Pencil");
+async function places({ press }) {
+  await press("Tenor, beat 8: 4", "Pencil");
   const book = document.querySelector(".book");
   document.querySelector(".coach").style.minHeight = 0;
   book.style.marginTop = `${innerHeight - book.offsetHeight - 1}px`;
@@ -67,8 +57,14 @@ async function places(press) {
   return [before, measure()];
 }
 
-await withBuiltPage(async (run) => {
-  const [before, after] = await run(places);
+await withBuiltPage(async ({ visit }) => {
+  assert.deepEqual(await visit({}, patterns), [[false, false], [false, false], [true, true], [true, true]]);
+
+  for (const [width, height] of [[320, 640], [1920, 1080]]) {
+    assert.deepEqual(await visit({ screen: { width, height } }, faults), [], `at ${width} × ${height}`);
+  }
+
+  const [before, after] = await visit({ screen: { width: 1280, height: 720 } }, places);
   assert.ok(after[0] > before[0] + 1, "the card didn't grow");
   assert.equal(after[1], before[1]);
-}, { viewport: { width: 1280, height: 720 } });
+});

@@ -7,12 +7,11 @@ import { wholeLesson } from "./support/first_lesson.mjs";
 
 // This runs in the page. It presses each of `labels`, and names whatever is then out of sight or out
 // of reach. If `triesReadings` is set, it goes on to pencil each open reading by itself.
-async function faults(press, screen, labels, triesReadings) {
+async function faults({ press, settle }, screen, labels, triesReadings) {
   const found = new Set();
   const all = (selector, place = document) =>
     [...place.querySelectorAll(selector)].filter((element) => element.checkVisibility());
   const name = (element) => element.ariaLabel ?? element.textContent.replace(/^\d+ to go/, "… to go");
-  const settle = (animations) => Promise.allSettled(animations.map((animation) => animation.finished));
 
   function isInSight(element) {
     const { left, top, right, bottom } = element.getBoundingClientRect();
@@ -35,10 +34,9 @@ async function faults(press, screen, labels, triesReadings) {
     return isOffered;
   }
 
-  await press("Sound as I choose");
   for (const label of labels) {
     await press(label);
-    await settle(all("dialog").flatMap((dialog) => dialog.getAnimations()));
+    await settle(all("dialog"));
     look();
   }
 
@@ -54,7 +52,7 @@ async function faults(press, screen, labels, triesReadings) {
   }
 
   // The other buttons may be scrolled to. A finger can't scroll what hides its overflow.
-  await settle(document.getAnimations());
+  await settle();
   for (const button of all("button:enabled", all("dialog")[0])) {
     button.scrollIntoView({ block: "center", inline: "center" });
     if (!isInSight(button)) button.scrollIntoView({ block: "start", inline: "center" });
@@ -88,11 +86,11 @@ const screens = {
 
 const phones = [[320, 568], [360, 640], [375, 667], [640, 360], [667, 375], [844, 340]];
 
-await withBuiltPage(async (_run, _crash, open) => {
+await withBuiltPage(async ({ open }) => {
   const problems = [];
   await Promise.all(phones.map(async ([width, height]) => {
     for (const [screen, [tune, labels, triesReadings]] of Object.entries(screens)) {
-      const tab = await open({ address: `/?tune=${tune}`, size: { width, height }, isPhone: true });
+      const tab = await open({ tune, screen: { width, height, isPhone: true } });
       const found = await tab.run(faults, { width, height }, labels, triesReadings);
       problems.push(...found.map((fault) => `${screen}, at ${width} × ${height}: ${fault}`));
       await tab.close();

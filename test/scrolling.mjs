@@ -5,8 +5,8 @@ import assert from "node:assert/strict";
 import { withBuiltPage } from "./support/browser.mjs";
 
 // This runs in the page. It names what doesn't fit, at each size of type that a visitor may have set.
-async function misfits(press, level) {
-  await press("Sound as I choose", level);
+async function misfits({ press, settle }, level) {
+  await press(level);
   const frame = document.querySelector(".scroller");
   const cells = [...frame.querySelectorAll(".cell")];
   const found = [];
@@ -14,7 +14,7 @@ async function misfits(press, level) {
   async function measure(state) {
     for (const fontSize of ["12px", "16px", "24px"]) {
       document.documentElement.style.fontSize = fontSize;
-      await Promise.allSettled(document.getAnimations().map((animation) => animation.finished));
+      await settle();
       const say = (problem) => found.push(`${state}, in ${fontSize} type: ${problem}`);
       const spill = frame.scrollHeight - frame.clientHeight;
       if (spill > 0) say(`${spill}px too tall`);
@@ -46,11 +46,12 @@ async function misfits(press, level) {
 const sizes = [[320, 640], [960, 600], [961, 600], [1280, 720], [1366, 768], [1500, 815], [1920, 1080]];
 const problems = [];
 for (const [width, height] of sizes) {
-  await withBuiltPage(async (run) => {
+  await withBuiltPage(async ({ visit }) => {
     for (const level of ["Lesson", "Hymn", "Anthem"]) {
-      for (const misfit of await run(misfits, level)) problems.push(`${level} at ${width} × ${height}, ${misfit}`);
+      const found = await visit({ screen: { width, height } }, misfits, level);
+      problems.push(...found.map((misfit) => `${level} at ${width} × ${height}, ${misfit}`));
     }
-  }, { viewport: { width, height } });
+  });
 }
 
 assert.deepEqual(problems, []);

@@ -22,9 +22,9 @@ const points = ticks.flatMap((y) => ticks.map((x) => [x, y]));
 
 // This runs in the page. For each number that's drawn in a place, it gives the points that its
 // shape covers.
-async function trace(press, labels, place, points) {
-  await press("Sound as I choose", ...labels);
-  await Promise.all(document.getAnimations().map((animation) => animation.finished.catch(() => {})));
+async function trace({ press, settle }, labels, place, points) {
+  await press(...labels);
+  await settle();
   return [...document.querySelectorAll(`${place} .figure`)].map((figure) => {
     const path = figure.querySelector("path");
     path.scrollIntoView({ block: "center", inline: "center" });
@@ -55,9 +55,9 @@ const places = [
   { place: ".sung-line", labels: [...wholeLesson, "Hear it in the square"] },
 ];
 
-await withBuiltPage(async (run) => {
+await withBuiltPage(async ({ visit }) => {
   for (const { place, labels } of places) {
-    const outlines = await run(trace, labels, place, points);
+    const outlines = await visit({}, trace, labels, place, points);
     assert.equal(new Set(outlines.map(({ number }) => number)).size, 7, `${place} lacks a number`);
     for (const { number, isInked, covered } of outlines) {
       const seen = isInked ? recognize(covered) : "blank";

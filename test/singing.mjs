@@ -6,8 +6,8 @@ import { withBuiltPage } from "./support/browser.mjs";
 
 // This runs in the page. It sings an anthem from its far end, and puts the page at another height
 // for each beat. It names whatever goes wrong.
-async function faults(press) {
-  await press("Sound as I choose", "Go to beat 28");
+async function faults({ press }) {
+  await press("Go to beat 28");
   const frame = document.querySelector(".scroller");
   const nextFrame = () => new Promise(requestAnimationFrame);
   const sounding = () => frame.querySelector(".beats .sounding");
@@ -31,8 +31,7 @@ async function faults(press) {
 
 // This runs in the page. It gives the widths at which starting to sing moves the score, as it does
 // if the heading wraps another way.
-async function shifts(press) {
-  await press("Sound as I choose");
+async function shifts({ press }) {
   const book = document.querySelector(".book");
   const widths = Array.from({ length: innerWidth - 280 }, (_, less) => innerWidth - less);
   const measure = () => widths.map((width) => {
@@ -47,18 +46,14 @@ async function shifts(press) {
 
 const screens = [[320, 568, true], [390, 664, true], [844, 340, true], [1024, 600, true], [960, 600], [1366, 650]];
 
-await withBuiltPage(async (_run, _crash, open) => {
+await withBuiltPage(async ({ visit }) => {
   const problems = [];
   await Promise.all(screens.map(async ([width, height, isPhone]) => {
     const say = (problem) => problems.push(`at ${width} × ${height}: ${problem}`);
-    const options = { size: { width, height }, isPhone };
-    const lesson = await open(options);
-    const widths = await lesson.run(shifts);
+    const screen = { width, height, isPhone };
+    const widths = await visit({ screen }, shifts);
     if (widths.length > 0) say(`the score moved at ${widths.length} widths, up to ${widths[0]}`);
-    await lesson.close();
-    const anthem = await open({ ...options, address: "/?tune=anthem-1" });
-    for (const fault of await anthem.run(faults)) say(fault);
-    await anthem.close();
+    for (const fault of await visit({ screen, tune: "anthem-1" }, faults)) say(fault);
   }));
 
   assert.deepEqual(problems, []);

@@ -10,17 +10,17 @@ const beatStarts = [0, 0.42, 1.26, 1.68, 2.52, 2.94, 3.78, 4.2].map((start) => s
 
 // This runs in the page. It gives the choir a context that renders to memory, presses buttons, and
 // then walks about the square by the arrow keys.
-async function record(press, rate, { labels, seconds, keys = [], isFacingRight = false, isDry = false }) {
+async function record({ pause, press }, rate, { labels, seconds, keys = [], isFacingRight = false, isDry = false }) {
   const context = new OfflineAudioContext(2, seconds * rate, rate);
   context.resume = async () => {};
   window.AudioContext = function () { return context; };
   if (isDry) window.ConvolverNode = function () { return new GainNode(context, { gain: 0 }); };
   if (isFacingRight) context.listener.setOrientation(1, 0, 0, 0, 1, 0);
 
-  await press("Sound as I choose", ...labels);
+  await press(...labels);
   for (const key of keys) {
     document.querySelector(".square").dispatchEvent(new KeyboardEvent("keydown", { key, bubbles: true }));
-    await new Promise((resolve) => setTimeout(resolve, 5));
+    await pause(5);
   }
 
   const sound = await context.startRendering();
@@ -46,8 +46,8 @@ function strength(samples, note) {
 const heardAt = (ears, start, note) =>
   Math.hypot(...ears.map((ear) => strength(ear.slice((start + 0.05) * rate, (start + 0.35) * rate), note)));
 
-async function checkSong(run) {
-  const ears = await run(record, rate, { labels: [...wholeLesson, "Sing it"], seconds: 8 });
+async function checkSong(listen) {
+  const ears = await listen({ labels: [...wholeLesson, "Sing it"], seconds: 8 });
   for (const ear of ears) {
     assert(peak(ear) < 1, "the sound clips");
     assert(loudness(ear.slice(0, 5 * rate)) > 0.05, "the song is too quiet");
@@ -72,9 +72,9 @@ const solos = {
   Bass: ["Bass, beat 3: 1", "Hear beat 3"],
 };
 
-async function checkBalance(run) {
+async function checkBalance(listen) {
   const balance = async (labels) => {
-    const [left, right] = await run(record, rate, { labels, seconds: 2 });
+    const [left, right] = await listen({ labels, seconds: 2 });
     return loudness(right) / loudness(left);
   };
   assert((await balance(solos.Treble)) < 0.85, "the trebles aren't on the left");
@@ -84,9 +84,9 @@ async function checkBalance(run) {
 // A sound from ahead reaches both ears equally, and so does one from behind. So this listens again
 // with its head turned to the right. It takes away the echo, which favors each ear at some pitches,
 // and gives the sides time to glide into their places.
-async function checkSides(run) {
+async function checkSides(listen) {
   async function louderEar(labels, isFacingRight) {
-    const ears = await run(record, rate, { labels, seconds: 1, isFacingRight, isDry: true });
+    const ears = await listen({ labels, seconds: 1, isFacingRight, isDry: true });
     const [left, right] = ears.map((ear) => loudness(ear.slice(0.5 * rate)));
     if (Math.abs(right - left) < 0.02 * left) return "neither";
     return left > 1.25 * right ? "left" : right > 1.25 * left ? "right" : "unclear";
@@ -116,10 +116,10 @@ const walks = [
 // In the square, the sides take this many seconds to find their pitches before the song begins.
 const tuningTime = 3.85;
 
-async function checkWalking(run) {
+async function checkWalking(listen) {
   async function levelsAfter(keys) {
     const labels = [...wholeLesson, "Hear it in the square"];
-    const ears = await run(record, rate, { labels, seconds: 9, keys });
+    const ears = await listen({ labels, seconds: 9, keys });
     assert(ears.every((ear) => peak(ear) < 1), "the sound clips in the square");
     return walks.map(({ beat }, row) => heardAt(ears, tuningTime + beatStarts[beat], parts[row].notes[beat]));
   }
@@ -133,15 +133,16 @@ async function checkWalking(run) {
   }
 }
 
-async function checkStopping(run) {
-  const ears = await run(record, rate, { labels: [...wholeLesson, "Sing it", "Stop"], seconds: 4 });
+async function checkStopping(listen) {
+  const ears = await listen({ labels: [...wholeLesson, "Sing it", "Stop"], seconds: 4 });
   assert(ears.every((ear) => loudness(ear.slice(2 * rate)) < 0.001), "the sound goes on after Stop");
 }
 
-await withBuiltPage(async (run) => {
-  await checkSong(run);
-  await checkStopping(run);
-  await checkBalance(run);
-  await checkSides(run);
-  await checkWalking(run);
+await withBuiltPage(async ({ visit }) => {
+  const listen = (take) => visit({}, record, rate, take);
+  await checkSong(listen);
+  await checkStopping(listen);
+  await checkBalance(listen);
+  await checkSides(listen);
+  await checkWalking(listen);
 });

@@ -5,6 +5,7 @@ import { mkdtempSync, readFileSync, rmSync, writeFileSync } from "node:fs";
 import { createServer } from "node:http";
 import { tmpdir } from "node:os";
 import { extname, join } from "node:path";
+import { pageHelpers } from "./in_page.mjs";
 
 const types = { ".html": "text/html", ".js": "text/javascript", ".svg": "image/svg+xml" };
 
@@ -47,31 +48,6 @@ function connect(browser) {
   };
 }
 
-// This runs in the page. It presses each of these buttons, and waits for one that isn't there yet.
-async function press(...labels) {
-  const pause = () => new Promise((resolve) => setTimeout(resolve, 5));
-  for (const label of labels) {
-    const find = () => [...document.querySelectorAll("button")].find(
-      (button) => (button.ariaLabel ?? button.textContent.trim()) === label,
-    );
-    for (let tries = 0; tries < 4000 && !find(); tries++) await pause();
-    if (!find()) throw new Error(`there's no button called ${label}`);
-    find().click();
-    await pause();
-  }
-}
-
-// Calls `use` with a function that loads the page afresh, runs a function in it, and gives its
-// result. That function gets `press` as its first argument. Each run is a new visitor, unless
-// `isSameVisitor` is set. `use` also gets a function that kills the browser and starts it again,
-// and one that opens a tab to take several steps in.
-// `viewport` is the width and height to show the page at, if those matter.
-export async function withBuiltPage(use, { isSameVisitor = false, viewport } = {}) {
-  const chromium = findChromium();
-  if (chromium) await withPage(chromium, process.env.SITE, use, isSameVisitor, viewport);
-  else writeFileSync(process.env.SKIP_FILE, "Chromium wasn't found.");
-}
-
 function launch(chromium, profile) {
   const flags = ["--headless", "--no-sandbox", "--remote-debugging-pipe", `--user-data-dir=${profile}`];
   flags.push("--window-size=1400,1000");
@@ -82,38 +58,58 @@ function launch(chromium, profile) {
   return { group: -child.pid, exited: once(child, "exit"), send: connect(child) };
 }
 
-async function withPage(chromium, folder, use, isSameVisitor, viewport) {
-  const server = await serve(folder);
+// Each option may be left out:
+// - `tune` is as a link names it, such as "hymn-12".
+// - `screen` is `{ width, height, isPhone }`. A phone has a touch screen, and zooms out to show a page
+//   that's too wide for it.
+// - `isSameVisitor` shares storage with the other tabs that set it. Otherwise each is a new visitor.
+// - `mutesChords` is true unless it's given.
+async function openTab(browser, site, { tune, screen, isSameVisitor = false, mutesChords = true } = {}) {
+  const { browserContextId } = isSameVisitor ? {} : await browser.send("Target.createBrowserContext");
+  const { targetId } = await browser.send("Target.createTarget", { url: "about:blank", browserContextId });
+  const { sessionId } = await browser.send("Target.attachToTarget", { targetId, flatten: true });
+  const send = (method, params) => browser.send(method, params, sessionId);
+
+  async function setScreen({ width, height, isPhone = false }) {
+    await send("Emulation.setDeviceMetricsOverride", { width, height, deviceScaleFactor: 1, mobile: isPhone });
+    if (isPhone) await send("Emulation.setTouchEmulationEnabled", { enabled: true });
+  }
+
+  // Runs a function in the page, and gives its result. It gets in_page.mjs's helpers, and then `values`.
+  async function run(script, ...values) {
+    const expression = `(${script})((${pageHelpers})(), ...${JSON.stringify(values)})`;
+    const options = { expression, awaitPromise: true, returnByValue: true };
+    const { result, exceptionDetails } = await send("Runtime.evaluate", options);
+    if (exceptionDetails) throw new Error(result.description);
+    return result.value;
+  }
+
+  if (screen) await setScreen(screen);
+  await send("Page.navigate", { url: tune ? `${site}?tune=${tune}` : site });
+
+  // A script presses pitches far faster than a player does. If each sang its chord, they would load the
+  // browser, swell the notes that are being measured, and spoil a recording. So this turns that off.
+  if (mutesChords) await run(({ press }) => press("Sound as I choose"));
+  return { run, send, setScreen, close: () => browser.send("Target.closeTarget", { targetId }) };
+}
+
+// Calls `use` with an object that has three functions:
+// - `open(options)` gives a new tab, as `openTab` does.
+// - `visit(options, script, ...values)` opens a tab, runs one script in it, and closes it.
+// - `crash()` kills the browser, and starts it again.
+export async function withBuiltPage(use) {
+  const chromium = findChromium();
+  if (!chromium) return writeFileSync(process.env.SKIP_FILE, "Chromium wasn't found.");
+  const server = await serve(process.env.SITE);
   const profile = mkdtempSync(join(tmpdir(), "four-shapes-"));
   let browser = launch(chromium, profile);
 
-  // A phone has a touch screen, and zooms out to show a page that's too wide for it.
-  async function open({ address = "/", size = viewport, isPhone = false } = {}) {
-    const { browserContextId } = isSameVisitor ? {} : await browser.send("Target.createBrowserContext");
-    const { targetId } = await browser.send("Target.createTarget", { url: "about:blank", browserContextId });
-    const { sessionId } = await browser.send("Target.attachToTarget", { targetId, flatten: true });
-    const send = (method, params) => browser.send(method, params, sessionId);
-    if (size) await send("Emulation.setDeviceMetricsOverride", { ...size, deviceScaleFactor: 1, mobile: isPhone });
-    if (isPhone) await send("Emulation.setTouchEmulationEnabled", { enabled: true });
-    await send("Page.navigate", { url: `http://127.0.0.1:${server.address().port}${address}` });
+  const open = (options) => openTab(browser, `http://127.0.0.1:${server.address().port}/`, options);
 
-    async function run(script, ...values) {
-      const expression = `(${script})(${press}, ...${JSON.stringify(values)})`;
-      const options = { expression, awaitPromise: true, returnByValue: true };
-      const { result, exceptionDetails } = await send("Runtime.evaluate", options);
-      if (exceptionDetails) throw new Error(result.description);
-      return result.value;
-    }
-
-    return { run, send, close: () => browser.send("Target.closeTarget", { targetId }) };
-  }
-
-  async function run(script, ...values) {
-    const tab = await open();
+  async function visit(options, script, ...values) {
+    const tab = await open(options);
     const result = await tab.run(script, ...values);
-
-    // Closing a tab saves its storage, which would hide what a crash does.
-    if (!isSameVisitor) await tab.close();
+    await tab.close();
     return result;
   }
 
@@ -124,7 +120,7 @@ async function withPage(chromium, folder, use, isSameVisitor, viewport) {
   }
 
   try {
-    await use(run, crash, open);
+    await use({ open, visit, crash });
   } finally {
     browser.send("Browser.close").catch(() => {});
     await browser.exited;
