@@ -5,74 +5,68 @@ import assert from "node:assert/strict";
 import { withBuiltPage } from "./support/browser.mjs";
 import { wholeLesson } from "./support/first_lesson.mjs";
 
-// This runs in the page. It presses each of `labels`, and names whatever is then out of sight or out
-// of reach. If `triesReadings` is set, it goes on to pencil each open reading by itself.
-async function faults({ press, settle }, screen, labels, triesReadings) {
-  const found = new Set();
-  const all = (selector, place = document) =>
-    [...place.querySelectorAll(selector)].filter((element) => element.checkVisibility());
-  const name = (element) => element.ariaLabel ?? element.textContent.replace(/^\d+ to go/, "… to go");
-
-  function isInSight(element) {
-    const { left, top, right, bottom } = element.getBoundingClientRect();
-    if (left < 0 || top < 0 || right > screen.width + 0.5 || bottom > screen.height + 0.5) return false;
-    const [x, y] = [(left + right) / 2, (top + bottom) / 2];
-    const edges = [[x, top + 2], [x, bottom - 2], [left + 2, y], [right - 2, y]];
-    return edges.every((point) => element.contains(document.elementFromPoint(...point)));
+// This runs in the page. It names whatever has to show without any scrolling, and doesn't.
+function outOfSight({ isInSight, labelOf, shown }, screen) {
+  const found = [];
+  if (document.documentElement.scrollWidth > screen.width) found.push("the page is too wide");
+  if (shown(".coach")[0].offsetHeight > screen.height * 0.45 + 0.5) found.push("the card is too tall");
+  const isOffered = shown(".coach button").map(labelOf).includes("Ink that");
+  const onCard = `.coach button, .left${isOffered ? ", .conclusion" : ""}`;
+  for (const part of shown(shown("dialog").length > 0 ? ".square, .finale button" : onCard)) {
+    if (!isInSight(part, screen)) found.push(`“${labelOf(part).replace(/^\d+ to go/, "… to go")}” is out of sight`);
   }
 
-  // These have to show without any scrolling.
-  function look() {
-    if (document.documentElement.scrollWidth > screen.width) found.add("the page is too wide");
-    if (all(".coach")[0].offsetHeight > screen.height * 0.45 + 0.5) found.add("the card is too tall");
-    const isOffered = all(".coach button").some((button) => name(button) === "Ink that");
-    const onCard = `.coach button, .left${isOffered ? ", .conclusion" : ""}`;
-    for (const part of all(all("dialog").length > 0 ? ".square, .finale button" : onCard)) {
-      if (!isInSight(part)) found.add(`“${name(part)}” is out of sight`);
-    }
+  return found;
+}
 
-    return isOffered;
-  }
-
-  for (const label of labels) {
-    await press(label);
-    await settle(all("dialog"));
-    look();
-  }
-
-  if (triesReadings) {
-    let offers = 0;
-    for (const label of all(".cell:not(.settled) .reading").map(name)) {
-      await press(label);
-      if (look()) offers++;
-      await press("Undo");
-    }
-
-    if (offers === 0) found.add("Ink that was never offered");
-  }
-
-  // The other buttons may be scrolled to. A finger can't scroll what hides its overflow.
+// This runs in the page. It names each button that can't be scrolled to. A finger can't scroll what
+// hides its overflow.
+async function outOfReach({ isInSight, labelOf, settle, shown }, screen) {
+  const found = [];
   await settle();
-  for (const button of all("button:enabled", all("dialog")[0])) {
+  for (const button of shown("button:enabled", shown("dialog")[0])) {
     button.scrollIntoView({ block: "center", inline: "center" });
-    if (!isInSight(button)) button.scrollIntoView({ block: "start", inline: "center" });
-    let isReached = isInSight(button);
+    if (!isInSight(button, screen)) button.scrollIntoView({ block: "start", inline: "center" });
+    let isReached = isInSight(button, screen);
     for (let box = button.parentElement; box; box = box.parentElement) {
       const { overflowX, overflowY } = getComputedStyle(box);
       if ((overflowX === "hidden" && box.scrollLeft > 0) || (overflowY === "hidden" && box.scrollTop > 0)) isReached = false;
     }
 
-    if (!isReached) found.add(`“${name(button)}” is out of reach`);
+    if (!isReached) found.push(`“${labelOf(button)}” is out of reach`);
   }
 
-  look();
-  return [...found];
+  return found;
+}
+
+const labelsOf = (tab, selector) => tab.run(({ labelOf, shown }, it) => shown(it).map(labelOf), selector);
+
+// Presses a button, lets any dialog finish opening, and names what's then out of sight.
+async function pressAndLook(tab, screen, label) {
+  await tab.run(async ({ press, settle, shown }, it) => {
+    await press(it);
+    await settle(shown("dialog"));
+  }, label);
+  return tab.run(outOfSight, screen);
+}
+
+// Pencils each open reading by itself, and names what's out of sight with any of them.
+async function tryReadings(tab, screen) {
+  const found = [];
+  let wasOffered = false;
+  for (const label of await labelsOf(tab, ".cell:not(.settled) .reading")) {
+    found.push(...await pressAndLook(tab, screen, label));
+    wasOffered ||= (await labelsOf(tab, ".coach button")).includes("Ink that");
+    await tab.run(({ press }) => press("Undo"));
+  }
+
+  return wasOffered ? found : [...found, "Ink that was never offered"];
 }
 
 const hints = (count) => Array(count).fill(["Hint", "Explain", "Write it in"]).flat();
 
-// Each screen is a tune, the buttons that lead to it, and whether to try each reading there.
-const screens = {
+// Each scene is a tune, the buttons that lead to it, and whether to try each reading there.
+const scenes = {
   "a lesson in pencil": ["lesson-1", ["Pencil"], true],
   "a mistake": ["lesson-1", ["Tenor, beat 8: 4", "Pencil", "Bass, beat 8: 1", "Hint"]],
   "the last anthem": ["anthem-9999", ["Pencil", "Bass, beat 28: 4", "Hint", "Explain"]],
@@ -87,15 +81,21 @@ const screens = {
 const phones = [[320, 568], [360, 640], [375, 667], [640, 360], [667, 375], [844, 340]];
 
 await withBuiltPage(async ({ open }) => {
-  const problems = [];
+  const problems = new Set();
   await Promise.all(phones.map(async ([width, height]) => {
-    for (const [screen, [tune, labels, triesReadings]] of Object.entries(screens)) {
-      const tab = await open({ tune, screen: { width, height, isPhone: true } });
-      const found = await tab.run(faults, { width, height }, labels, triesReadings);
-      problems.push(...found.map((fault) => `${screen}, at ${width} × ${height}: ${fault}`));
+    const screen = { width, height, isPhone: true };
+    for (const [scene, [tune, labels, triesReadings]] of Object.entries(scenes)) {
+      const say = (faults) => faults.forEach((fault) => problems.add(`${scene}, at ${width} × ${height}: ${fault}`));
+      const tab = await open({ tune, screen });
+      for (const label of labels) say(await pressAndLook(tab, screen, label));
+      if (triesReadings) say(await tryReadings(tab, screen));
+      say(await tab.run(outOfReach, screen));
+
+      // The search for buttons has scrolled the page, which mustn't have hidden anything.
+      say(await tab.run(outOfSight, screen));
       await tab.close();
     }
   }));
 
-  assert.deepEqual(problems, []);
+  assert.deepEqual([...problems], []);
 });
