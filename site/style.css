@@ -6,6 +6,11 @@
   --font-heading: "Iowan Old Style", "Palatino Linotype", Palatino, Georgia, "Liberation Serif", serif;
   --radius: 8px;
 
+  /* On a narrow screen the card covers the bottom of the page. This is the room that's kept for it,
+     with the pencil's buttons and without them. */
+  --card-room: 13rem;
+  --card-room-without-pencil: 10rem;
+
   --desk: light-dark(#ebe0c8, #17130f);
   --paper: light-dark(#fcf7ea, #241e18);
   --ink: light-dark(#2b2118, #f1e6d0);
@@ -49,7 +54,7 @@ dialog { background: var(--paper); color: var(--ink) }
 }
 
 @media (max-width: 60rem) {
-  .book { padding: 0.5rem 0.5rem 13rem }
+  .book { padding: 0.5rem 0.5rem var(--card-room) }
   .book > main { grid-template-columns: minmax(0, 1fr) }
   .leaf { padding-inline: 0.6rem }
 }

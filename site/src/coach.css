@@ -11,10 +11,11 @@
 .advice p { margin: 0.3rem 0 0; font-size: 0.875rem; line-height: 1.4 }
 .wrong { color: var(--wrong) }
 .conclusion { font-weight: 600 }
-.tools { display: flex; flex-wrap: wrap; align-items: center; gap: 0.25rem }
+.pencil-row, .pencil-pair, .hint-row { display: flex; flex-wrap: wrap; align-items: center; gap: 0.25rem }
 .left { margin-left: auto; color: var(--soft); font-size: 0.8rem; white-space: nowrap }
 
-/* On a narrow screen the card stays at the bottom, where it can be read beside any staff. */
+/* On a narrow screen the card stays at the bottom, where it can be read beside any staff.
+   style.css keeps room for it, as --card-room. */
 @media (max-width: 60rem) {
   .coach {
     position: fixed;
@@ -39,11 +40,11 @@
 @media (35rem <= width <= 60rem) and (max-height: 30rem) and (pointer: coarse) {
   .coach { grid-template-columns: auto 1fr; column-gap: 0 }
   .advice { grid-column: 1 / -1 }
-  .coach > .tools:last-child { grid-column: 2 }
-  .coach > .tools:not(:last-child) { width: min(23rem, 100vw - 20rem); padding-right: 0.25rem }
-  .tools { flex-wrap: nowrap }
-  .tools button { flex-shrink: 1; padding-inline: 0.5rem }
-  .tools .tools button { line-height: 1.1; white-space: normal }
+  .hint-row { grid-column: 2 }
+  .pencil-row { width: min(23rem, 100vw - 20rem); padding-right: 0.25rem }
+  .pencil-row, .pencil-pair, .hint-row { flex-wrap: nowrap }
+  .coach button { flex-shrink: 1; padding-inline: 0.5rem }
+  .pencil-pair button { line-height: 1.1; white-space: normal }
 }
 
 /* High contrast drops the shadow that parts the card from the score behind it. */

@@ -15,20 +15,20 @@ pub view Coach() {
   <section class="coach" aria-label="Singing master" tabindex="-1">
     <div class="advice" role="status"><Advice/></div>
     if not session.game.pencil.is_empty() {
-      <div class="tools">
+      <div class="pencil-row">
         // A hint takes the place of the sentence that this button is about.
         if shown_hint.hint is none and session.finding is some(:disproved(_)) {
           <button on.click={session.ink_finding()}>"Ink that"</button>
         }
 
         // Where the row is too narrow for three, these two go below together.
-        <div class="tools">
+        <div class="pencil-pair">
           <button class="small" on.click={session.ink_pencil()}>"Ink the pencil"</button>
           <button class="small" on.click={session.rub_out_pencil()}>"Rub out the pencil"</button>
         </div>
       </div>
     }
-    <div class="tools">
+    <div class="hint-row">
       if session.is_won {
         <button class="primary" on.click={finale.enter()}>
           <Icon name={icons.users}/>"Hear it in the square"

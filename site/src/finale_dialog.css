@@ -25,7 +25,8 @@
 .staff { stroke: var(--faint) }
 .playhead { fill: var(--tag); opacity: 0.55 }
 
-@media (max-width: 44rem) {
+/* A narrow window, or a phone that's held either way. */
+@media (max-width: 44rem), (pointer: coarse) and (max-height: 30rem) {
   .finale { grid-template-columns: minmax(0, 24rem); gap: 0.5rem; padding: 0.9rem }
   .program h2 { font-size: 1.3rem }
   .sung-line { order: 1 }
@@ -34,20 +35,15 @@
 /* A swipe on the drawing walks, and doesn't scroll. So on a phone the drawing and the buttons always
    fit, and only the words scroll. */
 @media (pointer: coarse) and ((max-width: 44rem) or (max-height: 30rem)) {
-  .finale {
-    grid-template: auto minmax(0, 1fr) / minmax(0, 24rem);
-    gap: 0.5rem;
-    padding: 0.9rem;
-  }
+  .finale { grid-template-rows: auto minmax(0, 1fr) }
   .room { justify-self: center; width: min(100%, 100dvh - 15rem) }
   .program { grid-template-rows: minmax(0, 1fr) auto; align-self: stretch; min-height: 0 }
-  .program h2 { font-size: 1.3rem }
   .program .row { gap: 0.25rem }
   .program button { padding-inline: 0.5rem }
   .words { display: grid; align-content: start; gap: inherit; overflow-y: auto }
-  .sung-line { order: 1 }
 }
 
+/* Held sideways, it has the words beside the drawing. */
 @media (pointer: coarse) and (max-height: 30rem) and (orientation: landscape) {
   .finale { grid-template: minmax(0, 1fr) / minmax(0, calc(100dvh - 3.5rem)) 17rem }
   .room { width: 100% }

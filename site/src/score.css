@@ -170,8 +170,8 @@
   .distance::before, .distance::after { height: 5px }
 
   /* This keeps a hinted note clear of the card at the bottom of the screen. */
-  .cell { scroll-margin-bottom: 10rem }
-  .score:has(.penciled) .cell { scroll-margin-bottom: 13rem }
+  .cell { scroll-margin-bottom: var(--card-room-without-pencil) }
+  .score:has(.penciled) .cell { scroll-margin-bottom: var(--card-room) }
 }
 
 /* High contrast drops backgrounds, so a note draws its own, in the player's colors. */
