@@ -61,6 +61,9 @@ A level and a number name the same song and sheet for good. A new kind of tune w
 - **A change from another tab ends Undo** for that tune, even the Undo of a Start over.
 - **A save that can't be read is an empty tunebook.** The page doesn't say so.
 - **A link that names no tune acts as the bare address.** It opens the tune that you last worked on, or Lesson No. 1 if there's none.
+- **A quick run of chords keeps loading the sound,** even after they've ended. A chord every 0.4 seconds raised Chromium's audio load from about 20% to 70%, and after a burst of hints it was still 66% after 15 seconds of silence. It fell behind only at a held key's pace, but a slower device may crackle sooner.
+- **An earlier version that's left open in a tab can't save over what it doesn't know.** Once any tune has pencil, a tab from before the pencil says that it couldn't save. The pencil stays, and that tab's new work is lost. A tab of the very first version says nothing, but its work is lost too, once a later version has saved.
+- **An earlier version that's published again does save over it.** One from before the pencil keeps the ink, and drops every tune's pencil. One from before replays keeps other tunes recovered, but not the one that it's playing.
 
 ## What's proved
 
@@ -130,6 +133,6 @@ It's in site/src.
 
 A link or a saved game holds only a tune's level and number. So a change to the composer or the setter mustn't alter even one tune, and `test/every_tune.sh` fails if it does. Mend the change, and not the fingerprints.
 
-The tunebook is saved in storage's `:unsent` area, which outlasts a crash. One that the first version left in `:local` is read until the next save. An earlier version that's still open in a tab keeps other tunes recovered when it saves, but not the one that it's playing. One from before the pencil keeps the ink when it saves, and drops every tune's pencil.
+The tunebook is saved in storage's `:unsent` area, which outlasts a crash. One that the first version left in `:local` is read until the next save.
 
 The page uses Stet's look, icons, dialogs, tooltips, shortcuts and undo. It leaves widgets/tabs, since a level opens another tune and has no panel of its own, and widgets/list_keys, which moves along one axis where the score has two.
