@@ -1,3 +1,4 @@
+// The whole page, which puts the other views together.
 import icons { Icon }
 import widgets/dialog
 import widgets/tooltips

@@ -1,9 +1,9 @@
-// Opening a tune: on a first visit, by its level, by turning the page, and by a link.
+// A first visit, and opening a tune by its level, by turning the page or by a link.
 import json
-import test_tabs { css, open_tab }
+import test_tabs { css, open_tab, wait }
 import ./setter { set_leaf }
-import ./support/playing { click_all, staves }
-import ./support/samples { whole_ink }
+import ./support/playing { advice, click_all, staves, write_in }
+import ./support/samples { morning_hollow, whole_ink }
 import ./support/silent_choir { SilentChoir }
 import ./tune { TuneId }
 import ./tunebook { Entry, Tunebook }
@@ -78,4 +78,34 @@ test "a link opens the very tune that has its fingerprint taken" {
   entry = Entry { id: id, ink: song, is_recovered: true }
   tab.store(:unsent, "tunebook", json.encode(Tunebook { entries: [entry] }))
   expect tab.texts(css(".won [aria-pressed=true]")).size == song.size
+}
+
+test "the README's worked example goes just as it's shown" {
+  set_time_limit(120s)
+  tab = open_tab("/")
+  expect tab.is_visible("Morning Hollow") and tab.is_visible("27 to go")
+  tab.click("Bass, beat 8: 1")
+  expect tab.is_visible("26 to go")
+
+  tab.click("Alto, beat 1: 2")
+  expect tab.count(css("#note-1.broken")) == 1
+  expect advice(tab)[1..] == ["Alto, beat 1: 2 clashes with the tenor's 3."]
+  tab.click("Alto, beat 1: 5")
+  expect tab.count(css(".broken")) == 0
+
+  click_all(tab, ["Hint", "Explain"])
+  expect advice(tab) == ["Hint: Treble, beat 1", "It's 3, because 6 clashes with the alto's 5."]
+  tab.click("Write it in")
+  expect tab.is_visible("24 to go")
+
+  click_all(tab, ["Pencil", "Tenor, beat 8: 4"])
+  expect tab.texts(css("#note-30.broken .query")) == ["?"]
+  expect advice(tab).last() == "You supposed 4 at Tenor, beat 8. So it's 1."
+  tab.click("Ink that")
+  expect tab.is_visible("23 to go")
+
+  tab.click("Pencil")
+  write_in(tab, morning_hollow)
+  wait(2s)
+  expect tab.is_visible("You've recovered Lesson No. 1")
 }
