@@ -93,7 +93,7 @@ test "every mark is drawn at its note, and what it says is true of the song" {
   }
 }
 
-test "a mark shows whether it's kept, once both of its notes are chosen" {
+test "a mark shows whether it's kept, once both of its notes have a pitch" {
   tab = open_tab("/")
   tab.click("Treble, beat 3: 3")
   expect tab.count(css(".kept, .unkept")) == 0
@@ -112,7 +112,7 @@ test "a clash rings both notes and lights its rule until it's mended" {
   expect tab.count(css(".broken")) == 0
 }
 
-test "a line joins a voice's chosen pitches" {
+test "a line joins a voice's pitches" {
   tab = open_tab("/")
   tab.click("Tenor, beat 2: 4")
   line = css("[aria-label=Tenor] .thread line")

@@ -11,8 +11,8 @@ pub fn select(target: Note) { @note = target }
 
 pub fn clear() { @note = none }
 
-// A press only selects, since a score that moved under the pointer would turn a double click into a
-// press on another note.
+// Selects a note and scrolls to it. A press doesn't use this, since a score that moved under the
+// pointer would turn a double click into a press on another note.
 pub fn show(target: Note) {
   select(target)
   Window.scroll_into_view("note-{target}")

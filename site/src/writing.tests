@@ -10,7 +10,7 @@ import ./support/silent_choir { SilentChoir }
 
 with test_tabs, Choir = SilentChoir {}
 
-test "a press chooses a pitch, a press on the other changes it, and one more rubs it out" {
+test "a press inks a pitch, a press on the other changes it, and one more rubs it out" {
   tab = open_tab("/")
   tab.click("Bass, beat 2: 5")
   expect staves(tab)[3] == ".5......"
@@ -62,7 +62,7 @@ test "wherever a finger first lands on a settled note, it only selects it" {
     }
   }
 
-  // Its other reading shows now, and can be chosen.
+  // Its other reading shows now, and can be written.
   tab.tap("Bass, beat 3: 1")
   expect staves(tab)[3] == "..1....."
 }
@@ -122,7 +122,7 @@ test "marks, red notes, complaints, the wheel, the strip and the singing all tak
   expect Choir.sing.calls.map(call => call.args.tones.map(tone => Int(tone.degree))) == [[3], [1]]
 }
 
-test "a finger that comes back to pencil never chooses the reading that's hidden" {
+test "a finger that comes back to pencil never writes the reading that's hidden" {
   tab = open_phone((390, 1000), "/")
   for target in [
     "Pencil",
