@@ -44,6 +44,16 @@ test "a tab that never heard of some ink doesn't save over it by writing in penc
   expect staves(tab)[0] == "3.....7." and pencil_heard(tab) == ["Bass, beat 8: 1, in pencil"]
 }
 
+test "Rub out the pencil doesn't save over ink that its tab never heard of" {
+  tab = open_tab("/")
+  click_all(tab, ["Pencil", "Bass, beat 8: 4"])
+  saved = (tab.stored(:unsent, "tunebook") else "").replace(`"..3.`, `"3.3.`)
+  tab.store(:unsent, "tunebook", saved, is_heard: false)
+  tab.click("Rub out the pencil")
+  tab.reload()
+  expect staves(tab)[0] == "3.....7." and pencil_heard(tab) == []
+}
+
 test "Ink that doesn't save over ink that its tab never heard of" {
   tab = open_tab("/")
   click_all(tab, ["Pencil", "Bass, beat 8: 4"])
